@@ -1,6 +1,8 @@
 // A tiny release for the tests. Each letter pair is a block, and four blocks make a piece.
 import codec
 import sha256
+import ./piece { BlockCopy, Combination, Piece }
+import ./trial
 
 pub const image = "aabbccddeeffgghhiij"
 
@@ -8,4 +10,29 @@ pub fn manifest_of(contents: Str) -> Text {
   var text = "size {contents.size}\npiece-size 8\nblock-size 2\n"
   for piece in contents.bytes.chunks(8) { text.add("{codec.hex(sha256.sha256(piece))}\n") }
   text
+}
+
+// In these, each letter is a block, and `_` is one that the volunteer doesn't send.
+
+pub fn blocks_of(letters: Str) -> List<List<u8>> { letters.bytes.map(letter => [letter]) }
+
+pub fn combination_of(letters: Str) -> Combination {
+  blocks_of(letters).map(block => sha256.sha256(block))
+}
+
+pub fn add_copies(edit piece: Piece, volunteer: Str, letters: Str) {
+  for position, block in blocks_of(letters) {
+    if block != "_" { _ = piece.add_copy(position, BlockCopy.of(volunteer, block)) }
+  }
+}
+
+// Returns the piece whose true contents are `truth`, once these volunteers have sent their copies.
+pub fn piece_of(truth: Str, sent: [(Str, Str)]) -> Piece {
+  var piece = Piece(sha256.sha256(truth), truth.size)
+  for (volunteer, letters) in sent { add_copies(edit piece, volunteer, letters) }
+  piece
+}
+
+pub fn mark_verified(edit piece: Piece, truth: Str) {
+  piece.record_success(trial.verify(piece.checksum, blocks_of(truth)) else panic("a wrong truth"))
 }

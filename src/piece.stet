@@ -1,0 +1,136 @@
+// All that's known about one piece: who sent what, what has failed, and who is to blame. A block is
+// named here by its position in the piece, and its contents by their digest.
+import sha256
+import server/store
+import ./manifest { Digest }
+import ./trial { Verified }
+
+// One volunteer's copy of one block.
+pub data BlockCopy { volunteer: Text, digest: Digest }
+
+pub fn BlockCopy.of(volunteer: Str, bytes: [u8]) -> BlockCopy {
+  BlockCopy { volunteer, digest: sha256.sha256(bytes) }
+}
+
+// One version of each block. It says nothing of who sent them, so the same bytes from another
+// volunteer are the same combination.
+pub type Combination = List<Digest>
+
+// Stands for a combination in the list of failures, in 32 bytes however many blocks it has.
+pub fn fingerprint(combination: [Digest]) -> Digest {
+  var hash = sha256.Sha256.new()
+  for digest in combination { hash.add(digest) }
+  hash.digest()
+}
+
+pub type Progress =
+  | gathering                  // Some block has no copy yet.
+  | searching(failures: Size)  // This many tries have failed since the latest copy came.
+  | exhausted                  // Every combination of the copies has failed.
+  | verified(Verified)
+
+pub type Piece {
+  pub readonly checksum: Digest,
+  pub readonly copies: List<List<BlockCopy>>,  // for each block, in the order that they came
+  pub readonly failed: Set<Digest> = Set(),    // fingerprints
+  pub readonly progress: Progress = :gathering,
+}
+  // Only this piece's own checksum can verify it.
+  claim if @progress is :verified(verified) {
+    verified.checksum == @checksum and verified.digests.size == @copies.size
+  }
+
+  // A verified piece is never altered.
+  claim every method {
+    if old @progress is :verified(_) { @progress == old @progress }
+  }
+  claim every method { @checksum == old @checksum }
+
+  // A failure is never forgotten.
+  claim every method { @failed.has_all(old @failed) }
+
+pub Piece is store.Row
+
+pub fn Piece.new(checksum: Digest, block_count: Size) -> Piece {
+  Piece { checksum, copies: List.filled(block_count, []) }
+}
+
+pub fn Piece.is_verified(self) -> Bool { @progress is :verified(_) }
+
+// ## Copies
+
+pub fn Piece.has_copy_from(self, volunteer: Str, position: Size) -> Bool {
+  @copies[position].any(held => held.volunteer == volunteer)
+}
+
+// Copies are never removed, so this also tells whether any have come since an earlier look.
+pub fn Piece.copy_count(self) -> Size { @copies.sum(block => block.size) }
+
+// Returns false, and changes nothing, if that volunteer has already sent this block.
+pub fn Piece.add_copy(edit self, position: Size, take sent: BlockCopy) -> Bool {
+  require position < @copies.size
+
+  claim result == not (old self).has_copy_from(sent.volunteer, position)
+  claim if result { @copies[position] == (old @copies)[position] + [sent] }
+  claim if not result { identical(self, old self) }
+
+  if @has_copy_from(sent.volunteer, position) { return false }
+  @copies[position].push(sent)
+  if not @is_verified() and @copies.all(block => not block.is_empty()) { @progress = :searching(0) }
+  true
+}
+
+// ## Tries
+
+pub fn Piece.has_failed(self, combination: [Digest]) -> Bool {
+  @failed.has(fingerprint(combination))
+}
+
+// `copy_count` is from when the combination was chosen. If copies have come since, the failure
+// doesn't use up one of their tries.
+pub fn Piece.record_failure(edit self, combination: [Digest], copy_count: Size) {
+  claim @has_failed(combination)
+
+  is_new = @failed.add(fingerprint(combination))
+  if is_new and copy_count == @copy_count() and @progress is :searching(failures) {
+    @progress = :searching(failures + 1)
+  }
+}
+
+// Notes that no combination was left to try when the piece had `copy_count` copies.
+pub fn Piece.record_exhaustion(edit self, copy_count: Size) {
+  if copy_count == @copy_count() and @progress is :searching(_) { @progress = :exhausted }
+}
+
+pub fn Piece.record_success(edit self, take verified: Verified) {
+  require verified.checksum == @checksum, verified.digests.size == @copies.size
+
+  claim if not (old self).is_verified() { @progress == :verified(verified) }
+
+  if not @is_verified() { @progress = :verified(verified) }
+}
+
+// ## Blame
+
+pub type Verdict = good | bad | unjudged
+
+// A verdict is never saved, so it can't get out of step with the piece.
+pub fn Piece.verdict(self, position: Size, sent: BlockCopy) -> Verdict {
+  require position < @copies.size
+
+  // A copy is bad exactly when it differs from the same block of a verified piece.
+  claim (result is :bad)
+    == (@progress is :verified(piece) and piece.digests[position] != sent.digest)
+  claim (result is :unjudged) == (@progress is not :verified(_))
+
+  :verified(verified) = @progress else return :unjudged
+  if sent.digest == verified.digests[position] { :good } else { :bad }
+}
+
+// Nobody who sent the very bytes that passed the check is blamed for them.
+pub proof fn true_bytes_are_good(piece: Piece, blocks: [List<u8>], position: Size, volunteer: Str) {
+  require position < blocks.size
+  require piece.progress is :verified(verified) and trial.verify(piece.checksum, blocks) == verified
+
+  claim piece.verdict(position, BlockCopy.of(volunteer, blocks[position])) is :good
+}

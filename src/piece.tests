@@ -1,0 +1,61 @@
+import ./samples { add_copies, blocks_of, combination_of, mark_verified, piece_of }
+
+fn Piece.verdicts(self, position: Size) -> List<Verdict> {
+  @copies[position].map(sent => @verdict(position, sent))
+}
+
+test "only the right blocks, in the right order, pass" {
+  checksum = sha256.sha256("abc")
+  expect trial.verify(checksum, blocks_of("abc"))?.digests == combination_of("abc")
+  expect trial.verify(checksum, blocks_of(each("abX", "acb", "ab"))) is none
+}
+
+test "the search begins once every block has a copy" {
+  var piece = piece_of("abc", [("ann", "a_c"), ("bob", "a__")])
+  expect piece.progress == :gathering
+  add_copies(edit piece, "bob", "_b_")
+  expect piece.progress == :searching(0)
+}
+
+test "a volunteer can't replace a copy, or vote twice" {
+  expect piece_of("ab", [("ann", "aX"), ("ann", "ab")]) == piece_of("ab", [("ann", "aX")])
+}
+
+test "a new copy renews the tries, but failures are remembered" {
+  var piece = piece_of("ab", [("ann", "aX")])
+  for _ in 0..2 { piece.record_failure(combination_of("aX"), 2) }
+  expect piece.progress == :searching(1)
+  piece.record_exhaustion(2)
+  expect piece.progress == :exhausted
+
+  add_copies(edit piece, "bob", "_b")
+  expect piece.progress == :searching(0)
+  expect piece.has_failed(combination_of("aX")) and not piece.has_failed(combination_of("Xa"))
+}
+
+test "a copy that comes during a try isn't overlooked" {
+  var piece = piece_of("ab", [("ann", "aX")])
+  copy_count = piece.copy_count()
+  add_copies(edit piece, "bob", "_b")
+  piece.record_failure(combination_of("aX"), copy_count)
+  piece.record_exhaustion(copy_count)
+  expect piece.progress == :searching(0) and piece.has_failed(combination_of("aX"))
+}
+
+test "nobody is blamed until the piece is verified, and then even a majority may be" {
+  var piece = piece_of("ab", [("ann", "aX"), ("bob", "aX"), ("cy", "_b")])
+  piece.record_failure(combination_of("aX"), 5)
+  expect piece.verdicts(1) == [:unjudged, :unjudged, :unjudged]
+
+  mark_verified(edit piece, "ab")
+  expect piece.verdicts(0) == [:good, :good] and piece.verdicts(1) == [:bad, :bad, :good]
+}
+
+test "a late copy is judged, and doesn't alter the piece" {
+  var piece = piece_of("ab", [("ann", "ab")])
+  mark_verified(edit piece, "ab")
+  progress = copy piece.progress
+  add_copies(edit piece, "bob", "Xb")
+  expect piece.progress == progress
+  expect piece.verdicts(0) == [:good, :bad] and piece.verdicts(1) == [:good, :good]
+}
