@@ -6,9 +6,9 @@ import ./trial
 
 pub const image = "aabbccddeeffgghhiij"
 
-pub fn manifest_of(contents: Str) -> Text {
-  var text = "size {contents.size}\npiece-size 8\nblock-size 2\n"
-  for piece in contents.bytes.chunks(8) { text.add("{codec.hex(sha256.sha256(piece))}\n") }
+pub fn manifest_of(contents: Str, piece_size: Size = 8, block_size: Size = 2) -> Text {
+  var text = "size {contents.size}\npiece-size {piece_size}\nblock-size {block_size}\n"
+  for piece in contents.bytes.chunks(piece_size) { text.add("{codec.hex(sha256.sha256(piece))}\n") }
   text
 }
 

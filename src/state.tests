@@ -1,0 +1,59 @@
+import ./manifest
+import ./samples { blocks_of, combination_of, manifest_of, mark_verified }
+
+fn State.add_letters(edit self, volunteer: Str, letters: Str) -> Size {
+  blocks = blocks_of(letters)
+  sent = List.filled_by(blocks.size, position => SentBlock { position, bytes: blocks[position] })
+  @add_blocks(0, volunteer, sent)
+}
+
+// One piece, of which ann has sent a damaged copy and bob a good one.
+fn disputed_state() -> State {
+  var state = State {}
+  expect state.adopt(manifest.parse(manifest_of("abcd", piece_size: 4, block_size: 1)))
+  expect state.add_letters("ann", "aXcd") == 4 and state.add_letters("bob", "abcd") == 4
+  state
+}
+
+test "each version's bytes are kept once, and a repeat is ignored" {
+  var state = disputed_state()
+  expect state.add_letters("ann", "YYYY") == 0
+  expect state.versions.size() == 5
+
+  letters = each("abcd", "aXcd")
+  expect state.assemble(0, combination_of(letters)) == blocks_of(letters)
+}
+
+// The tests below break each of the rules on purpose, which the server never does.
+
+fn is_allowed(before: State, make_edit: fn(edit State)) -> Bool {
+  var after = copy before, tx = saved_state.fake_tx("", Moment.epoch())
+  make_edit(edit after)
+  saved_state.run_rules(before, after, edit tx)
+  tx.broken_rule is none
+}
+
+test "a verified piece can get more copies, but can't be undone" {
+  var before = disputed_state()
+  unverified = before.piece(0)
+  expect before.pieces.update(0, piece => mark_verified(edit piece, "abcd"))
+
+  expect is_allowed(before, state => { _ = state.add_letters("cy", "YYYY") })
+  expect not is_allowed(before, state => state.pieces.put(0, unverified))
+  expect not is_allowed(before, state => state.pieces.remove(0))
+}
+
+test "a failure can't be forgotten" {
+  var before = disputed_state()
+  untried = before.piece(0)
+  expect before.pieces.update(0, piece => piece.record_failure(combination_of("aXcd"), 8))
+  expect not is_allowed(before, state => state.pieces.put(0, untried))
+}
+
+test "a saved block can't be changed, and nor can the release" {
+  key: VersionKey = (0, 0, combination_of("a")[0])
+  before = disputed_state()
+  expect not is_allowed(before, state => state.versions.put(key, Contents { bytes: ['X'] }))
+  expect not is_allowed(before, state => state.versions.remove(key))
+  expect not is_allowed(before, state => { state.release = none })
+}
