@@ -1,5 +1,7 @@
 // These tests run the real main on a simulated network, disk and clock.
-import server/scenarios { checkpoint, send_sigterm, start, wait, write_bytes, write_file }
+import server/scenarios {
+  checkpoint, close, power_loss, send_sigterm, set_disk_fault, start, wait, write_bytes, write_file,
+}
 import ./samples { image, manifest_of }
 
 with scenarios
@@ -26,6 +28,45 @@ fn send(connection: Str, line: Str) -> Text {
   write_bytes(connection, "{line}\n", 10s).bytes().utf8_lossy().trim_end()
 }
 
+// Signs in on a connection that has the volunteer's name, and offers each block of `contents` but
+// those that begin with `_`.
+fn call_in(volunteer: Str, contents: Str) {
+  var lines = "HELLO {token(volunteer)}", replies = "RELEASE 19 8 2"
+  for block, bytes in contents.bytes.chunks(2).list() {
+    if bytes[0] == '_' { continue }
+    lines.add("\nHAVE {block} {block}")
+    replies.add("\nOK")
+  }
+
+  expect send(volunteer, lines) == replies
+}
+
+// Answers a WANT with the blocks of `contents`, and returns the reply.
+fn answer(volunteer: Str, request: Str, contents: Str) -> Text {
+  var blocks = ""
+  for word in request.trim_prefix("WANT ").words() {
+    block = word.to_int() else panic("{request} isn't a request")
+    blocks.add("BLOCK {block}\n{contents[2 * block..min(2 * block + 2, contents.size)]}")
+  }
+
+  write_bytes(volunteer, blocks, 10s).bytes().utf8_lossy().trim_end()
+}
+
+// Calls in, and sends all that the server asks for. Returns its requests, and then its last word.
+fn give(volunteer: Str, contents: Str) -> List<Text> {
+  call_in(volunteer, contents)
+  var heard = List<Text>()
+  loop {
+    reply = send(volunteer, "NEXT")
+    heard.push(reply)
+    if not reply.starts_with("WANT") { break }
+    expect answer(volunteer, reply, contents) == "SAVED {reply.count(" ")}"
+  }
+
+  close(volunteer)
+  heard
+}
+
 // ## Starting and signing in
 
 test "a volunteer who signs in is told the sizes" {
@@ -35,10 +76,10 @@ test "a volunteer who signs in is told the sizes" {
 }
 
 test "anyone else is turned away" {
-  (line, answer) = each(("HELLO guess", "ERR denied\n"), ("NEXT", "ERR bad\n"))
+  (line, refusal) = each(("HELLO guess", "ERR denied\n"), ("NEXT", "ERR bad\n"))
   with_server(() => {
     reply = write_bytes("stranger", "{line}\nHELLO {token("ann")}\n", 1s)
-    expect reply.bytes() == answer and reply.is_closed()
+    expect reply.bytes() == refusal and reply.is_closed()
   })
 }
 
@@ -65,5 +106,51 @@ test "the server won't start with a name that isn't one word" {
   with_server(() => {
     send_sigterm()
     expect_no_start(["VOLUNTEERS=ann good 9:{token("ann")}"], "isn't one word")
+  })
+}
+
+// ## Gathering blocks
+
+test "a volunteer is asked for the missing blocks that it holds, even after a power loss" {
+  with_server(() => {
+    expect give("ann", "aa__cc__ee________j") == ["WANT 0 2", "WANT 4", "WANT 9", "NONE"]
+    power_loss()
+    start([])
+    expect give("bob", "aabbcc__eeff_______") == ["WANT 1", "WANT 5", "NONE"]
+  })
+}
+
+test "a block that a volunteer turns out to lack isn't asked of it again" {
+  with_server(() => {
+    call_in("ann", "aabb")
+    expect send("ann", "NEXT") == "WANT 0 1"
+    expect send("ann", "BLOCK 0\naaLACK 1") == "SAVED 1"
+    expect send("ann", "NEXT") == "NONE"
+    expect give("bob", "aabb") == ["WANT 1", "NONE"]
+  })
+}
+
+test "a block that wasn't asked for ends the call, and nothing of it is saved" {
+  (lines, replies) = each(
+    ("BLOCK 0\naa", "ERR bad\n"),
+    ("NEXT\nBLOCK 0\naaBLOCK 2\ncc", "WANT 0 1\nERR bad\n"),
+    ("NEXT\nBLOCK 0\naaaBLOCK 1\nbb", "WANT 0 1\nERR bad\n"),
+  )
+  with_server(() => {
+    call_in("ann", "aabb")
+    reply = write_bytes("ann", lines, 1s)
+    expect reply.bytes() == replies and reply.is_closed()
+    expect give("bob", "aabb") == ["WANT 0 1", "NONE"]
+  })
+}
+
+test "blocks that can't be saved aren't confirmed, and are asked for again" {
+  with_server(() => {
+    call_in("ann", "aabb")
+    request = send("ann", "NEXT")
+    set_disk_fault(:full)
+    expect answer("ann", request, image) == "ERR down"
+    set_disk_fault(:ok)
+    expect give("bob", "aabb") == ["WANT 0 1", "NONE"]
   })
 }

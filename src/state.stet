@@ -56,6 +56,11 @@ pub fn State.adopt(edit self, manifest: Manifest) -> Bool {
   true
 }
 
+// Looks at a piece without copying it.
+pub fn State.read_piece<T: Owned>(self, number: Size, look: fn(Piece) -> T) -> T {
+  @pieces.read(number, look) else panic("`adopt` adds every piece")
+}
+
 pub fn State.piece(self, number: Size) -> Piece {
   @pieces.get(number) else panic("`adopt` adds every piece")
 }

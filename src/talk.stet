@@ -3,33 +3,97 @@ import net
 import server/auth_throttle
 import server/config
 import server/listener { Connection }
+import server/rules
 import ./layout { Layout }
+import ./protocol
+import ./session { Request, Session }
+import ./state { database, SentBlock }
 
 const max_line_size = 1_024
 
-pub const options: listener.Options = listener.Options { shutdown_timeout: 4s }
-
-pub fn handle_connection(edit connection: Connection, layout: Layout, tokens: config.Tokens) {
-  _ = sign_in(edit connection, tokens) else return
-  connection.send("RELEASE {layout.image_size} {layout.piece_size} {layout.block_size}\n")
+pub const options: listener.Options = listener.Options {
+  request_read_timeout: 10m,
+  shutdown_timeout: 4s,
+  files_per_connection: 0,
+  memory_per_connection: 4 * session.max_request_bytes,
 }
 
-// Returns the volunteer's name, or none once the caller has been told why not.
-fn sign_in(edit connection: Connection, tokens: config.Tokens) -> Text? {
+// Ends the connection with `ERR` and the case's name.
+type Refusal =
+  | bad     // The line isn't what the protocol allows here.
+  | denied  // The token isn't a volunteer's.
+  | busy    // The caller should try again later.
+  | down    // The server can't use its disk.
+
+pub fn handle_connection(edit connection: Connection, layout: Layout, tokens: config.Tokens) {
+  converse(edit connection, layout, tokens) catch Refusal(refusal) {
+    connection.send("ERR {refusal.name}\n")
+  }
+}
+
+fn converse(edit connection: Connection, layout: Layout, tokens: config.Tokens) {
+  var caller = Session(sign_in(edit connection, tokens), layout)
+  connection.send("RELEASE {layout.image_size} {layout.piece_size} {layout.block_size}\n")
+  loop {
+    connection.mark_idle()
+    line = connection.read_line(max_line_size)
+    reply = match protocol.parse_command(line, layout) else fail Refusal.bad {
+      :have(blocks) => {
+        caller.offer(blocks)
+        "OK"
+      }
+      :next => take_next_step(edit connection, edit caller)
+    }
+
+    connection.send("{reply}\n")
+  }
+}
+
+// Returns the volunteer's name.
+fn sign_in(edit connection: Connection, tokens: config.Tokens) -> Text {
   connection.mark_idle()
   line = connection.read_line(max_line_size).utf8_lossy()
-  token = line.strip_prefix("HELLO ") else {
-    connection.send("ERR bad\n")
-    return none
-  }
-
+  token = line.strip_prefix("HELLO ") else fail Refusal.bad
   match auth_throttle.verify_token_text(connection.socket, token, tokens) {
-    :valid(name) => return name
-    :invalid => connection.send("ERR denied\n")
-    :try_later => connection.send("ERR busy\n")
+    :valid(name) => name
+    :invalid => fail Refusal.denied
+    :try_later => fail Refusal.busy
+  }
+}
+
+// Returns the last line of the exchange.
+fn take_next_step(edit connection: Connection, edit caller: Session) -> Text {
+  match caller.next_step() {
+    :want(request) => "SAVED {collect(edit connection, edit caller, request)}"
+    :nothing => "NONE"
+  }
+}
+
+// Asks for blocks, and returns how many were new once they're on disk.
+fn collect(edit connection: Connection, edit caller: Session, request: Request) -> Size {
+  connection.send("WANT {request.blocks.map(block => "{block}").join(" ")}\n")
+
+  first_block = caller.layout.blocks_of_piece(request.piece).start
+  var sent = List<SentBlock>()
+  for block in request.blocks {
+    line = connection.read_line(max_line_size)
+    match protocol.parse_answer(line, block) else fail Refusal.bad {
+      :block => {
+        bytes = connection.read_exact(caller.layout.bytes_of_block(block).size())
+        sent.push(SentBlock { position: block - first_block, bytes })
+      }
+      :lack => caller.withdraw(block)
+    }
   }
 
-  none
+  if sent.is_empty() { return 0 }
+  database.change(
+    rules.no_caller(),
+    (state, _) => state.add_blocks(request.piece, caller.volunteer, sent),
+  ) catch e {
+    Log.line("can't save blocks from {caller.volunteer}: {e}")
+    fail Refusal.down
+  }
 }
 
 pub fn send_goodbye(socket: net.Conn, reason: listener.EndReason) {

@@ -1,0 +1,33 @@
+// The lines that a volunteer sends after signing in. README.md describes the protocol.
+import ./layout { Layout, Span }
+
+pub type Command = have(blocks: Span) | next
+
+// What a volunteer says about one of the blocks that it was asked for.
+pub type Answer = block | lack
+
+pub fn parse_command(line: [u8], layout: Layout) -> Command? {
+  match (try line.utf8()).words().list() {
+    ["HAVE", first, last] => {
+      start = try parse_block(first, layout)
+      end = (try parse_block(last, layout)) + 1
+      if start < end { :have(Span { start, end }) } else { none }
+    }
+    ["NEXT"] => :next
+    else => none
+  }
+}
+
+// Returns none unless the line is about the block that's due.
+pub fn parse_answer(line: [u8], due: Size) -> Answer? {
+  match (try line.utf8()).words().list() {
+    ["BLOCK", block] if block.to_int() == due => :block
+    ["LACK", block] if block.to_int() == due => :lack
+    else => none
+  }
+}
+
+fn parse_block(word: Str, layout: Layout) -> Size? {
+  block = try word.to_int()
+  if 0 <= block < layout.block_count() { block } else { none }
+}

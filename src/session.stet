@@ -1,0 +1,60 @@
+// What one caller holds, and what to ask it for next.
+import bitset { BitSet }
+import tasks
+import ./layout { Layout, Span }
+import ./state { database }
+import ./wants
+
+// One request is for blocks of a single piece, and they're saved together.
+const max_request_blocks = 256
+pub const max_request_bytes = layout.max_block_size
+
+pub type Session {
+  pub readonly volunteer: Text,
+  pub readonly layout: Layout,
+  held: BitSet = BitSet.new(),
+  latest_piece: Size = 0,
+}
+
+pub fn Session.new(volunteer: Str, layout: Layout) -> Session { Session { volunteer, layout } }
+
+pub fn Session.offer(edit self, blocks: Span) { _ = @held.add_range(blocks.start, blocks.end) }
+
+pub fn Session.withdraw(edit self, block: Size) { @held.remove(block) }
+
+// The blocks have their numbers in the whole image.
+pub data Request { piece: Size, blocks: List<Size> }
+
+pub type Step =
+  | want(Request)
+  | nothing  // Nothing that this caller holds is needed.
+
+// Goes around the pieces from where the last request was, so that a call doesn't rescan them all.
+pub fn Session.next_step(edit self) -> Step {
+  piece_count = @layout.piece_count()
+  for offset in 0..piece_count {
+    piece = (@latest_piece + offset) % piece_count
+    blocks = @wanted_blocks(piece).first_items(@request_size())
+    if not blocks.is_empty() {
+      @latest_piece = piece
+      return :want(Request { piece, blocks })
+    }
+
+    if offset % 16 == 15 { _ = tasks.yield_now() }
+  }
+
+  :nothing
+}
+
+fn Session.request_size(self) -> Size {
+  min(max_request_blocks, max_request_bytes / @layout.block_size)
+}
+
+fn Session.wanted_blocks(self, number: Size) -> List<Size> {
+  Span { start, end } = @layout.blocks_of_piece(number)
+  var positions = List<Size>()
+  @held.each_in(start, end, block => positions.push(block - start))
+
+  wanted = database.state().read_piece(number, piece => wants.wanted(piece, positions))
+  wanted.map(position => start + position)
+}
