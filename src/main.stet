@@ -9,15 +9,17 @@ import server/listener
 import server/rules
 import server/saved_state
 import server/saved_state_disk
+import ./checker { TryLimit }
 import ./manifest { Manifest }
 import ./state { database }
 import ./talk
 
 // Rebuilds a lost release. VOLUNTEERS lists who may call in, as NAME:TOKEN,NAME:TOKEN.
 data Options is cli.Cli {
-  listen: net.Address,  // where volunteers call in
-  manifest: cli.File,   // the release's sizes and checksums
-  data: cli.File,       // the folder for the saved blocks
+  listen: net.Address,   // where volunteers call in
+  manifest: cli.File,    // the release's sizes and checksums
+  data: cli.File,        // the folder for the saved blocks
+  tries: TryLimit = 64,  // how many combinations of a piece to try before it needs another copy
 }
 
 fn read_manifest(path: Path) -> Manifest {
@@ -38,14 +40,15 @@ fn read_tokens() -> config.Tokens {
   tokens
 }
 
-fn serve(address: net.Address, release: Manifest, tokens: config.Tokens) {
+fn serve(address: net.Address, setup: talk.Setup) {
   has_listened = listener.serve(
     address.host,
     address.port,
     talk.options,
     port => Console.line("listening on {address.line_with_port(port)}"),
-    connection => talk.handle_connection(edit connection, release.layout, tokens),
+    connection => talk.handle_connection(edit connection, setup),
     talk.send_goodbye,
+    background: () => checker.run(setup.max_tries),
   )
   if not has_listened { tasks.quit(1) }
 }
@@ -63,7 +66,7 @@ fn main() {
         fail config.exit_error(2, "the data folder belongs to a different manifest")
       }
 
-      serve(options.listen, release, tokens)
+      serve(options.listen, talk.Setup { layout: release.layout, tokens, max_tries: options.tries })
     })
   }
 }

@@ -1,6 +1,7 @@
 // These tests run the real main on a simulated network, disk and clock.
 import server/scenarios {
-  checkpoint, close, power_loss, send_sigterm, set_disk_fault, start, wait, write_bytes, write_file,
+  Checkpoint, checkpoint, close, power_loss, send_sigterm, set_disk_fault, start, wait, write_bytes,
+  write_file,
 }
 import ./samples { image, manifest_of }
 
@@ -58,6 +59,7 @@ fn give(volunteer: Str, contents: Str) -> List<Text> {
   var heard = List<Text>()
   loop {
     reply = send(volunteer, "NEXT")
+    if reply == "LATER" { continue }
     heard.push(reply)
     if not reply.starts_with("WANT") { break }
     expect answer(volunteer, reply, contents) == "SAVED {reply.count(" ")}"
@@ -152,5 +154,31 @@ test "blocks that can't be saved aren't confirmed, and are asked for again" {
     expect answer("ann", request, image) == "ERR down"
     set_disk_fault(:ok)
     expect give("bob", "aabb") == ["WANT 0 1", "NONE"]
+  })
+}
+
+// ## Checking pieces
+
+// Returns the log's line for each try, such as "piece 0: combination 1a2b3c4d5e6f failed".
+fn tries(since: Checkpoint) -> List<Text> {
+  since.log_lines().filter(line => line.contains(": combination "))
+}
+
+test "partial copies add up to the whole image" {
+  with_server(() => {
+    expect give("ann", "aabb____eeffgghh___") == ["WANT 0 1", "WANT 4 5 6 7", "NONE"]
+    expect give("bob", "__bbccdd______hhiij") == ["WANT 2 3", "WANT 8 9", "DONE"]
+    expect give("cy", image) == ["DONE"]
+  })
+}
+
+test "a piece that fails isn't tried again, even after a power loss" {
+  with_server(() => {
+    since = checkpoint()
+    expect give("ann", "aaXXccdd") == ["WANT 0 1 2 3", "NONE"]
+    power_loss()
+    start([])
+    wait(1m)
+    expect tries(since) is [only] and only.ends_with("failed")
   })
 }

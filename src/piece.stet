@@ -82,6 +82,10 @@ pub fn Piece.add_copy(edit self, position: Size, take sent: BlockCopy) -> Bool {
 
 // ## Tries
 
+pub fn Piece.has_tries_left(self, max_tries: Size) -> Bool {
+  @progress is :searching(failures) and failures < max_tries
+}
+
 pub fn Piece.has_failed(self, combination: [Digest]) -> Bool {
   @failed.has(fingerprint(combination))
 }
@@ -125,6 +129,18 @@ pub fn Piece.verdict(self, position: Size, sent: BlockCopy) -> Verdict {
 
   :verified(verified) = @progress else return :unjudged
   if sent.digest == verified.digests[position] { :good } else { :bad }
+}
+
+// Returns the volunteers who sent a bad copy.
+pub fn Piece.spoilers(self) -> Set<Text> {
+  var names = Set<Text>()
+  for position, block in @copies {
+    for sent in block {
+      if @verdict(position, sent) is :bad { names.add(sent.volunteer) }
+    }
+  }
+
+  names
 }
 
 // Nobody who sent the very bytes that passed the check is blamed for them.

@@ -2,16 +2,32 @@
 import server/saved_state
 import server/store
 import ./manifest { Digest, Manifest }
-import ./piece { BlockCopy, Piece }
+import ./piece { BlockCopy, Combination, Piece }
+import ./search { Reputations }
+import ./trial { Verified }
 
 // A piece, a position in it, and a digest.
 type VersionKey = (Size, Size, Digest)
 
 data Contents { bytes: List<u8> }
 
+pub data PieceIndexes {
+  is_verified: store.Index<Bool>,
+  failures: store.Index<Size>,  // only for pieces that are being searched
+  spoilers: store.Index<Text>,
+}
+
+pub PieceIndexes is store.Indexes<Size, Piece> {
+  fn add_keys(edit self, _number: Size, piece: Piece) {
+    @is_verified.add(piece.is_verified())
+    if piece.progress is :searching(failures) { @failures.add(failures) }
+    for name in piece.spoilers() { @spoilers.add(name) }
+  }
+}
+
 pub type State {
   release: Digest? = none,  // the identity of the manifest that all the rest is about
-  pub readonly pieces: store.Table<Size, Piece> = store.Table(),
+  pub readonly pieces: store.Table<Size, Piece, store.InMemory, PieceIndexes> = store.Table(),
 
   // Every version of every block. The bad ones stay too, as the evidence for the blame.
   versions: store.Table<VersionKey, Contents, store.OnDisk> = store.Table(),
@@ -65,6 +81,21 @@ pub fn State.piece(self, number: Size) -> Piece {
   @pieces.get(number) else panic("`adopt` adds every piece")
 }
 
+pub fn State.verified_count(self) -> Int { @pieces.count_by(it => it.is_verified, true) }
+
+// Covers each volunteer who has sent a copy for this piece.
+pub fn State.reputations(self, piece: Piece) -> Reputations {
+  var spoiled = Map<Text, Size>()
+  for block in piece.copies {
+    for sent in block {
+      if spoiled.has(sent.volunteer) { continue }
+      spoiled[sent.volunteer] = @pieces.count_by(it => it.spoilers, sent.volunteer)
+    }
+  }
+
+  Reputations { spoiled }
+}
+
 // ## Blocks
 
 pub data SentBlock { position: Size, bytes: List<u8> }
@@ -92,4 +123,28 @@ pub fn State.assemble(self, number: Size, combination: [Digest]) -> List<List<u8
       else panic("a copy's bytes are saved with it")
     contents.bytes
   })
+}
+
+// ## Tries
+
+// The piece with the fewest failures goes first, so that a long search can't hold up a fresh piece.
+pub fn State.next_to_try(self, max_tries: Size) -> Size? {
+  @pieces.all_by(it => it.failures).before(max_tries).limit(1).keys().first()
+}
+
+// `copy_count` is how many copies the piece had when the try began.
+pub type Outcome =
+  | passed(Verified)
+  | failed(Combination, copy_count: Size)
+  | exhausted(copy_count: Size)
+
+pub fn State.record(edit self, number: Size, outcome: Outcome) {
+  var piece = @piece(number)
+  match outcome {
+    :passed(verified) => piece.record_success(verified)
+    :failed(combination, copy_count) => piece.record_failure(combination, copy_count)
+    :exhausted(copy_count) => piece.record_exhaustion(copy_count)
+  }
+
+  @pieces.put(number, piece)
 }

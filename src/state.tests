@@ -24,6 +24,22 @@ test "each version's bytes are kept once, and a repeat is ignored" {
   expect state.assemble(0, combination_of(letters)) == blocks_of(letters)
 }
 
+test "a piece is due until it has used up its tries" {
+  var state = disputed_state()
+  expect state.next_to_try(1) == 0
+  state.record(0, :failed(combination_of("aXcd"), 8))
+  expect state.next_to_try(1) is none and state.next_to_try(2) == 0
+  state.record(0, :exhausted(8))
+  expect state.next_to_try(2) is none
+}
+
+test "a volunteer's reputation counts the verified pieces that it spoiled" {
+  var state = disputed_state()
+  expect state.reputations(state.piece(0)).spoiled_by("ann") == 0
+  expect state.pieces.update(0, piece => mark_verified(edit piece, "abcd"))
+  expect state.reputations(state.piece(0)).spoiled == Map.of_pairs([("ann", 1), ("bob", 0)])
+}
+
 // The tests below break each of the rules on purpose, which the server never does.
 
 fn is_allowed(before: State, make_edit: fn(edit State)) -> Bool {

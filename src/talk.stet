@@ -4,6 +4,7 @@ import server/auth_throttle
 import server/config
 import server/listener { Connection }
 import server/rules
+import ./checker { TryLimit }
 import ./layout { Layout }
 import ./protocol
 import ./session { Request, Session }
@@ -25,14 +26,17 @@ type Refusal =
   | busy    // The caller should try again later.
   | down    // The server can't use its disk.
 
-pub fn handle_connection(edit connection: Connection, layout: Layout, tokens: config.Tokens) {
-  converse(edit connection, layout, tokens) catch Refusal(refusal) {
+pub data Setup { layout: Layout, tokens: config.Tokens, max_tries: TryLimit }
+
+pub fn handle_connection(edit connection: Connection, setup: Setup) {
+  converse(edit connection, setup) catch Refusal(refusal) {
     connection.send("ERR {refusal.name}\n")
   }
 }
 
-fn converse(edit connection: Connection, layout: Layout, tokens: config.Tokens) {
-  var caller = Session(sign_in(edit connection, tokens), layout)
+fn converse(edit connection: Connection, setup: Setup) {
+  layout = setup.layout
+  var caller = Session(sign_in(edit connection, setup.tokens), layout, setup.max_tries)
   connection.send("RELEASE {layout.image_size} {layout.piece_size} {layout.block_size}\n")
   loop {
     connection.mark_idle()
@@ -65,7 +69,9 @@ fn sign_in(edit connection: Connection, tokens: config.Tokens) -> Text {
 fn take_next_step(edit connection: Connection, edit caller: Session) -> Text {
   match caller.next_step() {
     :want(request) => "SAVED {collect(edit connection, edit caller, request)}"
+    :later => "LATER"
     :nothing => "NONE"
+    :done => "DONE"
   }
 }
 
