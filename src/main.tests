@@ -9,7 +9,7 @@ with scenarios
 
 fn token(volunteer: Str) -> Text { "token-of-sixteen-bytes-{volunteer}" }
 
-fn with_server(scene: fn()) {
+fn with_server(max_tries: Int = 64, scene: fn()) {
   volunteers = ["ann", "bob", "cy", "dee"].map(name => "{name}:{token(name)}").join(",")
   scenarios.run(
     main,
@@ -18,6 +18,7 @@ fn with_server(scene: fn()) {
       "--listen=127.0.0.1:8090",
       "--manifest=manifest.txt",
       "--data=data",
+      "--tries={max_tries}",
     ],
     files: [("manifest.txt", manifest_of(image))],
     scene,
@@ -180,5 +181,49 @@ test "a piece that fails isn't tried again, even after a power loss" {
     start([])
     wait(1m)
     expect tries(since) is [only] and only.ends_with("failed")
+  })
+}
+
+// ## Second copies
+
+test "a failed piece is fetched again, and a verified one isn't" {
+  with_server(() => {
+    expect give("ann", "aaXXccddeeffgghhiij")
+      == ["WANT 0 1 2 3", "WANT 4 5 6 7", "WANT 8 9", "NONE"]
+    expect give("ann", image) == ["NONE"]
+    expect give("bob", image) == ["WANT 0 1 2 3", "DONE"]
+  })
+}
+
+test "two copies that are damaged in different places make a good piece" {
+  with_server(() => {
+    _ = give("ann", "aaXXccddeeffgghhiij")
+    expect give("bob", "aabbYYdd") == ["WANT 0 1 2 3", "DONE"]
+  })
+}
+
+test "damage that two volunteers share is repaired by a third" {
+  with_server(() => {
+    since = checkpoint()
+    _ = give("ann", "aaXXccddeeffgghhiij")
+    expect give("bob", "aaXXcc") == ["WANT 0 1 2", "NONE"]
+    expect give("cy", image) == ["WANT 3", "WANT 0 1 2", "DONE"]
+    expect tries(since).count(line => line.ends_with("failed")) == 1
+  })
+}
+
+// Each block of the first piece is right in just one of these, which takes over five tries to find.
+fn give_two_bad_copies() {
+  _ = give("ann", "XXbbXXddeeffgghhiij")
+  expect give("bob", "aaYYccYY") == ["WANT 0 1 2 3", "NONE"]
+}
+
+test "the search stops at its limit, until a third copy settles the disputes" {
+  with_server(max_tries: 3, () => {
+    since = checkpoint()
+    give_two_bad_copies()
+    wait(1m)
+    expect tries(since).count(line => line.contains("piece 0")) == 1 + 3
+    expect give("cy", "aa__cc") == ["WANT 0 2", "DONE"]
   })
 }

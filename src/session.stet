@@ -41,6 +41,7 @@ pub fn Session.next_step(edit self) -> Step {
   var is_unsettled = false
   for offset in 0..piece_count {
     piece = (@latest_piece + offset) % piece_count
+    if database.state().read_piece(piece, it => it.is_verified()) { continue }
     held = @held_positions(piece)
     if held.is_empty() { continue }
 
@@ -73,6 +74,10 @@ fn Session.held_positions(self, number: Size) -> List<Size> {
 }
 
 fn Session.wanted_blocks(self, number: Size, held: [Size]) -> List<Size> {
-  wanted = database.state().read_piece(number, piece => wants.wanted(piece, held))
+  state = database.state()
+  wanted = state.read_piece(number, piece => {
+    wants.wanted(piece, @volunteer, held, state.reputations(piece), @max_tries)
+  })
+
   wanted.map(position => @layout.blocks_of_piece(number).start + position)
 }

@@ -1,0 +1,44 @@
+import ./samples { combination_of, mark_verified, piece_of }
+
+const max_tries = 2
+
+fn wanted_from(volunteer: Str, piece: Piece, held: [Size] = [0, 1, 2, 3]) -> List<Size> {
+  wanted(piece, volunteer, held, Reputations { spoiled: Map.of_pairs([("cy", 1)]) }, max_tries)
+}
+
+// Block 0 is confirmed, 1 is unconfirmed, 2 is tainted and 3 is disputed.
+fn mixed_piece(failures: [Str]) -> Piece {
+  var piece = piece_of("abcd", [("ann", "ab_X"), ("bob", "a__Y"), ("cy", "__Z_")])
+  for letters in failures {
+    piece.record_failure(combination_of(letters), piece.copy_count())
+  }
+
+  piece
+}
+
+test "no second copy is wanted until the piece has failed" {
+  expect wanted_from("dee", piece_of("abcd", [("ann", "a_X_")])) == [1, 3]
+  expect wanted_from("dee", mixed_piece([])) == []
+}
+
+test "the most suspect blocks that a volunteer holds are asked for first" {
+  piece = mixed_piece(["abZX"])
+  expect wanted_from("dee", piece) == [3]
+  expect wanted_from("dee", piece, [0, 1, 2]) == [2]
+  expect wanted_from("dee", piece, [0, 1]) == [1]
+}
+
+test "a confirmed block is doubted only when the search has stopped" {
+  expect wanted_from("dee", mixed_piece(["abZX"]), [0]) == []
+  expect wanted_from("dee", mixed_piece(["abZX", "abZY"]), [0]) == [0]
+}
+
+test "nobody is asked for the same block twice" {
+  expect wanted_from("ann", mixed_piece(["abZX", "abZY"])) == [2]
+}
+
+test "nothing is wanted for a verified piece" {
+  var piece = piece_of("abcd", [("ann", "abcd")])
+  mark_verified(edit piece, "abcd")
+  expect wanted_from("dee", piece) == []
+}
