@@ -11,6 +11,7 @@ import server/saved_state
 import server/saved_state_disk
 import ./checker { TryLimit }
 import ./manifest { Manifest }
+import ./reservations
 import ./state { database }
 import ./talk
 
@@ -60,7 +61,8 @@ fn main() {
   options = cli.read<Options>("rebuild")
   release = read_manifest(options.manifest.path())
   tokens = read_tokens()
-  with saved_state.Store = saved_state_disk.open_in(database, options.data.path()) {
+  with saved_state.Store = saved_state_disk.open_in(database, options.data.path()),
+      reservations.Shared = reservations.new() {
     database.upkeep().run(() => {
       if not database.change(rules.no_caller(), (state, _) => state.adopt(release)) {
         fail config.exit_error(2, "the data folder belongs to a different manifest")

@@ -1,4 +1,5 @@
 // These tests run the real main on a simulated network, disk and clock.
+import tasks
 import server/scenarios {
   Checkpoint, checkpoint, close, power_loss, send_sigterm, set_disk_fault, start, wait, write_bytes,
   write_file,
@@ -60,7 +61,11 @@ fn give(volunteer: Str, contents: Str) -> List<Text> {
   var heard = List<Text>()
   loop {
     reply = send(volunteer, "NEXT")
-    if reply == "LATER" { continue }
+    if reply == "LATER" {
+      wait(1s)
+      continue
+    }
+
     heard.push(reply)
     if not reply.starts_with("WANT") { break }
     expect answer(volunteer, reply, contents) == "SAVED {reply.count(" ")}"
@@ -225,5 +230,60 @@ test "the search stops at its limit, until a third copy settles the disputes" {
     wait(1m)
     expect tries(since).count(line => line.contains("piece 0")) == 1 + 3
     expect give("cy", "aa__cc") == ["WANT 0 2", "DONE"]
+  })
+}
+
+// ## Several callers
+
+test "two callers are asked for different blocks" {
+  with_server(() => {
+    for volunteer in ["ann", "bob"] { call_in(volunteer, "aabbccddee") }
+    call_in("cy", "aa")
+    expect send("ann", "NEXT") == "WANT 0 1 2 3"
+    expect send("bob", "NEXT") == "WANT 4"
+    expect send("cy", "NEXT") == "LATER"
+  })
+}
+
+test "a caller who stalls holds up a block for 30 seconds, and only once" {
+  with_server(() => {
+    for volunteer in ["ann", "bob", "cy"] { call_in(volunteer, "aa") }
+    expect send("ann", "NEXT") == "WANT 0"
+    wait(29s)
+    expect send("bob", "NEXT") == "LATER"
+    wait(1s)
+    expect send("bob", "NEXT") == "WANT 0"
+    expect send("cy", "NEXT") == "WANT 0"
+  })
+}
+
+test "a volunteer who sends a block on two connections has one copy counted" {
+  with_server(() => {
+    call_in("ann", "aa")
+    expect send("ann", "NEXT") == "WANT 0"
+    wait(30s)
+    expect send("again", "HELLO {token("ann")}\nHAVE 0 0\nNEXT") == "RELEASE 19 8 2\nOK\nWANT 0"
+    expect answer("again", "WANT 0", "aa") == "SAVED 1"
+    expect answer("ann", "WANT 0", "XX") == "SAVED 0"
+  })
+}
+
+const damaged_copies: [(Str, Str)] = [
+  ("ann", "XXbbccddeeffXXhhiij"),
+  ("bob", "aaYYccddeeffgghhYYj"),
+  ("cy", "aabbZZddZZffgghhiij"),
+]
+
+fn expect_no_repeats(since: Checkpoint) { expect Set.of(tries(since)).size == tries(since).size }
+
+test "callers with damaged copies rebuild the image together, and no try is repeated" {
+  with_server(() => {
+    since = checkpoint()
+    _ = simulate(only: [], () => tasks.map(damaged_copies, ((name, sent)) => give(name, sent)))
+
+    // A caller may have left before a piece failed, so they all call once more.
+    for (name, sent) in damaged_copies { _ = give(name, sent) }
+    expect give("dee", "") == ["DONE"]
+    expect_no_repeats(since)
   })
 }

@@ -3,6 +3,7 @@ import bitset { BitSet }
 import tasks
 import ./checker { TryLimit }
 import ./layout { Layout, Span }
+import ./reservations
 import ./state { database }
 import ./wants
 
@@ -24,7 +25,10 @@ pub fn Session.new(volunteer: Str, layout: Layout, max_tries: TryLimit) -> Sessi
 
 pub fn Session.offer(edit self, blocks: Span) { _ = @held.add_range(blocks.start, blocks.end) }
 
-pub fn Session.withdraw(edit self, block: Size) { @held.remove(block) }
+pub fn Session.withdraw(edit self, block: Size) {
+  @held.remove(block)
+  reservations.give_up(block)
+}
 
 // The blocks have their numbers in the whole image.
 pub data Request { piece: Size, blocks: List<Size> }
@@ -45,15 +49,15 @@ pub fn Session.next_step(edit self) -> Step {
     held = @held_positions(piece)
     if held.is_empty() { continue }
 
-    blocks = @wanted_blocks(piece, held).first_items(@request_size())
+    wanted = @wanted_blocks(piece, held)
+    blocks = reservations.reserve(wanted, @request_size())
     if not blocks.is_empty() {
       @latest_piece = piece
       return :want(Request { piece, blocks })
     }
 
-    if database.state().read_piece(piece, it => it.has_tries_left(@max_tries)) {
-      is_unsettled = true
-    }
+    is_searching = database.state().read_piece(piece, it => it.has_tries_left(@max_tries))
+    if is_searching or not wanted.is_empty() { is_unsettled = true }
 
     if offset % 16 == 15 { _ = tasks.yield_now() }
   }

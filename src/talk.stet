@@ -7,6 +7,7 @@ import server/rules
 import ./checker { TryLimit }
 import ./layout { Layout }
 import ./protocol
+import ./reservations
 import ./session { Request, Session }
 import ./state { database, SentBlock }
 
@@ -93,13 +94,16 @@ fn collect(edit connection: Connection, edit caller: Session, request: Request) 
   }
 
   if sent.is_empty() { return 0 }
-  database.change(
+  added = database.change(
     rules.no_caller(),
     (state, _) => state.add_blocks(request.piece, caller.volunteer, sent),
   ) catch e {
     Log.line("can't save blocks from {caller.volunteer}: {e}")
     fail Refusal.down
   }
+
+  reservations.fulfill(sent.map(block => first_block + block.position))
+  added
 }
 
 pub fn send_goodbye(socket: net.Conn, reason: listener.EndReason) {
