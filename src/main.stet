@@ -11,15 +11,18 @@ import server/saved_state
 import server/saved_state_disk
 import ./checker { TryLimit }
 import ./manifest { Manifest }
+import ./output { Output }
 import ./reservations
 import ./state { database }
 import ./talk
+
+const last_update_timeout = 20s
 
 // Rebuilds a lost release. VOLUNTEERS lists who may call in, as NAME:TOKEN,NAME:TOKEN.
 data Options is cli.Cli {
   listen: net.Address,   // where volunteers call in
   manifest: cli.File,    // the release's sizes and checksums
-  data: cli.File,        // the folder for the saved blocks
+  data: cli.File,        // the folder for the saved blocks, with the results in out/
   tries: TryLimit = 64,  // how many combinations of a piece to try before it needs another copy
 }
 
@@ -61,14 +64,22 @@ fn main() {
   options = cli.read<Options>("rebuild")
   release = read_manifest(options.manifest.path())
   tokens = read_tokens()
-  with saved_state.Store = saved_state_disk.open_in(database, options.data.path()),
+  data = options.data.path()
+  with saved_state.Store = saved_state_disk.open_in(database, data),
       reservations.Shared = reservations.new() {
     database.upkeep().run(() => {
       if not database.change(rules.no_caller(), (state, _) => state.adopt(release)) {
         fail config.exit_error(2, "the data folder belongs to a different manifest")
       }
 
-      serve(options.listen, talk.Setup { layout: release.layout, tokens, max_tries: options.tries })
+      setup = talk.Setup { layout: release.layout, tokens, max_tries: options.tries }
+      var results = Output("{data}/out", release.layout)
+      tasks.cancel_when_with(
+        edit results,
+        () => serve(options.listen, setup),
+        it => it.keep_updated(),
+      )
+      tasks.limit_waits(last_update_timeout, () => results.update())
     })
   }
 }

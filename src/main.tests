@@ -1,8 +1,8 @@
 // These tests run the real main on a simulated network, disk and clock.
 import tasks
 import server/scenarios {
-  Checkpoint, checkpoint, close, power_loss, send_sigterm, set_disk_fault, start, wait, write_bytes,
-  write_file,
+  Checkpoint, checkpoint, close, power_loss, read_file, remove_file, send_sigterm, set_disk_fault,
+  start, wait, write_bytes, write_file,
 }
 import ./samples { image, manifest_of }
 
@@ -285,5 +285,52 @@ test "callers with damaged copies rebuild the image together, and no try is repe
     for (name, sent) in damaged_copies { _ = give(name, sent) }
     expect give("dee", "") == ["DONE"]
     expect_no_repeats(since)
+  })
+}
+
+// ## The output
+
+// Returns a file once the server has had time to update it. A zero byte is shown as `_`.
+fn output_file(name: Str) -> Text {
+  wait(3s)
+  (read_file("data/out/{name}") else panic("{name} is missing")).replace("\0", "_")
+}
+
+test "the image holds only verified pieces, and the rest are listed as holes" {
+  with_server(() => {
+    expect output_file("image") == "_".repeat(19)
+
+    _ = give("ann", "aaXXccddeeffgghh__j")
+    expect output_file("image") == "________eeffgghh___"
+    expect output_file("holes.txt") == "piece 0 bytes 0-7 failed 1\npiece 2 bytes 16-18 missing 8\n"
+
+    _ = give("bob", image)
+    expect output_file("image") == image and output_file("holes.txt") == ""
+  })
+}
+
+test "a shutdown brings the output up to date, and doesn't wait for an idle caller" {
+  with_server(() => {
+    call_in("bob", "")
+    _ = give("ann", image)
+    since = checkpoint()
+    send_sigterm()
+    expect since.exit_codes() == [0] and checkpoint().at - since.at < 1_000
+    expect read_file("data/out/image") == image and read_file("data/out/holes.txt") == ""
+  })
+}
+
+test "an image that was moved away or damaged is written again" {
+  with_server(() => {
+    _ = give("ann", "aabbccdd")
+    expect output_file("image") == "aabbccdd___________"
+    remove_file("data/out/image")
+    _ = give("bob", image)
+    expect output_file("image") == image
+
+    send_sigterm()
+    write_file("data/out/image", image.upper_ascii())
+    start([])
+    expect output_file("image") == image
   })
 }

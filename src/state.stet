@@ -26,7 +26,8 @@ pub PieceIndexes is store.Indexes<Size, Piece> {
 }
 
 pub type State {
-  release: Digest? = none,  // the identity of the manifest that all the rest is about
+  release: Digest? = none,          // the identity of the manifest that all the rest is about
+  pub readonly revision: Size = 0,  // rises whenever a piece changes
   pub readonly pieces: store.Table<Size, Piece, store.InMemory, PieceIndexes> = store.Table(),
 
   // Every version of every block. The bad ones stay too, as the evidence for the blame.
@@ -81,6 +82,15 @@ pub fn State.piece(self, number: Size) -> Piece {
   @pieces.get(number) else panic("`adopt` adds every piece")
 }
 
+fn State.put_piece(edit self, number: Size, take piece: Piece) {
+  @pieces.put(number, piece)
+  @revision += 1
+}
+
+pub fn State.verified_pieces(self) -> List<Size> {
+  @pieces.all_with_key(it => it.is_verified, true).keys()
+}
+
 pub fn State.verified_count(self) -> Int { @pieces.count_by(it => it.is_verified, true) }
 
 // Covers each volunteer who has sent a copy for this piece.
@@ -112,7 +122,7 @@ pub fn State.add_blocks(edit self, number: Size, volunteer: Str, blocks: [SentBl
     if not @versions.has(key) { @versions.insert(key, Contents { bytes: block.bytes }) }
   }
 
-  @pieces.put(number, piece)
+  @put_piece(number, piece)
   added
 }
 
@@ -146,5 +156,5 @@ pub fn State.record(edit self, number: Size, outcome: Outcome) {
     :exhausted(copy_count) => piece.record_exhaustion(copy_count)
   }
 
-  @pieces.put(number, piece)
+  @put_piece(number, piece)
 }
