@@ -334,3 +334,45 @@ test "an image that was moved away or damaged is written again" {
     expect output_file("image") == image
   })
 }
+
+// ## The record
+
+fn status(volunteer: Str) -> Text {
+  call_in(volunteer, "")
+  reply = send(volunteer, "STATUS")
+  close(volunteer)
+  reply
+}
+
+test "blame waits for a verified piece, and falls only on the blocks that differ" {
+  with_server(() => {
+    _ = give("bob", "aaXXccddeeffgghhXXj")
+    expect status("bob") == "STATUS 1 3 4 0 6"
+    expect output_file("volunteers.txt") == "bob good 4 4-7\nbob bad 0\nbob unjudged 6 0-3,8-9\n"
+
+    _ = give("ann", "aabbccYY")
+    expect status("ann") == "STATUS 2 3 3 1 0" and status("cy") == "STATUS 2 3 0 0 0"
+    expect output_file("volunteers.txt") == """
+      ann good 3 0-2
+      ann bad 1 3
+      ann unjudged 0
+      bob good 7 0,2-7
+      bob bad 1 1
+      bob unjudged 2 8-9
+
+      """
+  })
+}
+
+test "blocks that come after their piece was verified are judged, and alter nothing" {
+  with_server(() => {
+    call_in("ann", "aabb")
+    request = send("ann", "NEXT")
+    _ = give("bob", image)
+    expect output_file("image") == image
+
+    expect answer("ann", request, "aaXX") == "SAVED 2"
+    expect send("ann", "STATUS") == "STATUS 3 3 1 1 0"
+    expect output_file("image") == image
+  })
+}

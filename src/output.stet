@@ -41,7 +41,12 @@ pub fn Output.update(edit self) {
   // The image comes first, so that the list never leaves out a hole that's still there.
   @update_image(snapshot)
   layout = @layout
-  io.save("{@folder}/holes.txt", store.read_state(copy snapshot, it => reports.holes(it, layout)))
+  (holes, record) = store.read_state(
+    copy snapshot,
+    state => (reports.holes(state, layout), reports.record(state, layout)),
+  )
+  io.save("{@folder}/volunteers.txt", record)
+  io.save("{@folder}/holes.txt", holes)
   @revision = snapshot.revision
 }
 

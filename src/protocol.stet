@@ -1,7 +1,7 @@
 // The lines that a volunteer sends after signing in. README.md describes the protocol.
 import ./layout { Layout, Span }
 
-pub type Command = have(blocks: Span) | next
+pub type Command = have(blocks: Span) | next | status
 
 // What a volunteer says about one of the blocks that it was asked for.
 pub type Answer = block | lack
@@ -14,6 +14,7 @@ pub fn parse_command(line: [u8], layout: Layout) -> Command? {
       if start < end { :have(Span { start, end }) } else { none }
     }
     ["NEXT"] => :next
+    ["STATUS"] => :status
     else => none
   }
 }

@@ -1,6 +1,6 @@
-// The text of the files that go beside the image. README.md describes them.
+// What the server says about the image and the volunteers. README.md describes the formats.
 import ./layout { Layout }
-import ./piece { Piece }
+import ./piece { Piece, Verdict }
 import ./state { State }
 
 // Has a line for each piece that isn't verified.
@@ -28,6 +28,57 @@ fn why_unverified(piece: Piece, first_block: Size) -> Text? {
     }
     :searching(_) | :exhausted => "failed {piece.failed.size}"
     :verified(_) => none
+  }
+}
+
+// Has a line for each volunteer and verdict, with the number of such blocks and which they are.
+pub fn record(state: State, layout: Layout) -> Text {
+  var blocks = Map<Text, Map<Verdict, List<Size>>>()
+  each_verdict(state, layout, (volunteer, block, verdict) => {
+    blocks.get_or_insert(volunteer, Map()).get_or_insert(verdict, []).push(block)
+  })
+
+  var text = ""
+  for volunteer in blocks.keys().sorted() {
+    for verdict in Verdict.all {
+      list = match blocks.get(volunteer)?.get(verdict) {
+        some(numbers) => "{numbers.size} {ranges(numbers)}"
+        none => "0"
+      }
+
+      text.add("{volunteer} {verdict.name} {list}\n")
+    }
+  }
+
+  text
+}
+
+// Returns the reply to STATUS.
+pub fn status(state: State, layout: Layout, caller: Str) -> Text {
+  var good = 0, bad = 0, unjudged = 0
+  each_verdict(state, layout, (volunteer, _, verdict) => {
+    if volunteer != caller { return }
+    match verdict {
+      :good => good += 1
+      :bad => bad += 1
+      :unjudged => unjudged += 1
+    }
+  })
+
+  "STATUS {state.verified_count()} {layout.piece_count()} {good} {bad} {unjudged}"
+}
+
+// Visits every copy, with its sender and the number of its block, in the order of the image.
+fn each_verdict(state: State, layout: Layout, visit: fn(Str, Size, Verdict)) {
+  for number in 0..layout.piece_count() {
+    first_block = layout.blocks_of_piece(number).start
+    state.read_piece(number, piece => {
+      for position, copies in piece.copies {
+        for sent in copies {
+          visit(sent.volunteer, first_block + position, piece.verdict(position, sent))
+        }
+      }
+    })
   }
 }
 

@@ -4,9 +4,11 @@ import server/auth_throttle
 import server/config
 import server/listener { Connection }
 import server/rules
+import server/store
 import ./checker { TryLimit }
 import ./layout { Layout }
 import ./protocol
+import ./reports
 import ./reservations
 import ./session { Request, Session }
 import ./state { database, SentBlock }
@@ -48,6 +50,7 @@ fn converse(edit connection: Connection, setup: Setup) {
         "OK"
       }
       :next => take_next_step(edit connection, edit caller)
+      :status => status_of(caller.volunteer, layout)
     }
 
     connection.send("{reply}\n")
@@ -63,6 +66,13 @@ fn sign_in(edit connection: Connection, tokens: config.Tokens) -> Text {
     :valid(name) => name
     :invalid => fail Refusal.denied
     :try_later => fail Refusal.busy
+  }
+}
+
+fn status_of(volunteer: Str, layout: Layout) -> Text {
+  store.read_state(database.state(), state => reports.status(state, layout, volunteer)) catch e {
+    Log.line("can't work out a status: {e}")
+    fail Refusal.down
   }
 }
 
