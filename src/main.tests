@@ -376,3 +376,109 @@ test "blocks that come after their piece was verified are judged, and alter noth
     expect output_file("image") == image
   })
 }
+
+// ## Failures
+
+// This runs many times, each with a different fault inside `simulate`: a crash, a power loss, a
+// full disk or a failed sync, at each write and sync in turn.
+test "whatever fails, confirmed blocks are kept and the output is never wrong" {
+  with_server(() => {
+    _ = give("ann", "aaXXccdd")
+    call_in("bob", "aabbYYdd")
+    request = send("bob", "NEXT")
+    since = checkpoint()
+    reply = simulate(() => {
+      confirmation = answer("bob", request, "aabbYYdd")
+      wait(3s)  // The piece is checked and written out in this time.
+      confirmation
+    })
+
+    // Only a try that was cut off before its failure was saved may be repeated.
+    failures = tries(since).filter(line => line.ends_with("failed"))
+    repeats = failures.size - Set.of(failures).size
+    expect repeats <= since.exit_codes().size
+
+    power_loss()
+    if read_file("data/out/holes.txt") is some(holes) and not holes.contains("piece 0") {
+      expect read_file("data/out/image")?.starts_with("aabbccdd") == true
+    }
+
+    start([])
+    holes = output_file("holes.txt")
+    close("bob")
+    if status("bob") == "STATUS 1 3 3 1 0" {
+      expect output_file("image") == "aabbccdd___________" and not holes.contains("piece 0")
+    } else {
+      expect reply != "SAVED 4" and status("bob") == "STATUS 0 3 0 0 0"
+    }
+  })
+}
+
+test "a failure that can't be saved yet isn't tried again meanwhile" {
+  with_server(() => {
+    call_in("ann", "aaXXccdd")
+    request = send("ann", "NEXT")
+    since = checkpoint()
+
+    // The disk fills while the blocks are being synced, so the next write is the first to fail.
+    set_disk_fault(:slow(1s))
+    (reply, _) = tasks.all(
+      () => answer("ann", request, "aaXXccdd"),
+      () => {
+        wait(500ms)
+        set_disk_fault(:full)
+      },
+    )
+    expect reply == "SAVED 4"
+    wait(1m)
+    set_disk_fault(:ok)
+    expect since.was_logged("can't save a try")
+    expect output_file("holes.txt").starts_with("piece 0 bytes 0-7 failed 1\n")
+    expect tries(since).size == 1
+  })
+}
+
+// ## Against the truth
+
+type Fate = intact | absent | shared_damage | own_damage
+
+fn damage(fates: [Fate], mark: Str) -> Text {
+  blocks = List.filled_by(fates.size, block => match fates[block] {
+    :intact => "{image[2 * block..2 * block + 2]}"
+    :absent => "__"
+    :shared_damage => "XX"
+    :own_damage => "{mark}{mark}"
+  })
+
+  blocks.join("")
+}
+
+// Three volunteers can make at most 81 combinations of four blocks, so the limit isn't reached.
+test "a piece is recovered exactly when each block survives somewhere, and blame is fair" (
+  fates: [[Fate; 4]; 3],
+) {
+  names = ["ann", "bob", "cy"]
+  with_server(max_tries: 81, () => {
+    since = checkpoint()
+    var asked = List.filled(3, List<Int>())
+    for _round in 0..2 {
+      for at, name in names {
+        words = give(name, damage(fates[at], "{at}")).join(" ").words().list()
+        asked[at] += words.filter_map(word => word.to_int())
+      }
+    }
+
+    survives = [0, 1, 2, 3].all(block => fates.any(held => held[block] is :intact))
+    expect output_file("image")[..8] == if survives { "aabbccdd" } else { "________" }
+    expect_no_repeats(since)
+    for at, name in names {
+      intact = asked[at].count(block => fates[at][block] is :intact)
+      expect status(name)
+        == if survives {
+          "STATUS 1 3 {intact} {asked[at].size - intact} 0"
+        } else {
+          "STATUS 0 3 0 0 {asked[at].size}"
+        }
+    }
+  })
+}
