@@ -5,3 +5,7 @@ limits src/main.stet
   may listen on $--listen
   may read $--manifest, $BACKUP_SENT
   may edit $--data
+
+limits src/volunteer/main.stet
+  may connect to $--server
+  may read $--image

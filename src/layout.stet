@@ -50,6 +50,12 @@ pub fn Layout.block_count(self) -> Size { @image_size.ceil_div(@block_size) }
 
 fn Layout.blocks_per_piece(self) -> Size { @piece_size / @block_size }
 
+// Returns none unless the word is the number of one of the image's blocks.
+pub fn Layout.parse_block(self, word: Str) -> Size? {
+  block = try word.to_int()
+  if 0 <= block < @block_count() { block } else { none }
+}
+
 pub fn Layout.blocks_of_piece(self, piece: Size) -> Span {
   nth_part(piece, @blocks_per_piece(), @block_count())
 }

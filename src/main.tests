@@ -1,10 +1,11 @@
 // These tests run the real main on a simulated network, disk and clock.
 import tasks
 import server/scenarios {
-  Checkpoint, checkpoint, close, power_loss, read_file, remove_file, send_sigterm, set_disk_fault,
-  start, wait, write_bytes, write_file,
+  Checkpoint, checkpoint, close, power_loss, read_file, remove_file, run_command, send_sigterm,
+  set_disk_fault, start, wait, write_bytes, write_file,
 }
 import ./samples { image, manifest_of }
+import ./volunteer/main as client
 
 with scenarios
 
@@ -22,6 +23,7 @@ fn with_server(max_tries: Int = 64, scene: fn()) {
       "--tries={max_tries}",
     ],
     files: [("manifest.txt", manifest_of(image))],
+    other_programs: _ => client.main(),
     scene,
   )
 }
@@ -374,6 +376,38 @@ test "blocks that come after their piece was verified are judged, and alter noth
     expect answer("ann", request, "aaXX") == "SAVED 2"
     expect send("ann", "STATUS") == "STATUS 3 3 1 1 0"
     expect output_file("image") == image
+  })
+}
+
+// ## The volunteer's program
+
+fn run_client(volunteer: Str, contents: Str, options: Str = "") -> scenarios.CommandResult {
+  write_file("copy", contents)
+  run_command(
+    "TOKEN={token(volunteer)} --server 127.0.0.1:8090 --image copy {options}",
+    program: "volunteer",
+  )
+}
+
+test "the volunteer's program gives what it's asked for, and prints its record" {
+  with_server(() => {
+    expect run_client("ann", "aaXXccddeeffgghhi").stdout == """
+      1 of 3 pieces are verified.
+      Your blocks: 4 good, 0 bad, 4 not judged yet.
+      Please call again once others have, in case more is needed.
+
+      """
+
+    expect run_client("bob", "YYbbYYYYYYYYYYYYiij", "--bytes 1-4 --bytes 16-99").stdout
+      == "3 of 3 pieces are verified.\nYour blocks: 3 good, 0 bad, 0 not judged yet.\n"
+    expect output_file("image") == image
+  })
+}
+
+test "the volunteer's program fails if it's turned away" {
+  with_server(() => {
+    result = run_client("mallory", image)
+    expect result.exit_code == 1 and result.stderr.contains("ERR denied")
   })
 }
 

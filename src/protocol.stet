@@ -9,8 +9,8 @@ pub type Answer = block | lack
 pub fn parse_command(line: [u8], layout: Layout) -> Command? {
   match (try line.utf8()).words().list() {
     ["HAVE", first, last] => {
-      start = try parse_block(first, layout)
-      end = (try parse_block(last, layout)) + 1
+      start = try layout.parse_block(first)
+      end = (try layout.parse_block(last)) + 1
       if start < end { :have(Span { start, end }) } else { none }
     }
     ["NEXT"] => :next
@@ -26,9 +26,4 @@ pub fn parse_answer(line: [u8], due: Size) -> Answer? {
     ["LACK", block] if block.to_int() == due => :lack
     else => none
   }
-}
-
-fn parse_block(word: Str, layout: Layout) -> Size? {
-  block = try word.to_int()
-  if 0 <= block < layout.block_count() { block } else { none }
 }
