@@ -97,6 +97,7 @@ fn disputes_in(blocks: [List<Version>]) -> List<Dispute> {
 
 // Looks among the combinations that differ from `base` in exactly `changes` of the disputes.
 fn first_untried(piece: Piece, base: [Digest], disputes: [Dispute], changes: Size) -> Combination? {
+  claim terminates
   claim if result is some(combination) { not piece.has_failed(combination) }
 
   if changes == 0 {

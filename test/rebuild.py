@@ -1,0 +1,119 @@
+#!/usr/bin/env python3
+"""Rebuilds random images with the built programs, and checks the results against the originals.
+
+PROGRAM is the server, BIN is the folder with the volunteer's program, and PORT is a free port. To
+try one size by hand, pass IMAGE_SIZE PIECE_SIZE BLOCK_SIZE.
+"""
+import hashlib
+import os
+import random
+import subprocess
+import sys
+import tempfile
+import time
+from pathlib import Path
+
+MIB = 1 << 20
+ADDRESS = f"127.0.0.1:{os.environ['PORT']}"
+NAMES = ["ann", "bob", "cy"]
+
+# An everyday shape, and then the most pieces, the most blocks and the largest piece allowed.
+SHAPES = [
+    (50 * MIB + 123, MIB, 16_384),
+    (64 * MIB + 1, 64 * MIB, 65_536),
+    (16 * MIB, 16_384, 16),
+]
+
+
+def token(name):
+    return f"token-of-sixteen-bytes-{name}"
+
+
+def start_server(folder, log):
+    tokens = ",".join(f"{name}:{token(name)}" for name in NAMES)
+    server = subprocess.Popen(
+        [os.environ["PROGRAM"], "--listen", ADDRESS, "--manifest", "manifest", "--data", "data"],
+        cwd=folder, env={**os.environ, "VOLUNTEERS": tokens}, stdout=subprocess.PIPE, stderr=log,
+    )
+    assert server.stdout.readline().startswith(b"listening"), "the server didn't start"
+    return server
+
+
+def start_volunteer(folder, name):
+    return subprocess.Popen(
+        [f"{os.environ['BIN']}/volunteer", "--server", ADDRESS, "--image", name],
+        cwd=folder, env={**os.environ, "TOKEN": token(name)}, stdout=subprocess.DEVNULL,
+    )
+
+
+def give(folder, names):
+    volunteers = [start_volunteer(folder, name) for name in names]
+    assert [volunteer.wait() for volunteer in volunteers] == [0] * len(names)
+
+
+def write_manifest(folder, image, piece_size, block_size):
+    lines = [f"size {len(image)}", f"piece-size {piece_size}", f"block-size {block_size}"]
+    for start in range(0, len(image), piece_size):
+        lines.append(hashlib.sha256(image[start:start + piece_size]).hexdigest())
+    (folder / "manifest").write_text("\n".join(lines))
+
+
+def write_copies(folder, image, block_size):
+    """Damages different blocks in each copy, and returns them by name."""
+    block_count = -(-len(image) // block_size)
+    chosen = random.sample(range(block_count), 60)
+    damaged = {name: set(chosen[at::len(NAMES)]) for at, name in enumerate(NAMES)}
+    for name in NAMES:
+        copy = bytearray(image)
+        for block in damaged[name]:
+            copy[block * block_size] ^= 1
+        (folder / name).write_bytes(copy)
+    return damaged
+
+
+def read_record(folder):
+    record = {}
+    for line in (folder / "data/out/volunteers.txt").read_text().splitlines():
+        name, verdict, count, *ranges = line.replace(",", " ").split()
+        ends = [[int(end) for end in part.split("-")] for part in ranges]
+        record[name, verdict] = {block for pair in ends for block in range(pair[0], pair[-1] + 1)}
+        assert len(record[name, verdict]) == int(count), line
+    return record
+
+
+def rebuild(folder, log, image_size, piece_size, block_size):
+    image = b"".join(random.randbytes(min(MIB, image_size - at)) for at in range(0, image_size, MIB))
+    write_manifest(folder, image, piece_size, block_size)
+    damaged = write_copies(folder, image, block_size)
+
+    began = time.monotonic()
+    server = start_server(folder, log)
+    try:
+        # Everyone calls at once, and then again after a kill, since a piece may fail after some
+        # of its holders have left.
+        give(folder, NAMES)
+        server.kill()
+        server.wait()
+        server = start_server(folder, log)
+        give(folder, NAMES)
+        server.terminate()
+        assert server.wait(60) == 0, "the server didn't stop cleanly"
+    finally:
+        server.kill()
+
+    assert (folder / "data/out/holes.txt").read_text() == ""
+    assert (folder / "data/out/image").read_bytes() == image
+    for (name, verdict), blocks in read_record(folder).items():
+        expected = {"good": blocks - damaged[name], "bad": blocks & damaged[name], "unjudged": set()}
+        assert blocks == expected[verdict], f"{name}'s {verdict} blocks are wrong"
+    print(f"{image_size} {piece_size} {block_size}: {time.monotonic() - began:.1f} s", flush=True)
+
+
+def main():
+    random.seed(1)
+    for shape in [tuple(map(int, sys.argv[1:]))] if sys.argv[1:] else SHAPES:
+        with tempfile.TemporaryDirectory(dir=".") as folder, open("server.log", "w") as log:
+            rebuild(Path(folder), log, *shape)
+
+
+main()
