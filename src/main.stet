@@ -10,6 +10,7 @@ import server/rules
 import server/saved_state
 import server/saved_state_disk
 import ./checker { TryLimit }
+import ./layout { Layout }
 import ./manifest { Manifest }
 import ./output { Output }
 import ./reservations
@@ -44,15 +45,15 @@ fn read_tokens() -> config.Tokens {
   tokens
 }
 
-fn serve(address: net.Address, setup: talk.Setup) {
+fn serve(address: net.Address, layout: Layout, tokens: config.Tokens, max_tries: TryLimit) {
   has_listened = listener.serve(
     address.host,
     address.port,
     talk.options,
     port => Console.line("listening on {address.line_with_port(port)}"),
-    connection => talk.handle_connection(edit connection, setup),
+    connection => talk.handle_connection(edit connection, layout, tokens),
     talk.send_goodbye,
-    background: () => checker.run(setup.max_tries),
+    background: () => checker.run(max_tries),
   )
   if not has_listened { tasks.quit(1) }
 }
@@ -72,11 +73,10 @@ fn main() {
         fail config.exit_error(2, "the data folder belongs to a different manifest")
       }
 
-      setup = talk.Setup { layout: release.layout, tokens, max_tries: options.tries }
       var results = Output("{data}/out", release.layout)
       tasks.cancel_when_with(
         edit results,
-        () => serve(options.listen, setup),
+        () => serve(options.listen, release.layout, tokens, options.tries),
         it => it.keep_updated(),
       )
       tasks.limit_waits(last_update_timeout, () => results.update())

@@ -82,10 +82,6 @@ pub fn Piece.add_copy(edit self, position: Size, take sent: BlockCopy) -> Bool {
 
 // ## Tries
 
-pub fn Piece.has_tries_left(self, max_tries: Size) -> Bool {
-  @progress is :searching(failures) and failures < max_tries
-}
-
 pub fn Piece.has_failed(self, combination: [Digest]) -> Bool {
   @failed.has(fingerprint(combination))
 }

@@ -9,10 +9,10 @@ pub data Reputations { spoiled: Map<Text, Size> = Map() }
 pub fn Reputations.spoiled_by(self, volunteer: Str) -> Size { @spoiled.get(volunteer) else 0 }
 
 // What one or more volunteers say that a block holds.
-pub data Version { digest: Digest, senders: List<Text> }
+data Version { digest: Digest, senders: List<Text> }
 
 // Returns a block's versions, with the most senders first. The cleanest sender breaks a tie.
-pub fn ranked_versions(copies: [BlockCopy], reputations: Reputations) -> List<Version> {
+fn ranked_versions(copies: [BlockCopy], reputations: Reputations) -> List<Version> {
   var senders = Map<Digest, List<Text>>()
   for sent in copies { senders.get_or_insert(sent.digest, []).push(sent.volunteer) }
 

@@ -1,7 +1,6 @@
 // What one caller holds, and what to ask it for next.
 import bitset { BitSet }
 import tasks
-import ./checker { TryLimit }
 import ./layout { Layout, Span }
 import ./reservations
 import ./state { database }
@@ -14,14 +13,11 @@ pub const max_request_bytes = layout.max_block_size
 pub type Session {
   pub readonly volunteer: Text,
   pub readonly layout: Layout,
-  max_tries: TryLimit,
   held: BitSet = BitSet.new(),
   latest_piece: Size = 0,
 }
 
-pub fn Session.new(volunteer: Str, layout: Layout, max_tries: TryLimit) -> Session {
-  Session { volunteer, layout, max_tries }
-}
+pub fn Session.new(volunteer: Str, layout: Layout) -> Session { Session { volunteer, layout } }
 
 pub fn Session.offer(edit self, blocks: Span) { _ = @held.add_range(blocks.start, blocks.end) }
 
@@ -42,46 +38,49 @@ pub type Step =
 // Goes around the pieces from where the last request was, so that a call doesn't rescan them all.
 pub fn Session.next_step(edit self) -> Step {
   piece_count = @layout.piece_count()
-  var is_unsettled = false
+  var should_wait = false
   for offset in 0..piece_count {
-    piece = (@latest_piece + offset) % piece_count
-    if database.state().read_piece(piece, it => it.is_verified()) { continue }
-    held = @held_positions(piece)
-    if held.is_empty() { continue }
+    number = (@latest_piece + offset) % piece_count
+    match @need_in(number) {
+      :nothing => {}
+      :not_yet => should_wait = true
+      :blocks(wanted) => {
+        blocks = reservations.reserve(wanted, @request_size())
+        if not blocks.is_empty() {
+          @latest_piece = number
+          return :want(Request { piece: number, blocks })
+        }
 
-    wanted = @wanted_blocks(piece, held)
-    blocks = reservations.reserve(wanted, @request_size())
-    if not blocks.is_empty() {
-      @latest_piece = piece
-      return :want(Request { piece, blocks })
+        should_wait = true
+      }
     }
-
-    is_searching = database.state().read_piece(piece, it => it.has_tries_left(@max_tries))
-    if is_searching or not wanted.is_empty() { is_unsettled = true }
-
-    if offset % 16 == 15 { _ = tasks.yield_now() }
   }
 
   if database.state().verified_count() == piece_count { return :done }
-  if is_unsettled { :later } else { :nothing }
+  if should_wait { :later } else { :nothing }
 }
 
 fn Session.request_size(self) -> Size {
   min(max_request_blocks, max_request_bytes / @layout.block_size)
 }
 
-fn Session.held_positions(self, number: Size) -> List<Size> {
+type Need = nothing | not_yet | blocks(List<Size>)
+
+fn Session.need_in(self, number: Size) -> Need {
   Span { start, end } = @layout.blocks_of_piece(number)
-  var positions = List<Size>()
-  @held.each_in(start, end, block => positions.push(block - start))
-  positions
-}
+  if database.state().read_piece(number, piece => piece.is_verified()) { return :nothing }
+  if @held.count_in(start, end) == 0 { return :nothing }
 
-fn Session.wanted_blocks(self, number: Size, held: [Size]) -> List<Size> {
+  // Without this, a crowd of waiting callers would starve the checker that they're waiting for.
+  _ = tasks.yield_now()
+
   state = database.state()
-  wanted = state.read_piece(number, piece => {
-    wants.wanted(piece, @volunteer, held, state.reputations(piece), @max_tries)
-  })
+  state.read_piece(number, piece => {
+    if wants.awaits_try(piece) { return Need.not_yet }
 
-  wanted.map(position => @layout.blocks_of_piece(number).start + position)
+    var held = List<Size>()
+    @held.each_in(start, end, block => held.push(block - start))
+    wanted = wants.wanted(piece, @volunteer, held, state.reputations(piece))
+    if wanted.is_empty() { :nothing } else { :blocks(wanted.map(position => start + position)) }
+  })
 }

@@ -5,7 +5,6 @@ import server/config
 import server/listener { Connection }
 import server/rules
 import server/store
-import ./checker { TryLimit }
 import ./layout { Layout }
 import ./protocol
 import ./reports
@@ -29,17 +28,14 @@ type Refusal =
   | busy    // The caller should try again later.
   | down    // The server can't use its disk.
 
-pub data Setup { layout: Layout, tokens: config.Tokens, max_tries: TryLimit }
-
-pub fn handle_connection(edit connection: Connection, setup: Setup) {
-  converse(edit connection, setup) catch Refusal(refusal) {
+pub fn handle_connection(edit connection: Connection, layout: Layout, tokens: config.Tokens) {
+  converse(edit connection, layout, tokens) catch Refusal(refusal) {
     connection.send("ERR {refusal.name}\n")
   }
 }
 
-fn converse(edit connection: Connection, setup: Setup) {
-  layout = setup.layout
-  var caller = Session(sign_in(edit connection, setup.tokens), layout, setup.max_tries)
+fn converse(edit connection: Connection, layout: Layout, tokens: config.Tokens) {
+  var caller = Session(sign_in(edit connection, tokens), layout)
   connection.send("RELEASE {layout.image_size} {layout.piece_size} {layout.block_size}\n")
   loop {
     connection.mark_idle()

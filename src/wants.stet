@@ -2,54 +2,51 @@
 import ./piece { BlockCopy, Piece }
 import ./search { Reputations }
 
-// Why the server might want a copy of a block. It asks for the highest rank first.
-table Need    | rank: Int {
-  missing     | 5  // There's no copy.
+// Why the server might want another copy of a block in a failed piece. The highest rank goes first.
+table Doubt   | rank: Int {
   disputed    | 4  // Two versions are tied.
   tainted     | 3  // The only copy is from a volunteer who has spoiled another piece.
   unconfirmed | 2  // There's only one copy.
   confirmed   | 1  // One version has won a vote, though its senders may share the same damage.
 }
 
-fn need_for(copies: [BlockCopy], reputations: Reputations) -> Need {
+fn doubt_about(copies: [BlockCopy], reputations: Reputations) -> Doubt {
   match copies {
-    [] => :missing
     [only] => if reputations.spoiled_by(only.volunteer) > 0 { :tainted } else { :unconfirmed }
-    else => {
-      versions = search.ranked_versions(copies, reputations)
-      is_tied = versions is [first, second, ..] and first.senders.size == second.senders.size
-      if is_tied { :disputed } else { :confirmed }
-    }
+    else => if is_tied(copies) { :disputed } else { :confirmed }
   }
 }
 
-fn is_worth_asking(piece: Piece, need: Need, max_tries: Size) -> Bool {
-  match piece.progress {
-    :gathering => need is :missing
-    :searching(0) | :verified(_) => false  // A new copy gets one try before any more are fetched.
-    :searching(_) => need is not :confirmed or not piece.has_tries_left(max_tries)
-    :exhausted => true
-  }
+// This runs for every block that a waiting caller holds, so it allocates nothing.
+fn is_tied(copies: [BlockCopy]) -> Bool {
+  leader = copies.max_by(sent => votes_for(sent, copies)) else return false
+  most_votes = votes_for(leader, copies)
+  copies.any(sent => sent.digest != leader.digest and votes_for(sent, copies) == most_votes)
 }
 
-// Returns positions in the piece, out of the `held` ones that the volunteer can supply.
-pub fn wanted(
-  piece: Piece,
-  volunteer: Str,
-  held: [Size],
-  reputations: Reputations,
-  max_tries: Size,
-) -> List<Size> {
-  var most_needed = List<Size>(), top_rank = 0
+fn votes_for(sent: BlockCopy, copies: [BlockCopy]) -> Size {
+  copies.count(other => other.digest == sent.digest)
+}
+
+// A new copy gets one try before any more are fetched, since that's usually all it takes.
+pub fn awaits_try(piece: Piece) -> Bool { piece.progress is :searching(0) }
+
+// Returns positions in the piece, out of the `held` ones that the volunteer can supply. Those with
+// the fewest copies come first, or a crowd of callers would all be asked for the same few.
+pub fn wanted(piece: Piece, volunteer: Str, held: [Size], reputations: Reputations) -> List<Size> {
+  if piece.is_verified() or awaits_try(piece) { return [] }
+  if piece.progress is :gathering { return held.filter(at => piece.copies[at].is_empty()) }
+
+  var most_doubted = List<Size>(), top_rank = 0
   for position in held {
     if piece.has_copy_from(volunteer, position) { continue }
-    need = need_for(piece.copies[position], reputations)
-    if need.rank < top_rank or not is_worth_asking(piece, need, max_tries) { continue }
+    rank = doubt_about(piece.copies[position], reputations).rank
+    if rank < top_rank { continue }
 
-    if need.rank > top_rank { most_needed.clear() }
-    top_rank = need.rank
-    most_needed.push(position)
+    if rank > top_rank { most_doubted.clear() }
+    top_rank = rank
+    most_doubted.push(position)
   }
 
-  most_needed
+  most_doubted.sorted_by(position => piece.copies[position].size)
 }

@@ -1,9 +1,7 @@
 import ./samples { combination_of, mark_verified, piece_of }
 
-const max_tries = 2
-
 fn wanted_from(volunteer: Str, piece: Piece, held: [Size] = [0, 1, 2, 3]) -> List<Size> {
-  wanted(piece, volunteer, held, Reputations { spoiled: Map.of_pairs([("cy", 1)]) }, max_tries)
+  wanted(piece, volunteer, held, Reputations { spoiled: Map.of_pairs([("cy", 1)]) })
 }
 
 // Block 0 is confirmed, 1 is unconfirmed, 2 is tainted and 3 is disputed.
@@ -26,11 +24,13 @@ test "the most suspect blocks that a volunteer holds are asked for first" {
   expect wanted_from("dee", piece) == [3]
   expect wanted_from("dee", piece, [0, 1, 2]) == [2]
   expect wanted_from("dee", piece, [0, 1]) == [1]
+  expect wanted_from("dee", piece, [0]) == [0]
 }
 
-test "a confirmed block is doubted only when the search has stopped" {
-  expect wanted_from("dee", mixed_piece(["abZX"]), [0]) == []
-  expect wanted_from("dee", mixed_piece(["abZX", "abZY"]), [0]) == [0]
+test "confirmed blocks are doubted in the end, those with the fewest copies first" {
+  var piece = piece_of("abcd", [("ann", "XXXX"), ("bob", "XXXX"), ("cy", "ab__")])
+  piece.record_failure(combination_of("XXXX"), piece.copy_count())
+  expect wanted_from("dee", piece) == [2, 3, 0, 1]
 }
 
 test "nobody is asked for the same block twice" {

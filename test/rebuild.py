@@ -2,7 +2,7 @@
 """Rebuilds random images with the built programs, and checks the results against the originals.
 
 PROGRAM is the server, BIN is the folder with the volunteer's program, and PORT is a free port. To
-try one size by hand, pass IMAGE_SIZE PIECE_SIZE BLOCK_SIZE.
+try another size, pass IMAGE_SIZE PIECE_SIZE BLOCK_SIZE, as slow/largest.sh does.
 """
 import hashlib
 import os
@@ -16,13 +16,7 @@ from pathlib import Path
 MIB = 1 << 20
 ADDRESS = f"127.0.0.1:{os.environ['PORT']}"
 NAMES = ["ann", "bob", "cy"]
-
-# An everyday shape, and then the most pieces, the most blocks and the largest piece allowed.
-SHAPES = [
-    (50 * MIB + 123, MIB, 16_384),
-    (64 * MIB + 1, 64 * MIB, 65_536),
-    (16 * MIB, 16_384, 16),
-]
+CROWD = [f"caller-{number}" for number in range(100)]
 
 
 def token(name):
@@ -30,7 +24,7 @@ def token(name):
 
 
 def start_server(folder, log):
-    tokens = ",".join(f"{name}:{token(name)}" for name in NAMES)
+    tokens = ",".join(f"{name}:{token(name)}" for name in NAMES + CROWD)
     server = subprocess.Popen(
         [os.environ["PROGRAM"], "--listen", ADDRESS, "--manifest", "manifest", "--data", "data"],
         cwd=folder, env={**os.environ, "VOLUNTEERS": tokens}, stdout=subprocess.PIPE, stderr=log,
@@ -49,6 +43,18 @@ def start_volunteer(folder, name):
 def give(folder, names):
     volunteers = [start_volunteer(folder, name) for name in names]
     assert [volunteer.wait() for volunteer in volunteers] == [0] * len(names)
+
+
+def finish(folder, server, image):
+    """Waits for the last searches, stops the server, and checks the image."""
+    holes = folder / "data/out/holes.txt"
+    deadline = time.monotonic() + 120
+    while not holes.exists() or holes.read_text():
+        assert time.monotonic() < deadline, "some holes remain"
+        time.sleep(0.1)
+    server.terminate()
+    assert server.wait(60) == 0, "the server didn't stop cleanly"
+    assert (folder / "data/out/image").read_bytes() == image
 
 
 def write_manifest(folder, image, piece_size, block_size):
@@ -96,24 +102,50 @@ def rebuild(folder, log, image_size, piece_size, block_size):
         server.wait()
         server = start_server(folder, log)
         give(folder, NAMES)
-        server.terminate()
-        assert server.wait(60) == 0, "the server didn't stop cleanly"
+        finish(folder, server, image)
     finally:
         server.kill()
 
-    assert (folder / "data/out/holes.txt").read_text() == ""
-    assert (folder / "data/out/image").read_bytes() == image
     for (name, verdict), blocks in read_record(folder).items():
         expected = {"good": blocks - damaged[name], "bad": blocks & damaged[name], "unjudged": set()}
         assert blocks == expected[verdict], f"{name}'s {verdict} blocks are wrong"
     print(f"{image_size} {piece_size} {block_size}: {time.monotonic() - began:.1f} s", flush=True)
 
 
+def outvote_junk(folder, log):
+    """Two volunteers send the same wrong file, and then a crowd calls with the right one."""
+    image, junk = random.randbytes(32 * MIB), random.randbytes(32 * MIB)
+    write_manifest(folder, image, 4 * MIB, 16_384)
+    (folder / "true").write_bytes(image)
+    for name in CROWD:
+        (folder / name).symlink_to("true")
+
+    server = start_server(folder, log)
+    try:
+        for name in ["ann", "bob"]:
+            (folder / name).write_bytes(junk)
+            give(folder, [name])
+        give(folder, CROWD)
+        finish(folder, server, image)
+    finally:
+        server.kill()
+
+    record = read_record(folder)
+    blamed = {name for name, _ in record if record[name, "bad"]}
+    assert blamed == {"ann", "bob"}, blamed
+
+
+def run(case, *arguments):
+    with tempfile.TemporaryDirectory(dir=".") as folder, open("server.log", "w") as log:
+        case(Path(folder), log, *arguments)
+
+
 def main():
     random.seed(1)
-    for shape in [tuple(map(int, sys.argv[1:]))] if sys.argv[1:] else SHAPES:
-        with tempfile.TemporaryDirectory(dir=".") as folder, open("server.log", "w") as log:
-            rebuild(Path(folder), log, *shape)
+    if sys.argv[1:]:
+        return run(rebuild, *map(int, sys.argv[1:]))
+    run(rebuild, 200 * MIB + 123, MIB, 16_384)
+    run(outvote_junk)
 
 
 main()
