@@ -8,29 +8,33 @@ pub data Reputations { spoiled: Map<Text, Size> = Map() }
 
 pub fn Reputations.spoiled_by(self, volunteer: Str) -> Size { @spoiled.get(volunteer) else 0 }
 
-// What one or more volunteers say that a block holds.
-data Version { digest: Digest, senders: List<Text> }
+// What one or more volunteers say that a block holds. `spoiled` is its cleanest sender's count.
+data Version { digest: Digest, senders: List<Text>, spoiled: Size }
 
 // Returns a block's versions, with the most senders first. The cleanest sender breaks a tie.
 fn ranked_versions(copies: [BlockCopy], reputations: Reputations) -> List<Version> {
   var senders = Map<Digest, List<Text>>()
   for sent in copies { senders.get_or_insert(sent.digest, []).push(sent.volunteer) }
 
-  senders.map((digest, names) => Version { digest, senders: names }).sorted_by(version => {
-    cleanest = version.senders.map(name => reputations.spoiled_by(name)).min()
-    (-version.senders.size, cleanest else panic("a version has a sender"))
+  versions = senders.map((digest, names) => {
+    spoiled = names.map(name => reputations.spoiled_by(name)).min() else panic("it has a sender")
+    Version { digest, senders: names, spoiled }
   })
+
+  versions.sorted_by(version => (-version.senders.size, version.spoiled))
 }
 
 // A guess at what's wrong with a piece. Where it says nothing, a block gets its leading version.
 type Theory =
   | majority
+  | reputation      // Those who spoiled other pieces are wrong here too, however many they are.
   | trust(Text)     // All that this volunteer sent is right.
   | distrust(Text)  // Whatever only this volunteer sent is wrong.
 
 fn Theory.choose(self, versions: [Version]) -> Digest {
   preferred = match self {
     :majority => none
+    :reputation => versions.find_min_by(version => version.spoiled)
     :trust(name) => versions.find_where(version => version.senders.has(name))
     :distrust(name) => versions.find_where(version => version.senders.any(other => other != name))
   }
@@ -52,7 +56,8 @@ fn theories(piece: Piece, reputations: Reputations) -> List<Theory> {
     group.push(:trust(name))
   }
 
-  whole + [Theory.majority] + partial + cleanest_first.reversed().map(name => Theory.distrust(name))
+  suspects = cleanest_first.reversed().map(name => Theory.distrust(name))
+  whole + [Theory.majority, Theory.reputation] + partial + suspects
 }
 
 // Returns none if every combination has failed.

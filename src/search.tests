@@ -52,6 +52,11 @@ test "a volunteer who has spoiled other pieces loses a tie" {
   expect first_tries(1, sent, spoiled: [("ann", 1), ("bob", 3)]) == ["abcd"]
 }
 
+test "known spoilers who agree with each other don't keep winning the vote" {
+  sent: [(Str, Str)] = [("ann", "XXX"), ("bob", "XXX"), ("cy", "a__"), ("dee", "_bc")]
+  expect first_tries(2, sent, spoiled: [("ann", 1), ("bob", 1)]) == ["XXX", "abc"]
+}
+
 test "after the theories, fewer changes come before more" {
   expect first_tries(9, [("ann", "abc"), ("bob", "XYZ")])
     == ["abc", "XYZ", "Xbc", "aYc", "abZ", "XYc", "XbZ", "aYZ"]
