@@ -5,7 +5,7 @@ import cores
 import tasks
 import server/rules
 import server/store
-import ./piece { Piece }
+import ./piece { Combination, Piece }
 import ./search
 import ./state { database, Outcome }
 import ./trial
@@ -41,6 +41,11 @@ fn try_next(number: Size, current: Piece) -> Outcome? {
   reputations = database.state().reputations(current)
   chosen = try cores.compute(() => search.next_combination(current, reputations))
   combination = chosen else return :exhausted(current.copy_count())
+  try_combination(number, current, combination)
+}
+
+fn try_combination(number: Size, current: Piece, combination: Combination) -> Outcome? {
+  require not current.has_failed(combination)
 
   blocks = store.read_state(database.state(), state => state.assemble(number, combination))
   result = try cores.compute(() => trial.verify(current.checksum, blocks))

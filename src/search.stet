@@ -113,6 +113,8 @@ fn first_untried(piece: Piece, base: [Digest], disputes: [Dispute], changes: Siz
   for at, dispute in disputes {
     for digest in dispute.alternatives {
       changed[dispute.position] = digest
+
+      // allow(deep-input): a depth of n is reached only once 2^n - 1 combinations have failed.
       found = first_untried(piece, changed, disputes[at + 1..], changes - 1)
       if found is not none { return found }
     }

@@ -47,17 +47,20 @@ pub State is saved_state.Stored {
       was?.progress is not some(:verified(_)) or now?.progress == was?.progress
     })
 
-    tx.guard_rule("a verified piece is never altered", verified_stay)
+    kept_verified = tx.keeps_rule("a verified piece is never altered", verified_stay)
+    proved require kept_verified
 
     failures_stay = after.pieces.all_changes(before.pieces, (_, was, now) => {
       earlier = was else return true
       now is some(later) and later.failed.has_all(earlier.failed)
     })
 
-    tx.guard_rule("a failed combination is never forgotten", failures_stay)
+    kept_failures = tx.keeps_rule("a failed combination is never forgotten", failures_stay)
+    proved require kept_failures
 
     bytes_stay = after.versions.all_old_rows(before.versions, _ => false)
-    tx.guard_rule("a saved block is never changed or removed", bytes_stay)
+    kept_bytes = tx.keeps_rule("a saved block is never changed or removed", bytes_stay)
+    proved require kept_bytes
   }
 }
 
@@ -67,6 +70,12 @@ pub fn State.adopt(edit self, manifest: Manifest) -> Bool {
 
   @release = manifest.identity()
   for number, checksum in manifest.checksums {
+    invariant every key: Size {
+      if (old @pieces).row(key) is some(was) {
+        @pieces.row(key) is some(now) and identical(now, was)
+      }
+    }
+
     @pieces.insert(number, Piece(checksum, manifest.layout.blocks_of_piece(number).size()))
   }
 
@@ -114,6 +123,10 @@ pub data SentBlock { position: Size, bytes: List<u8> }
 pub fn State.add_blocks(edit self, number: Size, volunteer: Str, blocks: [SentBlock]) -> Size {
   var piece = @piece(number), added = 0
   for block in blocks {
+    invariant every saved: VersionKey {
+      if (old @versions).row(saved) is some(was) { @versions.row(saved) == was }
+    }
+
     sent = BlockCopy.of(volunteer, block.bytes)
     if not piece.add_copy(block.position, sent) { continue }
     added += 1
