@@ -430,7 +430,8 @@ test "whatever fails, confirmed blocks are kept and the output is never wrong" {
     // Only a try that was cut off before its failure was saved may be repeated.
     failures = tries(since).filter(line => line.ends_with("failed"))
     repeats = failures.size - Set.of(failures).size
-    expect repeats <= since.exit_codes().size
+    restarts = since.output().count("listening on")
+    expect repeats <= restarts
 
     power_loss()
     if read_file("data/out/holes.txt") is some(holes) and not holes.contains("piece 0") {

@@ -88,7 +88,8 @@ def read_record(folder):
 
 
 def rebuild(folder, log, image_size, piece_size, block_size):
-    image = b"".join(random.randbytes(min(MIB, image_size - at)) for at in range(0, image_size, MIB))
+    starts = range(0, image_size, MIB)
+    image = b"".join(random.randbytes(min(MIB, image_size - start)) for start in starts)
     write_manifest(folder, image, piece_size, block_size)
     damaged = write_copies(folder, image, block_size)
 
@@ -107,7 +108,8 @@ def rebuild(folder, log, image_size, piece_size, block_size):
         server.kill()
 
     for (name, verdict), blocks in read_record(folder).items():
-        expected = {"good": blocks - damaged[name], "bad": blocks & damaged[name], "unjudged": set()}
+        spoiled = damaged[name]
+        expected = {"good": blocks - spoiled, "bad": blocks & spoiled, "unjudged": set()}
         assert blocks == expected[verdict], f"{name}'s {verdict} blocks are wrong"
     print(f"{image_size} {piece_size} {block_size}: {time.monotonic() - began:.1f} s", flush=True)
 
