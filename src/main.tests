@@ -413,15 +413,15 @@ test "the volunteer's program fails if it's turned away" {
 
 // ## Failures
 
-// This runs many times, each with a different fault inside `simulate`: a crash, a power loss, a
-// full disk or a failed sync, at each write and sync in turn.
-test "whatever fails, confirmed blocks are kept and the output is never wrong" {
+// With no `replay`, the test runs many times, each with a different fault inside `simulate`: a
+// crash, a power loss, a full disk or a failed sync, at each write and sync in turn.
+fn repair_under_faults(replay: Str = "") {
   with_server(() => {
     _ = give("ann", "aaXXccdd")
     call_in("bob", "aabbYYdd")
     request = send("bob", "NEXT")
     since = checkpoint()
-    reply = simulate(() => {
+    reply = simulate(replay: replay, () => {
       confirmation = answer("bob", request, "aabbYYdd")
       wait(3s)  // The piece is checked and written out in this time.
       confirmation
@@ -447,6 +447,15 @@ test "whatever fails, confirmed blocks are kept and the output is never wrong" {
       expect reply != "SAVED 4" and status("bob") == "STATUS 0 3 0 0 0"
     }
   })
+}
+
+test "whatever fails, confirmed blocks are kept and the output is never wrong" {
+  repair_under_faults()
+}
+
+// The fifth sync inside `simulate` is the image's.
+test "a failed sync of the image doesn't leave a hole that isn't listed" {
+  repair_under_faults("error(Disk.sync_yielding, 5, failed(other)), restart(after_failed_sync, 1)")
 }
 
 test "a failure that can't be saved yet isn't tried again meanwhile" {

@@ -13,12 +13,13 @@ import ./reports
 import ./state { database, State }
 
 const update_interval = 2s
+const sync_timeout = 1m
 
 pub type Output {
   folder: Path,
   layout: Layout,
-  written: BitSet = BitSet.new(),  // the pieces that this run has synced to the image
-  revision: Size? = none,          // of the State that the files show
+  written: BitSet? = none,  // the pieces in the image, or none if the file can't be trusted
+  revision: Size? = none,   // of the State that the files show
 }
 
 pub fn Output.new(folder: Path, layout: Layout) -> Output { Output { folder, layout } }
@@ -51,22 +52,35 @@ pub fn Output.update(edit self) {
 }
 
 fn Output.update_image(edit self, snapshot: Frozen<State>) {
-  io.make_folders(@folder)
-  image = io.open_to_write("{@folder}/image")
-  if image.size() != @layout.image_size {
-    // The image is new, or someone has moved it away.
-    io.remove("{@folder}/holes.txt")
-    @written.clear()
-    image.resize(@layout.image_size)
-  }
+  path: Path = "{@folder}/image"
+  verified = BitSet.of(snapshot.verified_pieces())
+  written = @written else return @replace_image(path, snapshot, verified)
+  if io.stat(path)?.size != @layout.image_size { return @replace_image(path, snapshot, verified) }
 
-  new_pieces = snapshot.verified_pieces().filter(number => not @written.has(number))
-  for number in new_pieces {
+  image = io.open_to_write(path)
+  for number in verified.iter().filter(number => not written.has(number)) {
     image.write_at_yielding(@layout.bytes_of_piece(number).start, verified_bytes(snapshot, number))
   }
 
-  image.sync()
-  for number in new_pieces { @written.add(number) }
+  // After a failed sync, even writing the same bytes again may not save them. It takes a new file.
+  @written = none
+  tasks.uncanceled(sync_timeout, () => image.sync())
+  @written = verified
+}
+
+fn Output.replace_image(edit self, path: Path, snapshot: Frozen<State>, take verified: BitSet) {
+  io.make_folders(@folder)
+  io.save_with(path, add => {
+    for number in 0..@layout.piece_count() {
+      size = @layout.bytes_of_piece(number).size()
+      add(
+        if verified.has(number) { verified_bytes(snapshot, number) } else { List.filled(size, 0) }
+      )
+      _ = tasks.yield_now()
+    }
+  })
+
+  @written = verified
 }
 
 fn verified_bytes(snapshot: Frozen<State>, number: Size) -> List<u8> {
