@@ -18,3 +18,21 @@
 5. Only a limited number of combinations are tried on the same copies.
 6. A block that the server has said it saved is never lost.
 7. Whatever the list of holes leaves out is in the image, and is right.
+
+## Other rules
+- A volunteer's first copy of a block is final, and it's never asked for that block again. Someone
+  with two different copies needs two tokens.
+- Until a piece has failed, only its missing blocks are asked for. So a volunteer who was told `NONE`
+  may be needed later, and has to call again to find out.
+- In a failed piece, a volunteer is asked first for blocks whose versions are tied, then for those
+  whose only copy is from someone already blamed, then for other single copies, and last for the rest.
+- Combinations are tried in this order: one volunteer's whole piece, the majority, the cleanest
+  records, trusting each volunteer, leaving each one out, and then ever more changes to the majority.
+- Blame only affects those two orders. Nobody is turned away for it.
+- A block that was asked of one caller isn't asked of another for 30 seconds. A copy that arrives after
+  its piece was verified is still judged.
+- A request is for at most 256 blocks and 1 MiB. If the call ends partway, none of them are saved. A
+  caller is cut off after 60 seconds of silence, or 10 minutes over one request.
+- A data folder belongs to one manifest. With other sizes or checksums, the server won't start.
+- Each start writes the image afresh from the saved blocks, and the reports wait for that.
+- A volunteer's name is one word. Removing its token doesn't remove its blocks or its record.
