@@ -2,7 +2,7 @@
 import tasks
 import server/scenarios {
   Checkpoint, checkpoint, close, power_loss, read_file, remove_file, run_command, send_sigterm,
-  set_disk_fault, start, wait, write_bytes, write_file,
+  set_disk_fault, start, start_command, wait, write_bytes, write_file,
 }
 import ./samples { image, manifest_of }
 import ./volunteer/main as client
@@ -381,12 +381,13 @@ test "blocks that come after their piece was verified are judged, and alter noth
 
 // ## The volunteer's program
 
+fn client_arguments(volunteer: Str) -> Text {
+  "TOKEN={token(volunteer)} --server 127.0.0.1:8090 --image copy"
+}
+
 fn run_client(volunteer: Str, contents: Str, options: Str = "") -> scenarios.CommandResult {
   write_file("copy", contents)
-  run_command(
-    "TOKEN={token(volunteer)} --server 127.0.0.1:8090 --image copy {options}",
-    program: "volunteer",
-  )
+  run_command("{client_arguments(volunteer)} {options}", program: "volunteer")
 }
 
 test "the volunteer's program gives what it's asked for, and prints its record" {
@@ -401,6 +402,29 @@ test "the volunteer's program gives what it's asked for, and prints its record" 
     expect run_client("bob", "YYbbYYYYYYYYYYYYiij", "--bytes 1-4 --bytes 16-99").stdout
       == "3 of 3 pieces are verified.\nYour blocks: 3 good, 0 bad, 0 not judged yet.\n"
     expect output_file("image") == image
+  })
+}
+
+type Mishap = bad_spot | cut_short
+
+test "the volunteer's program leaves out a block that it can't read, so its owner isn't blamed" {
+  (mishap, unread, sent) = each((Mishap.bad_spot, 0, "1-3"), (Mishap.cut_short, 3, "0-2"))
+  with_server(() => {
+    // While bob has the blocks reserved, the program offers all four and then has to wait.
+    call_in("bob", "aabbccdd")
+    expect send("bob", "NEXT") == "WANT 0 1 2 3"
+    write_file("copy", "aabbccdd")
+    program = start_command(client_arguments("ann"), program: "volunteer")
+    wait(2s)
+    match mishap {
+      :bad_spot => Disk.read_at.answer_next(:failed(:other))
+      :cut_short => write_file("copy", "aabbccd")
+    }
+
+    expect send("bob", "LACK 0\nLACK 1\nLACK 2\nLACK 3") == "SAVED 0"
+    expect program.wait_for_exit(10s) == 0
+    expect give("cy", "aabbccdd") == ["WANT {unread}", "NONE"]
+    expect output_file("volunteers.txt").starts_with("ann good 3 {sent}\nann bad 0\n")
   })
 }
 
