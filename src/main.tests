@@ -1,8 +1,8 @@
 // These tests run the real main on a simulated network, disk and clock.
 import tasks
 import server/scenarios {
-  Checkpoint, checkpoint, close, power_loss, read_file, remove_file, run_command, send_sigterm,
-  set_disk_fault, start, start_command, wait, write_bytes, write_file,
+  Checkpoint, checkpoint, close, count_writes_containing, power_loss, read_file, remove_file,
+  run_command, send_sigterm, set_disk_fault, start, start_command, wait, write_bytes, write_file,
 }
 import ./samples { image, manifest_of }
 import ./volunteer/main as client
@@ -120,6 +120,42 @@ test "the server won't start with a name that isn't one word" {
   with_server(() => {
     send_sigterm()
     expect_no_start(["VOLUNTEERS=ann good 9:{token("ann")}"], "isn't one word")
+  })
+}
+
+// Returns all that a stranger and ann are told. Nobody knows bob's token, or guesses it.
+fn transcript() -> List<Text> {
+  var heard = List<Text>()
+  for line in ["HELLO token-of-sixteen-bytes-", "HELLO bob", "HELLO ", "HELLO {token("ann")}"] {
+    heard.push(send("caller", "{line}\nHAVE 0 0\nSTATUS\nNEXT\nLACK 0\nNEXT\nHELLO bob"))
+    close("caller")
+  }
+
+  heard
+}
+
+test "no reply depends on another volunteer's token" {
+  with_server(() => {
+    start([volunteers(["ann", "bob"])])
+    heard = transcript()
+    expect heard.last() == "RELEASE 19 8 2\nOK\nSTATUS 0 3 0 0 0\nWANT 0\nSAVED 0\nNONE\nERR bad"
+
+    start(["{volunteers(["ann"])},bob:something-else-altogether"])
+    expect transcript() == heard
+  })
+}
+
+test "a token is never logged or saved, even one that's mistyped" {
+  with_server(() => {
+    since = checkpoint()
+    _ = give("ann", image)
+    expect send("bob", "HELLO {token("bob")}x") == "ERR denied"
+    expect send("cy", "HELO {token("cy")}") == "ERR bad"
+    start([])
+
+    secret = token("")
+    expect since.places_reached(secret) == [] and not since.output().contains(secret)
+    expect count_writes_containing(secret) == 0 and count_writes_containing("ann") > 0
   })
 }
 
@@ -469,6 +505,17 @@ test "blocks that come after their piece was verified are judged, and alter noth
     expect answer("ann", request, "aaXX") == "SAVED 2"
     expect send("ann", "STATUS") == "STATUS 3 3 1 1 0"
     expect output_file("image") == image
+  })
+}
+
+test "a volunteer whose token is removed is turned away, but its blocks and its record stay" {
+  with_server(() => {
+    _ = give("ann", "aaXXccdd")
+    start([volunteers(["bob"])])
+    expect send("ann", "HELLO {token("ann")}") == "ERR denied"
+    expect give("bob", "__bb") == ["WANT 1", "NONE"]
+    expect output_file("image") == "aabbccdd___________"
+    expect output_file("volunteers.txt").starts_with("ann good 3 0,2-3\nann bad 1 1\n")
   })
 }
 
