@@ -46,6 +46,9 @@ pub type Piece {
   }
   claim every method { @checksum == old @checksum }
 
+  // A copy is never dropped, changed or put under another name.
+  claim every method { keeps_copies(old @copies, @copies) }
+
   // A failure is never forgotten.
   claim every method { @failed.has_all(old @failed) }
 
@@ -58,6 +61,13 @@ pub fn Piece.new(checksum: Digest, block_count: Size) -> Piece {
 pub fn Piece.is_verified(self) -> Bool { @progress is :verified(_) }
 
 // ## Copies
+
+// Whether each block still has the copies that it had, and any new ones come after them.
+pub fn keeps_copies(earlier: [List<BlockCopy>], later: [List<BlockCopy>]) -> Bool {
+  earlier.size == later.size and every position, had in earlier {
+    later[position].size >= had.size and later[position][..had.size] == had
+  }
+}
 
 pub fn Piece.has_copy_from(self, volunteer: Str, position: Size) -> Bool {
   @copies[position].any(held => held.volunteer == volunteer)

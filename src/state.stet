@@ -41,7 +41,15 @@ pub const database = saved_state.Database<State>.new()
 pub State is saved_state.Stored {
   fn rules(before: State, after: State, edit tx: saved_state.Tx) {
     is_same_release = before.release is none or after.release == before.release
-    tx.guard_rule("the data stays with one release", is_same_release)
+    kept_release = tx.keeps_rule("the data stays with one release", is_same_release)
+    proved require kept_release
+
+    checksums_stay = after.pieces.all_changes(before.pieces, (_, was, now) => {
+      was is none or now?.checksum == was?.checksum
+    })
+
+    kept_checksums = tx.keeps_rule("a piece keeps its checksum", checksums_stay)
+    proved require kept_checksums
 
     verified_stay = after.pieces.all_changes(before.pieces, (_, was, now) => {
       was?.progress is not some(:verified(_)) or now?.progress == was?.progress
@@ -57,6 +65,14 @@ pub State is saved_state.Stored {
 
     kept_failures = tx.keeps_rule("a failed combination is never forgotten", failures_stay)
     proved require kept_failures
+
+    copies_stay = after.pieces.all_changes(before.pieces, (_, was, now) => {
+      earlier = was else return true
+      now is some(later) and piece.keeps_copies(earlier.copies, later.copies)
+    })
+
+    kept_copies = tx.keeps_rule("a copy is never dropped, changed or renamed", copies_stay)
+    proved require kept_copies
 
     bytes_stay = after.versions.all_old_rows(before.versions, _ => false)
     kept_bytes = tx.keeps_rule("a saved block is never changed or removed", bytes_stay)

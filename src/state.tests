@@ -1,5 +1,5 @@
 import ./manifest
-import ./samples { blocks_of, combination_of, manifest_of, mark_verified }
+import ./samples { blocks_of, combination_of, manifest_of, mark_verified, piece_of }
 
 fn State.add_letters(edit self, volunteer: Str, letters: Str) -> Size {
   blocks = blocks_of(letters)
@@ -64,6 +64,33 @@ test "a failure can't be forgotten" {
   untried = before.piece(0)
   expect before.pieces.update(0, piece => piece.record_failure(combination_of("aXcd"), 8))
   expect not is_allowed(before, state => state.pieces.put(0, untried))
+}
+
+test "a copy can't be dropped, changed, moved or put under another name" {
+  before = disputed_state()
+  ann: (Str, Str) = ("ann", "aXcd")
+  expect is_allowed(before, state => state.pieces.put(0, piece_of("abcd", [ann, ("bob", "abcd")])))
+
+  sent: List<(Str, Str)> = each(
+    [ann],
+    [ann, ("bob", "abc_")],
+    [ann, ("bob", "aYcd")],
+    [ann, ("bob", "bacd")],
+    [ann, ("cy", "abcd")],
+    [("bob", "aXcd"), ("ann", "abcd")],
+  )
+  expect not is_allowed(before, state => state.pieces.put(0, piece_of("abcd", sent)))
+}
+
+test "a piece that isn't verified can't get another checksum or size, or be removed" {
+  var before = State {}
+  expect before.adopt(manifest.parse(manifest_of("abcd", piece_size: 4, block_size: 1)))
+  checksum = before.piece(0).checksum
+
+  expect is_allowed(before, state => state.pieces.put(0, Piece(checksum, 4)))
+  expect not is_allowed(before, state => state.pieces.put(0, piece_of("aXcd", [])))
+  expect not is_allowed(before, state => state.pieces.put(0, Piece(checksum, each(3, 5))))
+  expect not is_allowed(before, state => state.pieces.remove(0))
 }
 
 test "a saved block can't be changed, and nor can the release" {
