@@ -80,8 +80,11 @@ pub fn Piece.copy_count(self) -> Size { @copies.sum(block => block.size) }
 pub fn Piece.add_copy(edit self, position: Size, take sent: BlockCopy) -> Bool {
   require position < @copies.size
 
-  claim result == not (old self).has_copy_from(sent.volunteer, position)
-  claim if result { @copies[position] == (old @copies)[position] + [sent] }
+  claim result == every held in (old @copies)[position] { held.volunteer != sent.volunteer }
+  claim if result {
+    @copies == (old @copies).with_item_at(position, (old @copies)[position] + [sent])
+  }
+
   claim if not result { identical(self, old self) }
 
   if @has_copy_from(sent.volunteer, position) { return false }

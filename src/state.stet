@@ -1,4 +1,5 @@
 // The saved data, and the rules that every change to it has to follow.
+import sha256
 import server/saved_state
 import server/store
 import ./manifest { Digest, Manifest }
@@ -77,11 +78,43 @@ pub State is saved_state.Stored {
     bytes_stay = after.versions.all_old_rows(before.versions, _ => false)
     kept_bytes = tx.keeps_rule("a saved block is never changed or removed", bytes_stay)
     proved require kept_bytes
+
+    // This one costs nothing at run time. Only the tests of the rules skip it.
+    if not tx.skips_proof {
+      proved require if before.has_every_block() { after.has_every_block() }
+    }
   }
 }
 
+// Each copy that's on record has its bytes saved, and saved bytes have the digest in their key.
+spec fn State.has_every_block(self) -> Bool {
+  @has_true_digests() and every number: Size {
+    if @pieces.row(number) is some(piece) { @has_blocks_of(number, piece) }
+  }
+}
+
+spec fn State.has_true_digests(self) -> Bool {
+  every key: VersionKey {
+    if @versions.row(key) is some(contents) { sha256.sha256(contents.bytes) == key.2 }
+  }
+}
+
+spec fn State.has_blocks_of(self, number: Size, piece: Piece) -> Bool {
+  every position, copies in piece.copies {
+    every sent in copies { @versions.row((number, position, sent.digest)) is not none }
+  }
+}
+
+pub proof fn new_state_has_every_block() { claim State {}.has_every_block() }
+
 // Ties new data to this manifest. Returns false if the data is about a different one.
 pub fn State.adopt(edit self, manifest: Manifest) -> Bool {
+  // Each piece begins with the manifest's checksum for it.
+  claim if old @release is none {
+    result
+      and every number, checksum in manifest.checksums { @pieces.row(number)?.checksum == checksum }
+  }
+
   if @release is some(identity) { return identity == manifest.identity() }
 
   @release = manifest.identity()
@@ -137,10 +170,26 @@ pub data SentBlock { position: Size, bytes: List<u8> }
 
 // Returns how many of the blocks were new from this volunteer.
 pub fn State.add_blocks(edit self, number: Size, volunteer: Str, blocks: [SentBlock]) -> Size {
+  // The volunteer now has a copy of each of these blocks on record.
+  claim @pieces.row(number) is some(now) and has_all(now, volunteer, blocks)
+
+  // Every new copy is one of these blocks, in its own place and under this volunteer's name.
+  claim @pieces.differs_only_at(old @pieces, number)
+  claim (old @pieces).row(number) is some(was)
+    and @pieces.row(number) is some(now)
+    and adds_only(was, now, volunteer, blocks)
+
   var piece = @piece(number), added = 0
-  for block in blocks {
+  spec earlier = piece
+  for at, block in blocks {
     invariant every saved: VersionKey {
       if (old @versions).row(saved) is some(was) { @versions.row(saved) == was }
+    }
+
+    invariant has_all(piece, volunteer, blocks[..at])
+      and adds_only(earlier, piece, volunteer, blocks)
+    invariant if (old self).has_every_block() {
+      @has_blocks_of(number, piece) and @has_true_digests()
     }
 
     sent = BlockCopy.of(volunteer, block.bytes)
@@ -155,8 +204,31 @@ pub fn State.add_blocks(edit self, number: Size, volunteer: Str, blocks: [SentBl
   added
 }
 
+spec fn has_all(piece: Piece, volunteer: Str, blocks: [SentBlock]) -> Bool {
+  every block in blocks {
+    block.position < piece.copies.size
+      and any sent in piece.copies[block.position] { sent.volunteer == volunteer }
+  }
+}
+
+spec fn adds_only(was: Piece, now: Piece, volunteer: Str, blocks: [SentBlock]) -> Bool {
+  now.copies.size == was.copies.size and every position, copies in now.copies {
+    every sent in copies {
+      was.copies[position].has(sent)
+        or (sent.volunteer == volunteer and any block in blocks {
+          block.position == position and sha256.sha256(block.bytes) == sent.digest
+        })
+    }
+  }
+}
+
 // Returns the bytes of each block of a combination.
 pub fn State.assemble(self, number: Size, combination: [Digest]) -> List<List<u8>> {
+  claim result.size == combination.size
+  claim if @has_every_block() {
+    every position, bytes in result { sha256.sha256(bytes) == combination[position] }
+  }
+
   List.filled_by(combination.size, position => {
     contents = @versions.get((number, position, combination[position]))
       else panic("a copy's bytes are saved with it")
