@@ -13,9 +13,14 @@ import ./checker { TryLimit }
 import ./layout { Layout }
 import ./manifest { Manifest }
 import ./output { Output }
+import ./piece { Piece }
 import ./reservations
-import ./state { database }
+import ./state { database, State }
 import ./talk
+
+// Copies only come from a caller's connection.
+claim never uses Piece.add_copy except [State.add_blocks]
+claim never uses State.add_blocks except [talk.handle_connection]
 
 const last_update_timeout = 20s
 

@@ -4,13 +4,14 @@ import server/auth_throttle
 import server/config
 import server/listener { Connection }
 import server/rules
+import server/saved_state
 import server/store
 import ./layout { Layout }
 import ./protocol
 import ./reports
 import ./reservations
 import ./session { Request, Session }
-import ./state { database, SentBlock }
+import ./state { database, SentBlock, State }
 
 const max_line_size = 1_024
 
@@ -29,6 +30,11 @@ type Refusal =
   | down    // The server can't use its disk.
 
 pub fn handle_connection(edit connection: Connection, layout: Layout, tokens: config.Tokens) {
+  // Blocks are only saved under the name whose token this caller gave.
+  claim before State.add_blocks(_, _, volunteer, _) {
+    any auth_throttle.verify_token_text(_, _, _) returned outcome { outcome == :valid(volunteer) }
+  }
+
   converse(edit connection, layout, tokens) catch Refusal(refusal) {
     connection.send("ERR {refusal.name}\n")
   }
@@ -84,6 +90,11 @@ fn take_next_step(edit connection: Connection, edit caller: Session) -> Text {
 
 // Asks for blocks, and returns how many were new once they're on disk.
 fn collect(edit connection: Connection, edit caller: Session, request: Request) -> Size {
+  // The count that's confirmed comes from a change that reached the disk.
+  claim if succeeds and result > 0 {
+    State.add_blocks returned result and saved_state.Database<State>.change<Size> returned result
+  }
+
   connection.send("WANT {request.blocks.map(block => "{block}").join(" ")}\n")
 
   first_block = caller.layout.blocks_of_piece(request.piece).start
