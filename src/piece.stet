@@ -18,9 +18,46 @@ pub type Combination = List<Digest>
 
 // Stands for a combination in the list of failures, in 32 bytes however many blocks it has.
 pub fn fingerprint(combination: [Digest]) -> Digest {
+  claim result == fingerprint_of(combination)
+
   var hash = sha256.Sha256.new()
-  for digest in combination { hash.add(digest) }
+  for at, digest in combination {
+    invariant hash.has_input(joined(combination[..at]))
+
+    spec earlier = hash
+    hash.add(digest)
+    proof hash.add_appends_input(earlier, joined(combination[..at]), digest)
+  }
+
+  proof hash.digest_matches_spec(joined(combination))
   hash.digest()
+}
+
+// The SHA-256 of every digest, in order. Failures are saved in this form, so it can never change.
+pub spec fn fingerprint_of(combination: [Digest]) -> Digest {
+  sha256.sha256_of(joined(combination))
+}
+
+spec fn joined(digests: [Digest]) -> [u8] {
+  claim result.size == 32 * digests.size
+
+  last = digests.last() else return []
+  joined(digests[..digests.size - 1]) + last
+}
+
+// So only a collision in SHA-256 could make one combination's failure rule out another.
+pub proof fn combinations_hash_different_bytes(a: [Digest], b: [Digest]) {
+  require joined(a) == joined(b)
+
+  claim a == b
+
+  if a.size > 0 {
+    size = a.size - 1
+    prove joined(a[..size]) == joined(a)[..32 * size]
+      and joined(b[..size]) == joined(b)[..32 * size]
+    prove a[size] == joined(a)[32 * size..] and b[size] == joined(b)[32 * size..]
+    combinations_hash_different_bytes(a[..size], b[..size])
+  }
 }
 
 pub type Progress =
@@ -52,9 +89,14 @@ pub type Piece {
   // A failure is never forgotten.
   claim every method { @failed.has_all(old @failed) }
 
+  // Nothing else makes a combination count as failed.
+  claim every method except [record_failure] { @failed == old @failed }
+
 pub Piece is store.Row
 
 pub fn Piece.new(checksum: Digest, block_count: Size) -> Piece {
+  claim result.failed.is_empty()
+
   Piece { checksum, copies: List.filled(block_count, []) }
 }
 
@@ -96,13 +138,19 @@ pub fn Piece.add_copy(edit self, position: Size, take sent: BlockCopy) -> Bool {
 // ## Tries
 
 pub fn Piece.has_failed(self, combination: [Digest]) -> Bool {
+  claim result == @failed.has(fingerprint_of(combination))
+
   @failed.has(fingerprint(combination))
 }
 
 // `copy_count` is from when the combination was chosen. If copies have come since, the failure
 // doesn't use up one of their tries.
 pub fn Piece.record_failure(edit self, combination: [Digest], copy_count: Size) {
+  // This failure is remembered, and no other combination is ruled out.
   claim @has_failed(combination)
+  claim every other: Digest {
+    @failed.has(other) == ((old @failed).has(other) or other == fingerprint_of(combination))
+  }
 
   is_new = @failed.add(fingerprint(combination))
   if is_new and copy_count == @copy_count() and @progress is :searching(failures) {

@@ -1,3 +1,4 @@
+import codec
 import ./samples { add_copies, blocks_of, combination_of, mark_verified, piece_of }
 
 fn Piece.verdicts(self, position: Size) -> List<Verdict> {
@@ -31,6 +32,12 @@ test "a new copy renews the tries, but failures are remembered" {
   add_copies(edit piece, "bob", "_b")
   expect piece.progress == :searching(0)
   expect piece.has_failed(combination_of("aX")) and not piece.has_failed(combination_of("Xa"))
+}
+
+// If this changed, an upgrade would forget every failure that had been saved.
+test "a fingerprint is the same as in earlier releases" {
+  expect codec.hex(fingerprint(combination_of("abc")))
+    == "3a050f1d08fb8581d3d72ae727651e981043de0d6ca8e744328758f716602beb"
 }
 
 test "a copy that comes during a try isn't overlooked" {
