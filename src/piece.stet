@@ -86,6 +86,11 @@ pub type Piece {
   // A copy is never dropped, changed or put under another name.
   claim every method { keeps_copies(old @copies, @copies) }
 
+  // Only a new copy renews the tries.
+  claim every method {
+    @copies != old @copies or keeps_tries(old @progress, @progress)
+  }
+
   // A failure is never forgotten.
   claim every method { @failed.has_all(old @failed) }
 
@@ -116,7 +121,13 @@ pub fn Piece.has_copy_from(self, volunteer: Str, position: Size) -> Bool {
 }
 
 // Copies are never removed, so this also tells whether any have come since an earlier look.
-pub fn Piece.copy_count(self) -> Size { @copies.sum(block => block.size) }
+pub fn Piece.copy_count(self) -> Size {
+  claim result == size_of(@copies)
+
+  @copies.sum(block => block.size)
+}
+
+spec fn size_of(copies: [List<BlockCopy>]) -> Int { copies.sum(block => block.size) }
 
 // Returns false, and changes nothing, if that volunteer has already sent this block.
 pub fn Piece.add_copy(edit self, position: Size, take sent: BlockCopy) -> Bool {
@@ -128,6 +139,12 @@ pub fn Piece.add_copy(edit self, position: Size, take sent: BlockCopy) -> Bool {
   }
 
   claim if not result { identical(self, old self) }
+  claim if result { size_of(@copies) == size_of(old @copies) + 1 }
+
+  // Once every block has a copy, each new one gets a full set of tries.
+  claim if result and every block in @copies { block.size > 0 } {
+    old @progress is :verified(_) or @progress is :searching(0)
+  }
 
   if @has_copy_from(sent.volunteer, position) { return false }
   @copies[position].push(sent)
@@ -136,6 +153,16 @@ pub fn Piece.add_copy(edit self, position: Size, take sent: BlockCopy) -> Bool {
 }
 
 // ## Tries
+
+// Whether the search has neither started afresh nor got back any of the tries that it has used.
+pub fn keeps_tries(earlier: Progress, later: Progress) -> Bool {
+  :searching(used) = later else return true
+  earlier is :searching(had_used) and had_used <= used
+}
+
+pub spec fn Piece.has_tries_left(self, max_tries: Int) -> Bool {
+  @progress is :searching(failures) and failures < max_tries
+}
 
 pub fn Piece.has_failed(self, combination: [Digest]) -> Bool {
   claim result == @failed.has(fingerprint_of(combination))
@@ -152,6 +179,12 @@ pub fn Piece.record_failure(edit self, combination: [Digest], copy_count: Size) 
     @failed.has(other) == ((old @failed).has(other) or other == fingerprint_of(combination))
   }
 
+  // Each new failure on the current copies uses up exactly one try.
+  claim if old @progress is :searching(used) {
+    is_charged = not (old self).has_failed(combination) and copy_count == @copy_count()
+    @progress is :searching(now) and now == if is_charged { used + 1 } else { used }
+  }
+
   is_new = @failed.add(fingerprint(combination))
   if is_new and copy_count == @copy_count() and @progress is :searching(failures) {
     @progress = :searching(failures + 1)
@@ -160,6 +193,9 @@ pub fn Piece.record_failure(edit self, combination: [Digest], copy_count: Size) 
 
 // Notes that no combination was left to try when the piece had `copy_count` copies.
 pub fn Piece.record_exhaustion(edit self, copy_count: Size) {
+  // A copy that came meanwhile still gets its tries.
+  claim if copy_count != @copy_count() { @progress == old @progress }
+
   if copy_count == @copy_count() and @progress is :searching(_) { @progress = :exhausted }
 }
 

@@ -22,8 +22,13 @@ pub PieceIndexes is store.Indexes<Size, Piece> {
   fn add_keys(edit self, _number: Size, piece: Piece) {
     @is_verified.add(piece.is_verified())
     if piece.progress is :searching(failures) { @failures.add(failures) }
-    for name in piece.spoilers() { @spoilers.add(name) }
+    add_each(edit @spoilers, piece.spoilers())
   }
+}
+
+// A loop in `add_keys` itself would hide every index from the proof of `next_to_try`.
+fn add_each(edit index: store.Index<Text>, names: Set<Text>) {
+  for name in names { index.add(name) }
 }
 
 pub type State {
@@ -74,6 +79,14 @@ pub State is saved_state.Stored {
 
     kept_copies = tx.keeps_rule("a copy is never dropped, changed or renamed", copies_stay)
     proved require kept_copies
+
+    tries_stay = after.pieces.all_changes(before.pieces, (_, was, now) => {
+      (some(earlier), some(later)) = (was, now) else return true
+      later.copies != earlier.copies or piece.keeps_tries(earlier.progress, later.progress)
+    })
+
+    kept_tries = tx.keeps_rule("only a new copy renews a piece's tries", tries_stay)
+    proved require kept_tries
 
     bytes_stay = after.versions.all_old_rows(before.versions, _ => false)
     kept_bytes = tx.keeps_rule("a saved block is never changed or removed", bytes_stay)
@@ -240,6 +253,17 @@ pub fn State.assemble(self, number: Size, combination: [Digest]) -> List<List<u8
 
 // The piece with the fewest failures goes first, so that a long search can't hold up a fresh piece.
 pub fn State.next_to_try(self, max_tries: Size) -> Size? {
+  // A piece is only due while it has tries left, and if any has, then one is due.
+  claim if result is some(number) {
+    @pieces.row(number) is some(piece) and piece.has_tries_left(max_tries)
+  }
+
+  claim if result is none {
+    every number: Size {
+      not (@pieces.row(number) is some(piece) and piece.has_tries_left(max_tries))
+    }
+  }
+
   @pieces.all_by(it => it.failures).before(max_tries).limit(1).keys().first()
 }
 
@@ -250,6 +274,20 @@ pub type Outcome =
   | exhausted(copy_count: Size)
 
 pub fn State.record(edit self, number: Size, outcome: Outcome) {
+  // A failure is remembered, and if it's a new one on the same copies, it uses up a try.
+  claim if outcome is :failed(combination, copy_count) {
+    (old @pieces).row(number) is some(was)
+      and @pieces.row(number) is some(now)
+      and now.has_failed(combination)
+      and if was.progress is :searching(used)
+          and not was.has_failed(combination)
+          and copy_count == was.copy_count() {
+            now.progress is :searching(now_used) and now_used == used + 1
+          }
+  }
+
+  claim if outcome is :passed(_) { @pieces.row(number)?.progress is some(:verified(_)) }
+
   var piece = @piece(number)
   match outcome {
     :passed(verified) => piece.record_success(verified)

@@ -66,6 +66,18 @@ test "a failure can't be forgotten" {
   expect not is_allowed(before, state => state.pieces.put(0, untried))
 }
 
+test "a piece can't get its tries back without a new copy" {
+  var before = disputed_state()
+  before.record(0, :failed(combination_of("aXcd"), 8))
+  if each(true, false) { before.record(0, :exhausted(8)) }
+  expect is_allowed(before, state => { _ = state.add_letters("cy", "a") })
+
+  // This failure is remembered but not counted, since it was tried on fewer copies.
+  var renewed = disputed_state().piece(0)
+  renewed.record_failure(combination_of("aXcd"), 4)
+  expect not is_allowed(before, state => state.pieces.put(0, renewed))
+}
+
 test "a copy can't be dropped, changed, moved or put under another name" {
   before = disputed_state()
   ann: (Str, Str) = ("ann", "aXcd")
