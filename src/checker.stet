@@ -4,10 +4,11 @@ import codec
 import cores
 import tasks
 import server/rules
+import server/saved_state
 import server/store
 import ./piece { Combination, Piece }
 import ./search
-import ./state { database, Outcome }
+import ./state { database, Outcome, State }
 import ./trial
 
 // How many combinations of a piece may fail before it has to wait for another copy.
@@ -18,22 +19,48 @@ const save_timeout = 3s
 
 // Runs until it's canceled.
 pub fn run(max_tries: TryLimit) {
+  // A piece is only tried while it has tries left, and never with a combination that has failed.
+  claim before try_combination(_, current, combination) {
+    current.has_tries_left(max_tries) and not current.has_failed(combination)
+  }
+
+  claim never uses trial.verify except [try_combination]
+
   while not tasks.is_canceled() {
     take_turn(max_tries) catch e {
-      if tasks.sleep(retry_delay) is :woke { Log.line("can't read a piece to check it: {e}") }
+      if wait_to_retry() { Log.line("can't read a piece to check it: {e}") }
     }
   }
 }
 
+// Returns false at a shutdown.
+fn wait_to_retry() -> Bool { tasks.sleep(retry_delay) is :woke }
+
 fn take_turn(max_tries: TryLimit) {
-  number = database.state().next_to_try(max_tries) else {
+  // A turn makes one try at most, of the piece as it finds it saved, and then saves how that ended.
+  claim trial.verify.calls.size <= 1
+  claim before try_combination(number, current, _) {
+    any saved_state.Database<State>.state returned saved {
+      saved.pieces.row(number) is some(piece) and identical(piece, current)
+    }
+  }
+
+  claim after try_combination(number, _, _) returned some(outcome) { save(number, outcome) called }
+
+  (number, current) = due_piece(max_tries) else {
     news = database.watch(state => state.next_to_try(max_tries) is not none)
     _ = news.key.wait_until(forever, () => news.is_due())
     return
   }
 
-  outcome = try_next(number, database.state().piece(number)) else return
+  outcome = try_next(number, current) else return
   save(number, outcome)
+}
+
+fn due_piece(max_tries: TryLimit) -> (Size, Piece)? {
+  saved = database.state()
+  number = try saved.next_to_try(max_tries)
+  (number, saved.piece(number))
 }
 
 // Returns none if it's canceled first.
@@ -47,10 +74,24 @@ fn try_next(number: Size, current: Piece) -> Outcome? {
 fn try_combination(number: Size, current: Piece, combination: Combination) -> Outcome? {
   require not current.has_failed(combination)
 
+  // The outcome is that of this combination's own bytes, against this piece's checksum.
+  claim before trial.verify(checksum, blocks) {
+    checksum == current.checksum and State.assemble(_, number, combination) returned blocks
+  }
+
+  claim if succeeds and result is some(outcome) {
+    match outcome {
+      :passed(verified) => trial.verify returned some(verified)
+      :failed(tried, copy_count) =>
+        trial.verify returned none and tried == combination and copy_count == current.copy_count()
+      :exhausted(_) => false
+    }
+  }
+
   blocks = store.read_state(database.state(), state => state.assemble(number, combination))
-  result = try cores.compute(() => trial.verify(current.checksum, blocks))
+  verdict = try cores.compute(() => trial.verify(current.checksum, blocks))
   label = codec.hex(piece.fingerprint(combination)[..6])
-  if result is some(verified) {
+  if verdict is some(verified) {
     Log.line("piece {number}: combination {label} passed")
     return :passed(verified)
   }
@@ -62,10 +103,17 @@ fn try_combination(number: Size, current: Piece, combination: Combination) -> Ou
 // Giving up would mean trying that combination again, so this keeps on until a shutdown. It does no
 // harm to save an outcome twice.
 fn save(number: Size, outcome: Outcome) {
-  while not save_once(number, outcome) and tasks.sleep(retry_delay) is :woke {}
+  claim save_once(number, outcome) returned true or last wait_to_retry returned false
+
+  while not save_once(number, outcome) and wait_to_retry() {}
 }
 
 fn save_once(number: Size, outcome: Outcome) -> Bool {
+  claim if result {
+    State.record(_, number, outcome) returned _
+      and saved_state.Database<State>.change<()> returned _
+  }
+
   tasks.uncanceled(save_timeout, () => {
     database.change(rules.no_caller(), (state, tx) => {
       tx.allow_when_full()

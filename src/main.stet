@@ -17,10 +17,15 @@ import ./piece { Piece }
 import ./reservations
 import ./state { database, State }
 import ./talk
+import ./trial
 
 // Copies only come from a caller's connection.
 claim never uses Piece.add_copy except [State.add_blocks]
 claim never uses State.add_blocks except [talk.handle_connection]
+
+// Only the checker tries combinations, and records how they ended.
+claim never uses trial.verify except [checker.run]
+claim never uses State.record except [checker.run]
 
 const last_update_timeout = 20s
 
