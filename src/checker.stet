@@ -65,6 +65,11 @@ fn due_piece(max_tries: TryLimit) -> (Size, Piece)? {
 
 // Returns none if it's canceled first.
 fn try_next(number: Size, current: Piece) -> Outcome? {
+  // A search only ends early once every combination of the copies that it saw has failed.
+  claim if succeeds and result is some(:exhausted(copy_count)) {
+    search.has_all_failed(current) and copy_count == current.copy_count()
+  }
+
   reputations = database.state().reputations(current)
   chosen = try cores.compute(() => search.next_combination(current, reputations))
   combination = chosen else return :exhausted(current.copy_count())

@@ -34,9 +34,7 @@ pub fn fingerprint(combination: [Digest]) -> Digest {
 }
 
 // The SHA-256 of every digest, in order. Failures are saved in this form, so it can never change.
-pub spec fn fingerprint_of(combination: [Digest]) -> Digest {
-  sha256.sha256_of(joined(combination))
-}
+spec fn fingerprint_of(combination: [Digest]) -> Digest { sha256.sha256_of(joined(combination)) }
 
 spec fn joined(digests: [Digest]) -> [u8] {
   claim result.size == 32 * digests.size
@@ -164,8 +162,13 @@ pub spec fn Piece.has_tries_left(self, max_tries: Int) -> Bool {
   @progress is :searching(failures) and failures < max_tries
 }
 
+// Whether the combination's fingerprint is on the list of failures.
+pub spec fn Piece.rules_out(self, combination: [Digest]) -> Bool {
+  @failed.has(fingerprint_of(combination))
+}
+
 pub fn Piece.has_failed(self, combination: [Digest]) -> Bool {
-  claim result == @failed.has(fingerprint_of(combination))
+  claim result == @rules_out(combination)
 
   @failed.has(fingerprint(combination))
 }

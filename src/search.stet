@@ -13,6 +13,14 @@ data Version { digest: Digest, senders: List<Text>, spoiled: Size }
 
 // Returns a block's versions, with the most senders first. The cleanest sender breaks a tie.
 fn ranked_versions(copies: [BlockCopy], reputations: Reputations) -> List<Version> {
+  claim every sent in copies {
+    any version in result { version.digest == sent.digest }
+  }
+
+  claim every version in result {
+    any sent in copies { sent.digest == version.digest }
+  }
+
   var senders = Map<Digest, List<Text>>()
   for sent in copies { senders.get_or_insert(sent.digest, []).push(sent.volunteer) }
 
@@ -32,6 +40,8 @@ type Theory =
   | distrust(Text)  // Whatever only this volunteer sent is wrong.
 
 fn Theory.choose(self, versions: [Version]) -> Digest {
+  claim any version in versions { version.digest == result }
+
   preferred = match self {
     :majority => none
     :reputation => versions.find_min_by(version => version.spoiled)
@@ -60,12 +70,30 @@ fn theories(piece: Piece, reputations: Reputations) -> List<Theory> {
   whole + [Theory.majority, Theory.reputation] + partial + suspects
 }
 
+// Whether the combination has one of the copies that were sent for each of the piece's blocks.
+pub spec fn is_combination_of(piece: Piece, combination: [Digest]) -> Bool {
+  combination.size == piece.copies.size and every position, digest in combination {
+    any sent in piece.copies[position] { sent.digest == digest }
+  }
+}
+
+pub spec fn has_all_failed(piece: Piece) -> Bool {
+  every combination: Combination {
+    if is_combination_of(piece, combination) { piece.rules_out(combination) }
+  }
+}
+
 // Returns none if every combination has failed.
 pub fn next_combination(piece: Piece, reputations: Reputations) -> Combination? {
   require piece.copies.all(block => not block.is_empty())
 
   // A combination that has already failed is never chosen again.
   claim if result is some(combination) { not piece.has_failed(combination) }
+  claim if result is some(combination) { is_combination_of(piece, combination) }
+
+  // It only gives up when there's nothing left to try.
+  claim if result is none { has_all_failed(piece) }
+  claim terminates
 
   blocks = piece.copies.map(copies => ranked_versions(copies, reputations))
   for theory in theories(piece, reputations) {
@@ -75,7 +103,13 @@ pub fn next_combination(piece: Piece, reputations: Reputations) -> Combination? 
 
   majority = blocks.map(versions => versions[0].digest)
   disputes = disputes_in(blocks)
-  for changes in 1..=disputes.size {
+  for changes in 0..=disputes.size {
+    invariant every target: Combination {
+      if is_within(target, majority, disputes) and changes_for(target, disputes) < changes {
+        piece.rules_out(target)
+      }
+    }
+
     if first_untried(piece, majority, disputes, changes) is some(combination) { return combination }
   }
 
@@ -87,6 +121,16 @@ data Dispute { position: Size, alternatives: List<Digest>, lead: Int }
 
 // The closest votes come first.
 fn disputes_in(blocks: [List<Version>]) -> List<Dispute> {
+  claim every dispute in result {
+    dispute.position < blocks.size
+      and blocks[dispute.position].size > 1
+      and dispute.alternatives == blocks[dispute.position][1..].map(version => version.digest)
+  }
+
+  claim every position, versions in blocks {
+    versions.size < 2 or any dispute in result { dispute.position == position }
+  }
+
   var disputes = List<Dispute>()
   for position, versions in blocks {
     if versions.size < 2 { continue }
@@ -100,10 +144,36 @@ fn disputes_in(blocks: [List<Version>]) -> List<Dispute> {
   disputes.sorted_by(dispute => dispute.lead)
 }
 
+// Whether `target` can be made from `base`, by taking alternatives in some of the disputes.
+spec fn is_within(target: [Digest], base: [Digest], disputes: [Dispute]) -> Bool {
+  target.size == base.size and every position, digest in target {
+    digest == base[position] or any dispute in disputes {
+      dispute.position == position and dispute.alternatives.has(digest)
+    }
+  }
+}
+
+// How many alternatives that takes.
+spec fn changes_for(target: [Digest], disputes: [Dispute]) -> Int {
+  disputes.count(
+    dispute => dispute.position < target.size and dispute.alternatives.has(target[dispute.position])
+  )
+}
+
+spec fn is_sought(target: [Digest], base: [Digest], disputes: [Dispute], changes: Int) -> Bool {
+  is_within(target, base, disputes) and changes_for(target, disputes) == changes
+}
+
 // Looks among the combinations that differ from `base` in exactly `changes` of the disputes.
 fn first_untried(piece: Piece, base: [Digest], disputes: [Dispute], changes: Size) -> Combination? {
   claim terminates
   claim if result is some(combination) { not piece.has_failed(combination) }
+  claim if result is some(combination) { is_within(combination, base, disputes) }
+  claim if result is none {
+    every target: Combination {
+      if is_sought(target, base, disputes, changes) { piece.rules_out(target) }
+    }
+  }
 
   if changes == 0 {
     return if piece.has_failed(base) { none } else { copy base }
@@ -111,7 +181,21 @@ fn first_untried(piece: Piece, base: [Digest], disputes: [Dispute], changes: Siz
 
   var changed = copy base
   for at, dispute in disputes {
-    for digest in dispute.alternatives {
+    // Whatever is left to try agrees with `base` in the earlier disputes.
+    invariant changed == base and every target: Combination {
+      if is_sought(target, base, disputes, changes) and not piece.rules_out(target) {
+        changes_for(target, disputes[..at]) == 0
+      }
+    }
+
+    for done, digest in dispute.alternatives {
+      // Nor does it have one of the earlier alternatives in this one.
+      invariant every target: Combination {
+        if is_sought(target, base, disputes, changes) and not piece.rules_out(target) {
+          every earlier in dispute.alternatives[..done] { target.get(dispute.position) != earlier }
+        }
+      }
+
       changed[dispute.position] = digest
 
       // allow(deep-input): a depth of n is reached only once 2^n - 1 combinations have failed.
