@@ -1,0 +1,91 @@
+// Says which of a volunteer's blocks are good, bad or not judged yet, for the reports' claims. None
+// of it runs, and it shares no code with the reports, so that one slip can't change both.
+import ./layout { Layout }
+import ./piece { BlockCopy, Piece, Verdict }
+import ./state { State }
+
+// What one copy deserves. Its block is numbered across the whole image.
+pub spec data Judgment { volunteer: Text, block: Int, verdict: Verdict }
+
+// Has a judgment for every copy, in the order of the image.
+pub spec fn of_image(state: State, layout: Layout) -> [Judgment] {
+  of_first_pieces(state, layout, piece_count(layout))
+}
+
+pub spec fn blocks(judgments: [Judgment], volunteer: Str, verdict: Verdict) -> [Int] {
+  judgments.filter(it => it.volunteer == volunteer and it.verdict == verdict).map(it => it.block)
+}
+
+// A volunteer is blamed for a block exactly when its copy differs from that of a verified piece.
+pub proof fn is_fair(state: State, layout: Layout, volunteer: Text, block: Int) {
+  claim blocks(of_image(state, layout), volunteer, :bad).has(block)
+    == any number in 0..piece_count(layout) {
+      state.pieces.row(number) is some(piece)
+        and spoils(piece, volunteer, block - first_block(layout, number))
+    }
+
+  blame_in_pieces(state, layout, piece_count(layout), volunteer, block)
+}
+
+spec fn spoils(piece: Piece, volunteer: Str, position: Int) -> Bool {
+  piece.progress is :verified(verified)
+    and piece.copies.get(position) is some(copies)
+    and any sent in copies {
+      sent.volunteer == volunteer and verified.digests.get(position) != sent.digest
+    }
+}
+
+proof fn blame_in_pieces(state: State, layout: Layout, count: Size, volunteer: Text, block: Int) {
+  claim of_first_pieces(state, layout, count).has(Judgment { volunteer, block, verdict: :bad })
+    == any number in 0..count {
+      state.pieces.row(number) is some(piece)
+        and spoils(piece, volunteer, block - first_block(layout, number))
+    }
+
+  if count == 0 { return }
+  blame_in_pieces(state, layout, count - 1, volunteer, block)
+  if state.pieces.row(count - 1) is some(piece) {
+    blame_in_blocks(piece, first_block(layout, count - 1), piece.copies.size, volunteer, block)
+  }
+}
+
+proof fn blame_in_blocks(piece: Piece, start: Int, count: Size, volunteer: Text, block: Int) {
+  require count <= piece.copies.size
+
+  claim of_first_blocks(piece, start, count).has(Judgment { volunteer, block, verdict: :bad })
+    == (block - start < count and spoils(piece, volunteer, block - start))
+
+  if count > 0 { blame_in_blocks(piece, start, count - 1, volunteer, block) }
+}
+
+spec fn piece_count(layout: Layout) -> Int { layout.image_size.ceil_div(layout.piece_size) }
+
+spec fn first_block(layout: Layout, number: Int) -> Int {
+  number * (layout.piece_size / layout.block_size)
+}
+
+pub spec fn of_first_pieces(state: State, layout: Layout, count: Size) -> [Judgment] {
+  if count == 0 { return [] }
+  earlier = of_first_pieces(state, layout, count - 1)
+  piece = state.pieces.row(count - 1) else return earlier
+  earlier + of_first_blocks(piece, first_block(layout, count - 1), piece.copies.size)
+}
+
+// `start` is the number of the piece's first block.
+pub spec fn of_first_blocks(piece: Piece, start: Int, count: Int) -> [Judgment] {
+  copies = piece.copies.get(count - 1) else return []
+  of_first_blocks(piece, start, count - 1) + of_copies(piece, start, count - 1, copies)
+}
+
+pub spec fn of_copies(piece: Piece, start: Int, position: Int, copies: [BlockCopy]) -> [Judgment] {
+  copies.map(sent => Judgment {
+    volunteer: sent.volunteer,
+    block: start + position,
+    verdict: deserved(piece, position, sent),
+  })
+}
+
+spec fn deserved(piece: Piece, position: Int, sent: BlockCopy) -> Verdict {
+  :verified(verified) = piece.progress else return :unjudged
+  if verified.digests.get(position) == sent.digest { :good } else { :bad }
+}
