@@ -16,6 +16,14 @@ pub spec fn blocks(judgments: [Judgment], volunteer: Str, verdict: Verdict) -> [
   judgments.filter(it => it.volunteer == volunteer and it.verdict == verdict).map(it => it.block)
 }
 
+pub spec fn names_everyone(names: [Text], judgments: [Judgment]) -> Bool {
+  every volunteer: Text {
+    every verdict: Verdict {
+      names.has(volunteer) or blocks(judgments, volunteer, verdict).is_empty()
+    }
+  }
+}
+
 // A volunteer is blamed for a block exactly when its copy differs from that of a verified piece.
 pub proof fn is_fair(state: State, layout: Layout, volunteer: Text, block: Int) {
   claim blocks(of_image(state, layout), volunteer, :bad).has(block)

@@ -3,6 +3,7 @@ import ./blame { Judgment }
 import ./layout { Layout }
 import ./piece { Piece, Verdict }
 import ./state { State }
+import ./wording { Run }
 
 // Has a line for each piece that isn't verified.
 pub fn holes(state: State, layout: Layout) -> Text {
@@ -34,9 +35,10 @@ fn why_unverified(piece: Piece, first_block: Size) -> Text? {
 
 // Has a line for each volunteer and verdict, with the number of such blocks and which they are.
 pub fn record(state: State, layout: Layout) -> Text {
-  // The text is written from just the verdicts that the copies deserve, with none left out.
-  claim any listing: Listing {
-    listing.adds(Listing {}, blame.of_image(state, layout)) and result == listing.text()
+  // Everyone who sent a copy is named, and each line has just the blocks that deserve its verdict.
+  spec judgments = blame.of_image(state, layout)
+  claim any names: List<Text> {
+    result == wording.record(names, judgments) and blame.names_everyone(names, judgments)
   }
 
   var listing = Listing {}
@@ -47,7 +49,40 @@ pub fn record(state: State, layout: Layout) -> Text {
     state.read_piece(number, piece => listing.add_piece(piece, start))
   }
 
-  listing.text()
+  listing.text(proof_only(judgments))
+}
+
+fn Listing.text(self, judgments: ProofOnly<List<Judgment>>) -> Text {
+  proved require @adds(Listing {}, judgments)
+
+  claim result == wording.record(@blocks.keys().sorted(), judgments)
+  claim blame.names_everyone(@blocks.keys().sorted(), judgments)
+
+  names = @blocks.keys().sorted()
+  var text = ""
+  for at, volunteer in names {
+    invariant text == wording.record(names[..at], judgments)
+
+    prove every verdict: Verdict {
+      @of(volunteer, verdict) == blame.blocks(judgments, volunteer, verdict)
+    }
+
+    spec earlier = text
+    for done, verdict in Verdict.all {
+      invariant text == earlier + wording.lines(volunteer, Verdict.all[..done], judgments)
+
+      text.add(line(volunteer, verdict, @blocks.get(volunteer)?.get(verdict) else []))
+    }
+  }
+
+  text
+}
+
+fn line(volunteer: Str, verdict: Verdict, blocks: [Size]) -> Text {
+  claim result == wording.line(volunteer, verdict, blocks)
+
+  if blocks.is_empty() { return "{volunteer} {verdict.name} 0\n" }
+  "{volunteer} {verdict.name} {blocks.size} {ranges(blocks)}\n"
 }
 
 type Listing { blocks: Map<Text, Map<Verdict, List<Size>>> = Map() }
@@ -93,22 +128,6 @@ fn Listing.add_piece(edit self, piece: Piece, start: Size) {
       @add(sent.volunteer, start + position, piece.verdict(position, sent))
     }
   }
-}
-
-fn Listing.text(self) -> Text {
-  var text = ""
-  for volunteer in @blocks.keys().sorted() {
-    for verdict in Verdict.all {
-      list = match @blocks.get(volunteer)?.get(verdict) {
-        some(numbers) => "{numbers.size} {ranges(numbers)}"
-        none => "0"
-      }
-
-      text.add("{volunteer} {verdict.name} {list}\n")
-    }
-  }
-
-  text
 }
 
 // Returns the reply to STATUS.
@@ -167,12 +186,18 @@ fn Counts.add_piece(edit self, piece: Piece, caller: Str) {
 
 // Writes rising numbers briefly, as in "0-2,5".
 fn ranges(numbers: [Size]) -> Text {
-  var parts = List<Text>(), run_start = 0
+  claim result == wording.ranges(numbers)
+
+  var runs = List<(Size, Size)>()
   for at, number in numbers {
-    if numbers.get(at + 1) == number + 1 { continue }
-    parts.push(if at == run_start { "{number}" } else { "{numbers[run_start]}-{number}" })
-    run_start = at + 1
+    invariant runs.map(run => Run { first: run.0, last: run.1 }) == wording.runs(numbers[..at])
+
+    if edit runs.last() is some(run) and run.1 + 1 == number {
+      run.1 = number
+    } else {
+      runs.push((number, number))
+    }
   }
 
-  parts.join(",")
+  runs.map(((first, last)) => if first == last { "{first}" } else { "{first}-{last}" }).join(",")
 }

@@ -1,0 +1,45 @@
+// Says how volunteers.txt is spelled, for the reports' claims. None of it runs.
+import ./blame { Judgment }
+import ./piece { Verdict }
+
+pub spec fn record(names: [Text], judgments: [Judgment]) -> [u8] {
+  names.flat_map(name => lines(name, Verdict.all, judgments))
+}
+
+pub spec fn lines(volunteer: Str, verdicts: [Verdict], judgments: [Judgment]) -> [u8] {
+  verdicts.flat_map(
+    verdict => line(volunteer, verdict, blame.blocks(judgments, volunteer, verdict))
+  )
+}
+
+pub spec fn line(volunteer: Str, verdict: Verdict, blocks: [Int]) -> [u8] {
+  head = volunteer + " " + verdict.name + " " + signed_decimal(blocks.size)
+  if blocks.is_empty() { head + "\n" } else { head + " " + ranges(blocks) + "\n" }
+}
+
+pub spec fn ranges(numbers: [Int]) -> [u8] { runs(numbers).map(run => run.text()).join(",") }
+
+// The numbers from `first` to `last`, including both.
+pub spec data Run { first: Int, last: Int }
+
+spec fn Run.text(self) -> [u8] {
+  first = signed_decimal(@first)
+  if @first == @last { first } else { first + "-" + signed_decimal(@last) }
+}
+
+pub spec fn runs(numbers: [Int]) -> [Run] {
+  // A range never takes in a number that wasn't listed, or leaves one out.
+  claim every number: Int {
+    numbers.has(number) == any run in result { run.first <= number <= run.last }
+  }
+
+  claim every run in result { run.first <= run.last }
+
+  number = numbers.last() else return []
+  earlier = runs(numbers[..numbers.size - 1])
+  if earlier.last() is some(run) and run.last + 1 == number {
+    earlier[..earlier.size - 1] + [Run { first: run.first, last: number }]
+  } else {
+    earlier + [Run { first: number, last: number }]
+  }
+}
