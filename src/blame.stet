@@ -66,9 +66,9 @@ proof fn blame_in_blocks(piece: Piece, start: Int, count: Size, volunteer: Text,
   if count > 0 { blame_in_blocks(piece, start, count - 1, volunteer, block) }
 }
 
-spec fn piece_count(layout: Layout) -> Int { layout.image_size.ceil_div(layout.piece_size) }
+pub spec fn piece_count(layout: Layout) -> Int { layout.image_size.ceil_div(layout.piece_size) }
 
-spec fn first_block(layout: Layout, number: Int) -> Int {
+pub spec fn first_block(layout: Layout, number: Int) -> Int {
   number * (layout.piece_size / layout.block_size)
 }
 

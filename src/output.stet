@@ -36,6 +36,16 @@ pub fn Output.keep_updated(edit self) {
 }
 
 pub fn Output.update(edit self) {
+  // A report is only saved once the image has been written from the same state.
+  claim before io.save(_, contents, _) {
+    any Output.update_image(_, shown) returned _ {
+      (any reports.record(state, _) returned text { identical(state, shown) and contents == text })
+        or any reports.holes(state, _) returned text {
+          identical(state, shown) and contents == text
+        }
+    }
+  }
+
   snapshot = database.state()
   if @revision == snapshot.revision { return }
 

@@ -7,8 +7,12 @@ import ./wording { Run }
 
 // Has a line for each piece that isn't verified.
 pub fn holes(state: State, layout: Layout) -> Text {
+  claim result == wording.holes(state, layout, layout.piece_count())
+
   var text = ""
   for number in 0..layout.piece_count() {
+    invariant text == wording.holes(state, layout, number)
+
     first_block = layout.blocks_of_piece(number).start
     reason = state.read_piece(number, piece => why_unverified(piece, first_block)) else continue
     bytes = layout.bytes_of_piece(number)
@@ -19,10 +23,15 @@ pub fn holes(state: State, layout: Layout) -> Text {
 }
 
 fn why_unverified(piece: Piece, first_block: Size) -> Text? {
+  claim (result is none) == (piece.progress is :verified(_))
+  claim if result is some(reason) { reason == wording.reason(piece, first_block) }
+
   match piece.progress {
     :gathering => {
       var missing = List<Size>()
       for position, copies in piece.copies {
+        invariant missing == wording.missing(piece, first_block, position)
+
         if copies.is_empty() { missing.push(first_block + position) }
       }
 

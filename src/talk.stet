@@ -30,13 +30,18 @@ type Refusal =
   | down    // The server can't use its disk.
 
 pub fn handle_connection(edit connection: Connection, layout: Layout, tokens: config.Tokens) {
-  // Blocks are only saved under the name whose token this caller gave.
-  claim before State.add_blocks(_, _, volunteer, _) {
-    any auth_throttle.verify_token_text(_, _, _) returned outcome { outcome == :valid(volunteer) }
-  }
+  // Blocks are only saved, and a status only given, under the name whose token this caller gave.
+  claim before State.add_blocks(_, _, volunteer, _) { has_signed_in(volunteer) }
+  claim before reports.status(_, _, volunteer) { has_signed_in(volunteer) }
 
   converse(edit connection, layout, tokens) catch Refusal(refusal) {
     connection.send("ERR {refusal.name}\n")
+  }
+}
+
+spec fn has_signed_in(volunteer: Str) -> Bool {
+  any auth_throttle.verify_token_text(_, _, _) returned outcome {
+    outcome is :valid(name) and name == volunteer
   }
 }
 

@@ -1,6 +1,35 @@
-// Says how volunteers.txt is spelled, for the reports' claims. None of it runs.
+// Says what holes.txt and volunteers.txt have to hold, for the reports' claims. None of it runs.
 import ./blame { Judgment }
-import ./piece { Verdict }
+import ./layout { Layout }
+import ./piece { Piece, Verdict }
+import ./state { State }
+
+// Of the first `count` pieces, only a verified one goes without a line.
+pub spec fn holes(state: State, layout: Layout, count: Size) -> [u8] {
+  if count == 0 { return [] }
+  number = count - 1
+  earlier = holes(state, layout, number)
+  piece = state.pieces.row(number) else return earlier
+  if piece.progress is :verified(_) { return earlier }
+
+  first = number * layout.piece_size
+  last = min(first + layout.piece_size, layout.image_size) - 1
+  bytes = signed_decimal(first) + "-" + signed_decimal(last)
+  place = "piece " + signed_decimal(number) + " bytes " + bytes
+  earlier + place + " " + reason(piece, blame.first_block(layout, number)) + "\n"
+}
+
+pub spec fn reason(piece: Piece, start: Int) -> [u8] {
+  if piece.progress is not :gathering { return "failed " + signed_decimal(piece.failed.size) }
+  "missing " + ranges(missing(piece, start, piece.copies.size))
+}
+
+// Those of the piece's first `count` blocks that nobody has sent.
+pub spec fn missing(piece: Piece, start: Int, count: Int) -> [Int] {
+  copies = piece.copies.get(count - 1) else return []
+  earlier = missing(piece, start, count - 1)
+  if copies.is_empty() { earlier + [start + count - 1] } else { earlier }
+}
 
 pub spec fn record(names: [Text], judgments: [Judgment]) -> [u8] {
   names.flat_map(name => lines(name, Verdict.all, judgments))
