@@ -8,6 +8,7 @@ import sha256
 import tasks
 import server/store
 import ./layout { Layout }
+import ./manifest { Digest }
 import ./piece { Piece }
 import ./reports
 import ./state { database, State }
@@ -62,6 +63,10 @@ pub fn Output.update(edit self) {
 }
 
 fn Output.update_image(edit self, snapshot: Frozen<State>) {
+  // It only succeeds once the image is on disk, and never trusts a file whose sync has failed.
+  claim if succeeds { io.File.sync returned _ or io.save_with returned _ }
+  claim if io.File.sync failed _ { @written is none }
+
   path: Path = "{@folder}/image"
   verified = BitSet.of(snapshot.verified_pieces())
   written = @written else return @replace_image(path, snapshot, verified)
@@ -94,11 +99,23 @@ fn Output.replace_image(edit self, path: Path, snapshot: Frozen<State>, take ver
 }
 
 fn verified_bytes(snapshot: Frozen<State>, number: Size) -> List<u8> {
+  // Only bytes with the piece's checksum go in the image, which is checked on every call.
+  claim if succeeds {
+    snapshot.pieces.row(number)?.checksum == sha256.sha256(result)
+  }
+
   :verified(verified) = snapshot.read_piece(number, piece => copy piece.progress)
     else panic("the piece was listed as verified")
   blocks = store.read_state(copy snapshot, state => state.assemble(number, verified.digests))
   bytes = blocks.join([])
-  checksum = cores.compute(() => sha256.sha256(bytes)) else fail error.other("it was interrupted")
-  if checksum != verified.checksum { panic("a verified piece's bytes have changed") }
+  confirm_checksum(bytes, verified.checksum)
   bytes
+}
+
+fn confirm_checksum(bytes: [u8], checksum: Digest) {
+  claim if succeeds { sha256.sha256(bytes) == checksum }
+
+  is_intact = cores.compute(() => sha256.sha256(bytes) == checksum)
+    else fail error.other("it was interrupted")
+  if not is_intact { panic("a verified piece's bytes have changed") }
 }

@@ -88,6 +88,12 @@ pub State is saved_state.Stored {
     kept_tries = tx.keeps_rule("only a new copy renews a piece's tries", tries_stay)
     proved require kept_tries
 
+    // The output is only written again when the revision has changed.
+    is_noticed = after.revision > before.revision
+      or after.pieces.all_changes(before.pieces, (_, was, _) => was is none)
+    kept_revision = tx.keeps_rule("a change to a piece raises the revision", is_noticed)
+    proved require kept_revision
+
     bytes_stay = after.versions.all_old_rows(before.versions, _ => false)
     kept_bytes = tx.keeps_rule("a saved block is never changed or removed", bytes_stay)
     proved require kept_bytes
@@ -261,6 +267,12 @@ pub fn State.next_to_try(self, max_tries: Size) -> Size? {
   claim if result is none {
     every number: Size {
       not (@pieces.row(number) is some(piece) and piece.has_tries_left(max_tries))
+    }
+  }
+
+  claim if result is some(number) and @pieces.row(number)?.progress is some(:searching(fewest)) {
+    every other: Size {
+      not (@pieces.row(other) is some(piece) and piece.has_tries_left(fewest))
     }
   }
 

@@ -42,11 +42,16 @@ test "a volunteer's reputation counts the verified pieces that it spoiled" {
 
 // The tests below break each of the rules on purpose, which the server never does.
 
-fn is_allowed(before: State, make_edit: fn(edit State)) -> Bool {
+// Returns the first rule that the edit breaks, or "" if it's allowed.
+fn broken_rule(before: State, make_edit: fn(edit State)) -> Text {
   var after = copy before, tx = saved_state.fake_tx("", Moment.epoch())
   make_edit(edit after)
   saved_state.run_rules(before, after, edit tx)
-  tx.broken_rule is none
+  tx.broken_rule.map(broken => "{broken.text()}") else ""
+}
+
+fn broken_by_put(before: State, piece: Piece) -> Text {
+  broken_rule(before, state => state.put_piece(0, piece))
 }
 
 test "a verified piece can get more copies, but can't be undone" {
@@ -54,34 +59,36 @@ test "a verified piece can get more copies, but can't be undone" {
   unverified = before.piece(0)
   expect before.pieces.update(0, piece => mark_verified(edit piece, "abcd"))
 
-  expect is_allowed(before, state => { _ = state.add_letters("cy", "YYYY") })
-  expect not is_allowed(before, state => state.pieces.put(0, unverified))
-  expect not is_allowed(before, state => state.pieces.remove(0))
+  expect broken_rule(before, state => { _ = state.add_letters("cy", "YYYY") }) == ""
+  expect broken_by_put(before, unverified) == "a verified piece is never altered"
+  expect broken_rule(before, state => state.pieces.remove(0)) == "a piece keeps its checksum"
 }
 
 test "a failure can't be forgotten" {
   var before = disputed_state()
   untried = before.piece(0)
   expect before.pieces.update(0, piece => piece.record_failure(combination_of("aXcd"), 8))
-  expect not is_allowed(before, state => state.pieces.put(0, untried))
+  expect broken_by_put(before, untried) == "a failed combination is never forgotten"
 }
 
 test "a piece can't get its tries back without a new copy" {
   var before = disputed_state()
   before.record(0, :failed(combination_of("aXcd"), 8))
   if each(true, false) { before.record(0, :exhausted(8)) }
-  expect is_allowed(before, state => { _ = state.add_letters("cy", "a") })
+  expect broken_rule(before, state => { _ = state.add_letters("cy", "a") }) == ""
 
   // This failure is remembered but not counted, since it was tried on fewer copies.
   var renewed = disputed_state().piece(0)
   renewed.record_failure(combination_of("aXcd"), 4)
-  expect not is_allowed(before, state => state.pieces.put(0, renewed))
+  expect broken_by_put(before, renewed) == "only a new copy renews a piece's tries"
 }
+
+const copies_rule = "a copy is never dropped, changed or renamed"
 
 test "a copy can't be dropped, changed, moved or put under another name" {
   before = disputed_state()
   ann: (Str, Str) = ("ann", "aXcd")
-  expect is_allowed(before, state => state.pieces.put(0, piece_of("abcd", [ann, ("bob", "abcd")])))
+  expect broken_by_put(before, piece_of("abcd", [ann, ("bob", "abcd"), ("cy", "a")])) == ""
 
   sent: List<(Str, Str)> = each(
     [ann],
@@ -91,7 +98,7 @@ test "a copy can't be dropped, changed, moved or put under another name" {
     [ann, ("cy", "abcd")],
     [("bob", "aXcd"), ("ann", "abcd")],
   )
-  expect not is_allowed(before, state => state.pieces.put(0, piece_of("abcd", sent)))
+  expect broken_by_put(before, piece_of("abcd", sent)) == copies_rule
 }
 
 test "a piece that isn't verified can't get another checksum or size, or be removed" {
@@ -99,16 +106,26 @@ test "a piece that isn't verified can't get another checksum or size, or be remo
   expect before.adopt(manifest.parse(manifest_of("abcd", piece_size: 4, block_size: 1)))
   checksum = before.piece(0).checksum
 
-  expect is_allowed(before, state => state.pieces.put(0, Piece(checksum, 4)))
-  expect not is_allowed(before, state => state.pieces.put(0, piece_of("aXcd", [])))
-  expect not is_allowed(before, state => state.pieces.put(0, Piece(checksum, each(3, 5))))
-  expect not is_allowed(before, state => state.pieces.remove(0))
+  expect broken_by_put(before, Piece(checksum, 4)) == ""
+  expect broken_by_put(before, piece_of("aXcd", [])) == "a piece keeps its checksum"
+  expect broken_by_put(before, Piece(checksum, each(3, 5))) == copies_rule
+  expect broken_rule(before, state => state.pieces.remove(0)) == "a piece keeps its checksum"
+}
+
+test "a piece can't change without the output hearing of it" {
+  before = disputed_state()
+  var verified = before.piece(0)
+  mark_verified(edit verified, "abcd")
+  expect broken_by_put(before, verified) == ""
+  expect broken_rule(before, state => state.pieces.put(0, verified))
+    == "a change to a piece raises the revision"
 }
 
 test "a saved block can't be changed, and nor can the release" {
   key: VersionKey = (0, 0, combination_of("a")[0])
   before = disputed_state()
-  expect not is_allowed(before, state => state.versions.put(key, Contents { bytes: ['X'] }))
-  expect not is_allowed(before, state => state.versions.remove(key))
-  expect not is_allowed(before, state => { state.release = none })
+  rule = "a saved block is never changed or removed"
+  expect broken_rule(before, state => state.versions.put(key, Contents { bytes: ['X'] })) == rule
+  expect broken_rule(before, state => state.versions.remove(key)) == rule
+  expect broken_rule(before, state => { state.release = none }) == "the data stays with one release"
 }
