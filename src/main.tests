@@ -119,7 +119,16 @@ test "the server won't start with another release's manifest, or a broken one" {
 test "the server won't start with a name that isn't one word" {
   with_server(() => {
     send_sigterm()
-    expect_no_start(["VOLUNTEERS=ann good 9:{token("ann")}"], "isn't one word")
+    name = each("ann good 9", "ann\u{202e}")
+    expect_no_start(["VOLUNTEERS={name}:{token("ann")}"], "isn't one word")
+  })
+}
+
+test "a second server can't use the same data or the same port" {
+  (flags, exit_code) =
+    each(("--listen=127.0.0.1:8091 --data=data", 3), ("--listen=127.0.0.1:8090 --data=other", 1))
+  with_server(() => {
+    expect run_command("--manifest=manifest.txt {flags}").exit_code == exit_code
   })
 }
 
@@ -231,6 +240,22 @@ test "a piece that fails isn't tried again, even after a power loss" {
   })
 }
 
+test "a shutdown waits for a failure to be saved, even on a slow disk" {
+  with_server(() => {
+    call_in("ann", "aaXXccdd")
+    request = send("ann", "NEXT")
+    since = checkpoint()
+    set_disk_fault(:slow(1s))
+    expect answer("ann", request, "aaXXccdd") == "SAVED 4"
+    send_sigterm()
+    set_disk_fault(:ok)
+    power_loss()
+    start([])
+    expect output_file("holes.txt").starts_with("piece 0 bytes 0-7 failed 1\n")
+    expect tries(since).size == 1
+  })
+}
+
 // ## Second copies
 
 test "a failed piece is fetched again, and a verified one isn't" {
@@ -256,6 +281,26 @@ test "damage that two volunteers share is repaired by a third" {
     expect give("bob", "aaXXcc") == ["WANT 0 1 2", "NONE"]
     expect give("cy", image) == ["WANT 3", "WANT 0 1 2", "DONE"]
     expect tries(since).count(line => line.ends_with("failed")) == 1
+  })
+}
+
+test "a volunteer who has spoiled one piece loses a tie in another" {
+  with_server(max_tries: 1, () => {
+    _ = give("ann", "XXbbccdd____XXXX")
+    _ = give("bob", "aa______eeff")
+
+    // With only one try for each new copy, both ties have to go against ann at once.
+    expect give("cy", "____________gg") == ["WANT 6", "NONE"]
+    expect give("dee", "______________hh") == ["WANT 7", "NONE"]
+    expect output_file("image") == "aabbccddeeffgghh___"
+  })
+}
+
+test "a spoiler's only copy is doubted before anyone else's" {
+  with_server(() => {
+    _ = give("ann", "XXbbccdd____XXhh")
+    _ = give("bob", "aa______eeff")
+    expect give("cy", "________eeffgghh") == ["WANT 6 7", "NONE"]
   })
 }
 
@@ -565,6 +610,24 @@ test "the volunteer's program leaves out a block that it can't read, so its owne
     expect program.wait_for_exit(10s) == 0
     expect give("cy", "aabbccdd") == ["WANT {unread}", "NONE"]
     expect output_file("volunteers.txt").starts_with("ann good 3 {sent}\nann bad 0\n")
+  })
+}
+
+test "the volunteer's program can read the longest request" {
+  // The last 256 blocks have numbers of seven digits.
+  sizes = "size {1 << 20}\npiece-size 1024\nblock-size 1\n"
+  with_server(manifest_text: sizes + "{"0".repeat(64)}\n".repeat(1_024), () => {
+    result = run_client("ann", "x".repeat(1 << 20), "--bytes {(1 << 20) - 256}-{1 << 20}")
+    expect result.stdout.contains("0 good, 0 bad, 256 not judged")
+  })
+}
+
+test "the volunteer's program fails if its blocks weren't saved" {
+  with_server(() => {
+    write_file("copy", image)
+    set_disk_fault(:full)
+    result = run_command(client_arguments("ann"), program: "volunteer")
+    expect result.exit_code == 1 and result.stderr.contains("ERR down")
   })
 }
 
