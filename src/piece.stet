@@ -24,12 +24,9 @@ pub fn fingerprint(combination: [Digest]) -> Digest {
   for at, digest in combination {
     invariant hash.has_input(joined(combination[..at]))
 
-    spec earlier = hash
     hash.add(digest)
-    proof hash.add_appends_input(earlier, joined(combination[..at]), digest)
   }
 
-  proof hash.digest_matches_spec(joined(combination))
   hash.digest()
 }
 
@@ -50,11 +47,7 @@ pub proof fn combinations_hash_different_bytes(a: [Digest], b: [Digest]) {
   claim a == b
 
   if a.size > 0 {
-    size = a.size - 1
-    prove joined(a[..size]) == joined(a)[..32 * size]
-      and joined(b[..size]) == joined(b)[..32 * size]
-    prove a[size] == joined(a)[32 * size..] and b[size] == joined(b)[32 * size..]
-    combinations_hash_different_bytes(a[..size], b[..size])
+    combinations_hash_different_bytes(a[..a.size - 1], b[..a.size - 1])
   }
 }
 

@@ -5,6 +5,8 @@ import ./piece { Piece, Verdict }
 import ./state { State }
 import ./wording { Run }
 
+// ## The holes
+
 // Has a line for each piece that isn't verified.
 pub fn holes(state: State, layout: Layout) -> Text {
   claim result == wording.holes(state, layout, layout.piece_count())
@@ -42,6 +44,8 @@ fn why_unverified(piece: Piece, first_block: Size) -> Text? {
   }
 }
 
+// ## The record
+
 // Has a line for each volunteer and verdict, with the number of such blocks and which they are.
 pub fn record(state: State, layout: Layout) -> Text {
   // Everyone who sent a copy is named, and each line has just the blocks that deserve its verdict.
@@ -59,6 +63,50 @@ pub fn record(state: State, layout: Layout) -> Text {
   }
 
   listing.text(proof_only(judgments))
+}
+
+// Each volunteer's blocks, by their verdict.
+type Listing { blocks: Map<Text, Map<Verdict, List<Size>>> = Map() }
+
+spec fn Listing.of(self, volunteer: Str, verdict: Verdict) -> [Size] {
+  @blocks.get(volunteer)?.get(verdict) else []
+}
+
+// Whether this has what `earlier` had, followed by these judgments.
+spec fn Listing.adds(self, earlier: Listing, judgments: [Judgment]) -> Bool {
+  every volunteer: Text {
+    every verdict: Verdict {
+      @of(volunteer, verdict)
+        == earlier.of(volunteer, verdict) + blame.blocks(judgments, volunteer, verdict)
+    }
+  }
+}
+
+fn Listing.add(edit self, volunteer: Str, block: Size, verdict: Verdict) {
+  claim @adds(old self, [Judgment { volunteer, block, verdict }])
+
+  @blocks.get_or_insert(volunteer, Map()).get_or_insert(verdict, []).push(block)
+}
+
+proof fn adds_both(a: Listing, b: Listing, c: Listing, first: [Judgment], second: [Judgment]) {
+  about b.adds(a, first), c.adds(b, second)
+
+  require b.adds(a, first), c.adds(b, second)
+
+  claim c.adds(a, first + second)
+}
+
+fn Listing.add_piece(edit self, piece: Piece, start: Size) {
+  claim @adds(old self, blame.of_first_blocks(piece, start, piece.copies.size))
+
+  for position, copies in piece.copies {
+    spec earlier = self
+    for at, sent in copies {
+      invariant @adds(earlier, blame.of_copies(piece, start, position, copies[..at]))
+
+      @add(sent.volunteer, start + position, piece.verdict(position, sent))
+    }
+  }
 }
 
 fn Listing.text(self, judgments: ProofOnly<List<Judgment>>) -> Text {
@@ -94,50 +142,25 @@ fn line(volunteer: Str, verdict: Verdict, blocks: [Size]) -> Text {
   "{volunteer} {verdict.name} {blocks.size} {ranges(blocks)}\n"
 }
 
-type Listing { blocks: Map<Text, Map<Verdict, List<Size>>> = Map() }
+// Writes rising numbers briefly, as in "0-2,5".
+fn ranges(numbers: [Size]) -> Text {
+  claim result == wording.ranges(numbers)
 
-spec fn Listing.of(self, volunteer: Str, verdict: Verdict) -> [Size] {
-  @blocks.get(volunteer)?.get(verdict) else []
-}
+  var runs = List<(Size, Size)>()
+  for at, number in numbers {
+    invariant runs.map(run => Run { first: run.0, last: run.1 }) == wording.runs(numbers[..at])
 
-// Whether this has what `earlier` had, followed by these judgments.
-spec fn Listing.adds(self, earlier: Listing, judgments: [Judgment]) -> Bool {
-  every volunteer: Text {
-    every verdict: Verdict {
-      @of(volunteer, verdict)
-        == earlier.of(volunteer, verdict) + blame.blocks(judgments, volunteer, verdict)
+    if edit runs.last() is some(run) and run.1 + 1 == number {
+      run.1 = number
+    } else {
+      runs.push((number, number))
     }
   }
+
+  runs.map(((first, last)) => if first == last { "{first}" } else { "{first}-{last}" }).join(",")
 }
 
-fn Listing.add(edit self, volunteer: Str, block: Size, verdict: Verdict) {
-  claim @adds(old self, [Judgment { volunteer, block, verdict }])
-
-  @blocks.get_or_insert(volunteer, Map()).get_or_insert(verdict, []).push(block)
-}
-
-proof fn adds_both(a: Listing, b: Listing, c: Listing, first: [Judgment], second: [Judgment]) {
-  about b.adds(a, first), c.adds(b, second)
-
-  require b.adds(a, first), c.adds(b, second)
-
-  claim c.adds(a, first + second)
-}
-
-fn Listing.add_piece(edit self, piece: Piece, start: Size) {
-  claim @adds(old self, blame.of_first_blocks(piece, start, piece.copies.size))
-
-  for position, copies in piece.copies {
-    invariant @adds(old self, blame.of_first_blocks(piece, start, position))
-
-    spec earlier = self
-    for at, sent in copies {
-      invariant @adds(earlier, blame.of_copies(piece, start, position, copies[..at]))
-
-      @add(sent.volunteer, start + position, piece.verdict(position, sent))
-    }
-  }
-}
+// ## A caller's status
 
 // Returns the reply to STATUS.
 pub fn status(state: State, layout: Layout, caller: Str) -> Text {
@@ -173,10 +196,6 @@ fn Counts.add_piece(edit self, piece: Piece, caller: Str) {
   }
 
   for position, copies in piece.copies {
-    invariant every start: Int {
-      @adds(old self, blame.of_first_blocks(piece, start, position), caller)
-    }
-
     spec earlier = self
     for at, sent in copies {
       invariant every start: Int {
@@ -191,22 +210,4 @@ fn Counts.add_piece(edit self, piece: Piece, caller: Str) {
       }
     }
   }
-}
-
-// Writes rising numbers briefly, as in "0-2,5".
-fn ranges(numbers: [Size]) -> Text {
-  claim result == wording.ranges(numbers)
-
-  var runs = List<(Size, Size)>()
-  for at, number in numbers {
-    invariant runs.map(run => Run { first: run.0, last: run.1 }) == wording.runs(numbers[..at])
-
-    if edit runs.last() is some(run) and run.1 + 1 == number {
-      run.1 = number
-    } else {
-      runs.push((number, number))
-    }
-  }
-
-  runs.map(((first, last)) => if first == last { "{first}" } else { "{first}-{last}" }).join(",")
 }
