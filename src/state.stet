@@ -165,6 +165,11 @@ fn State.put_piece(edit self, number: Size, take piece: Piece) {
 }
 
 pub fn State.verified_pieces(self) -> List<Size> {
+  // These go in the image, so they have to be just the pieces that holes.txt leaves out.
+  claim every number: Size {
+    result.has(number) == (@pieces.row(number)?.progress is some(:verified(_)))
+  }
+
   @pieces.all_with_key(it => it.is_verified, true).keys()
 }
 
