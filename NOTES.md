@@ -7,8 +7,9 @@
 - **What does the limit on combinations count?** A limit for all time would let bad copies use it up
   and lose a piece for good. So it counts the tries since the piece's latest new copy.
 - **Does "never tried again" hold through a crash?** Each failure is saved before the next try
-  begins. If the server dies between a try and that save, it repeats that one try. Saving first
-  would avoid this, but a crash could then rule out the right combination forever.
+  begins. If the server dies between a try and that save, or is stopped while its disk can't take
+  the save, it repeats that one try. Saving first would avoid this, but a crash could then rule out
+  the right combination forever.
 
 ## Rules that must always hold
 1. A piece counts as verified only if its bytes match the project's checksum.
@@ -16,7 +17,7 @@
 3. A volunteer is blamed only for a block that differs from the same block in a verified piece.
 4. A combination that has already failed is never tried again.
 5. Only a limited number of combinations are tried on the same copies.
-6. A block that the server has said it saved is never lost.
+6. A block that the server has said it saved is never lost, and nor is the record of who sent it.
 7. Whatever the list of holes leaves out is in the image, and is right.
 
 ## Other rules
@@ -33,6 +34,8 @@
   its piece was verified is still judged.
 - A request is for at most 256 blocks and 1 MiB. If the call ends partway, none of them are saved. A
   caller is cut off after 60 seconds of silence, or 10 minutes over one request.
+- A line of over 1,024 bytes ends the call.
+- The volunteers' program answers `LACK` for a block that it can't read, so nobody is blamed for one.
 - A data folder belongs to one manifest. With other sizes or checksums, the server won't start.
 - Each start writes the image afresh from the saved blocks, and the reports wait for that.
 - A volunteer's name is one word. Removing its token doesn't remove its blocks or its record.
