@@ -44,7 +44,12 @@ pub data Span { start: Size, end: Size } where start <= end
 
 pub fn Span.size(self) -> Size { @end - @start }
 
-pub fn Layout.piece_count(self) -> Size { @image_size.ceil_div(@piece_size) }
+pub fn Layout.piece_count(self) -> Size {
+  // The pieces cover the whole image, and the last of them isn't empty.
+  claim (result - 1) * @piece_size < @image_size <= result * @piece_size
+
+  @image_size.ceil_div(@piece_size)
+}
 
 pub fn Layout.block_count(self) -> Size { @image_size.ceil_div(@block_size) }
 

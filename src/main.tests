@@ -677,6 +677,7 @@ fn repair_under_faults(replay: Str = "") {
 }
 
 test "whatever fails, confirmed blocks are kept and the output is never wrong" {
+  set_time_limit(120s)
   repair_under_faults()
 }
 
