@@ -511,6 +511,18 @@ test "an image that was moved away or damaged is written again" {
   })
 }
 
+test "a recovered image isn't wiped when the saved data is older than it" {
+  with_server(() => {
+    _ = give("ann", "aabbccdd")
+    send_sigterm()
+
+    // This is how the folder looks once an earlier backup of the saved data has been restored.
+    write_file("data/out/image", image)
+    start([])
+    expect output_file("image") == image
+  })
+}
+
 // ## The record
 
 fn status(volunteer: Str) -> Text {
