@@ -523,6 +523,39 @@ test "a recovered image isn't wiped when the saved data is older than it" {
   })
 }
 
+// What a file that the server finds has in the place of one piece.
+type Found = right | zeros | damaged
+
+test "a start keeps every right piece, whether it's in the saved data or only in the image" (
+  pieces: [(Bool, Found); 3],
+  file_size: u8,
+) {
+  var sent = "", file = "", expected = ""
+  size = file_size % 32
+  for number, (is_saved, found) in pieces {
+    truth = image[8 * number..min(8 * number + 8, image.size)]
+    blank = "_".repeat(truth.size)
+    sent.add(if is_saved { truth } else { blank })
+    file.add(match found {
+      :right => "{truth}"
+      :zeros => "\0".repeat(truth.size)
+      :damaged => "X{truth[1..]}"
+    })
+
+    is_in_file = found is :right and file.size <= size
+    expected.add(if is_saved or is_in_file { truth } else { blank })
+  }
+
+  with_server(() => {
+    _ = give("ann", sent)
+    holes = output_file("holes.txt")
+    send_sigterm()
+    write_file("data/out/image", file.pad_end(size, 'X')[..size])
+    start([])
+    expect output_file("image") == expected and output_file("holes.txt") == holes
+  })
+}
+
 // ## The record
 
 fn status(volunteer: Str) -> Text {
