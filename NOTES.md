@@ -13,7 +13,7 @@
 
 ## Rules that must always hold
 1. A piece counts as verified only if its bytes match the project's checksum.
-2. A verified piece is never altered.
+2. A verified piece is never altered, in the saved data or in the image.
 3. A volunteer is blamed only for a block that differs from the same block in a verified piece.
 4. A combination that has already failed is never tried again.
 5. Only a limited number of combinations are tried on the same copies.
@@ -38,4 +38,7 @@
 - The volunteers' program answers `LACK` for a block that it can't read, so nobody is blamed for one.
 - A data folder belongs to one manifest. With other sizes or checksums, the server won't start.
 - Each start writes the image afresh from the saved blocks, and the reports wait for that.
+- If the old image has a piece right that the saved data lacks, as after a backup is restored, the
+  piece stays in the image and is logged. It's listed as a hole until a volunteer sends it again. An
+  old image that can't be read isn't replaced.
 - A volunteer's name is one word. Removing its token doesn't remove its blocks or its record.

@@ -53,7 +53,7 @@ Pieces, blocks and bytes are numbered from 0 across the whole image, and a range
 
 | File | What's in it |
 |-|-|
-| image | The verified pieces, with zeros for the rest |
+| image | The verified pieces, and any others that the file already had right, with zeros for the rest |
 | holes.txt | A line for each other piece. `piece 2 bytes 16-23 missing 8-9` names the blocks that nobody has sent, and `piece 0 bytes 0-7 failed 5` counts the combinations tried. It's empty when the image is whole |
 | volunteers.txt | How many of each volunteer's blocks are good, bad or not judged yet, and which they are |
 

@@ -1,5 +1,5 @@
-// Keeps the image and its reports up to date. They're made from the store and never read back, so
-// each start writes them afresh, which repairs whatever has happened to them.
+// Keeps the image and its reports up to date. They're made from the store, and each start writes
+// them afresh, which repairs whatever has happened to them.
 import bitset { BitSet }
 import cores
 import error
@@ -85,17 +85,41 @@ fn Output.update_image(edit self, snapshot: Frozen<State>) {
 
 fn Output.replace_image(edit self, path: Path, snapshot: Frozen<State>, take verified: BitSet) {
   io.make_folders(@folder)
+  earlier: io.File? = if io.exists(path) { io.open(path) } else { none }
   io.save_with(path, add => {
     for number in 0..@layout.piece_count() {
-      size = @layout.bytes_of_piece(number).size()
-      add(
-        if verified.has(number) { verified_bytes(snapshot, number) } else { List.filled(size, 0) }
-      )
+      if verified.has(number) {
+        add(verified_bytes(snapshot, number))
+      } else {
+        add(@unverified_bytes(earlier, snapshot, number))
+      }
+
       _ = tasks.yield_now()
     }
   })
 
   @written = verified
+}
+
+// Returns zeros, unless the earlier image has this piece right. That happens if the saved data was
+// lost or restored from a backup, and the file may then be the only copy.
+fn Output.unverified_bytes(
+  self,
+  earlier: io.File?,
+  snapshot: Frozen<State>,
+  number: Size,
+) -> List<u8> {
+  place = @layout.bytes_of_piece(number)
+  zeros = List.filled(place.size(), u8(0))
+  file = earlier else return zeros
+
+  var found = copy zeros
+  _ = file.read_at(place.start, edit found)
+  checksum = snapshot.read_piece(number, piece => piece.checksum)
+  if found == zeros or not has_checksum(found, checksum) { return zeros }
+
+  Log.line("piece {number} is right in the image, so it's kept, but the saved data lacks it")
+  found
 }
 
 fn verified_bytes(snapshot: Frozen<State>, number: Size) -> List<u8> {
@@ -108,14 +132,12 @@ fn verified_bytes(snapshot: Frozen<State>, number: Size) -> List<u8> {
     else panic("the piece was listed as verified")
   blocks = store.read_state(copy snapshot, state => state.assemble(number, verified.digests))
   bytes = blocks.join([])
-  confirm_checksum(bytes, verified.checksum)
+  if not has_checksum(bytes, verified.checksum) { panic("a verified piece's bytes have changed") }
   bytes
 }
 
-fn confirm_checksum(bytes: [u8], checksum: Digest) {
-  claim if succeeds { sha256.sha256(bytes) == checksum }
+fn has_checksum(bytes: [u8], checksum: Digest) -> Bool {
+  claim if succeeds { result == (sha256.sha256(bytes) == checksum) }
 
-  is_intact = cores.compute(() => sha256.sha256(bytes) == checksum)
-    else fail error.other("it was interrupted")
-  if not is_intact { panic("a verified piece's bytes have changed") }
+  cores.compute(() => sha256.sha256(bytes) == checksum) else fail error.other("it was interrupted")
 }
