@@ -511,6 +511,19 @@ test "an image that was moved away or damaged is written again" {
   })
 }
 
+test "an image that's swapped for an earlier one doesn't end up with unlisted holes" {
+  with_server(() => {
+    _ = give("ann", "aabbccdd")
+    earlier = output_file("image").replace("_", "\0")
+    _ = give("bob", "________eeffgghh")
+    expect output_file("image") == "aabbccddeeffgghh___"
+
+    write_file("data/out/image", earlier)
+    _ = give("cy", image)
+    expect output_file("holes.txt") == "" and output_file("image") == image
+  })
+}
+
 test "a recovered image isn't wiped when the saved data is older than it" {
   with_server(() => {
     _ = give("ann", "aabbccdd")
