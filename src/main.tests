@@ -524,6 +524,45 @@ test "an image that's swapped for an earlier one doesn't end up with unlisted ho
   })
 }
 
+type Tampering = removed | cut_short | overwritten | extended
+type Sequel = nothing | more_blocks | shutdown
+
+fn tamper_with(name: Str, how: Tampering) {
+  path = "data/out/{name}"
+  contents = output_file(name)
+  match how {
+    :removed => remove_file(path)
+    :cut_short => write_file(path, contents[..contents.size / 2])
+    :overwritten => write_file(path, "X".repeat(contents.size))
+    :extended => write_file(path, "{contents}X")
+  }
+}
+
+test "whatever is done to a file of results, the running server puts it right" {
+  name = each("image", "holes.txt", "volunteers.txt")
+  (how, sequel) = (each(Tampering.all), each(Sequel.all))
+  with_server(() => {
+    _ = give("ann", "aabbccdd________iij")
+    tamper_with(name, how)
+    match sequel {
+      :nothing => {}
+      :more_blocks => _ = give("ann", image)
+      :shutdown => send_sigterm()
+    }
+
+    expect [output_file("image"), output_file("holes.txt"), output_file("volunteers.txt")]
+      == if sequel is :more_blocks {
+        [image, "", "ann good 10 0-9\nann bad 0\nann unjudged 0\n"]
+      } else {
+        [
+          "aabbccdd________iij",
+          "piece 1 bytes 8-15 missing 4-7\n",
+          "ann good 6 0-3,8-9\nann bad 0\nann unjudged 0\n",
+        ]
+      }
+  })
+}
+
 test "a recovered image isn't wiped when the saved data is older than it" {
   with_server(() => {
     _ = give("ann", "aabbccdd")
