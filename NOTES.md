@@ -38,6 +38,9 @@
 - The volunteers' program answers `LACK` for a block that it can't read, so nobody is blamed for one.
 - A data folder belongs to one manifest. With other sizes or checksums, the server won't start.
 - Each start writes the image afresh from the saved blocks, and the reports wait for that.
+- A file in `out/` that's removed, replaced or edited is written again at the next update. The server
+  goes by its size, time and inode, so an edit that keeps those, or comes while the server is writing
+  that file, lasts until the next start.
 - If the old image has a piece right that the saved data lacks, as after a backup is restored, the
   piece stays in the image and is logged. It's listed as a hole until a volunteer sends it again. An
   old image that can't be read isn't replaced.

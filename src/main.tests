@@ -778,9 +778,9 @@ test "whatever fails, confirmed blocks are kept and the output is never wrong" {
   repair_under_faults()
 }
 
-// The fifth sync inside `simulate` is the image's.
+// The fourth sync inside `simulate` is the image's.
 test "a failed sync of the image doesn't leave a hole that isn't listed" {
-  repair_under_faults("error(Disk.sync_yielding, 5, failed(other)), restart(after_failed_sync, 1)")
+  repair_under_faults("error(Disk.sync_yielding, 4, failed(other)), restart(after_failed_sync, 1)")
 }
 
 test "a failure that can't be saved yet isn't tried again meanwhile" {

@@ -1,5 +1,5 @@
-// Keeps the image and its reports up to date. They're made from the store, and each start writes
-// them afresh, which repairs whatever has happened to them.
+// Keeps the image and its reports up to date. They're made from the store, and are written afresh
+// at each start and whenever something else has changed them.
 import bitset { BitSet }
 import cores
 import error
@@ -19,9 +19,15 @@ const sync_timeout = 1m
 pub type Output {
   folder: Path,
   layout: Layout,
-  written: BitSet? = none,  // the pieces in the image, or none if the file can't be trusted
-  revision: Size? = none,   // of the State that the files show
+  written: Written? = none,  // none if the image can't be trusted
+  reported: Reported? = none,
 }
+
+// The pieces in the image, and the file as the server left it.
+data Written { pieces: BitSet, file: io.Stat }
+
+// The revision of the State that the reports show, and their files as the server left them.
+data Reported { revision: Size, files: List<io.Stat?> }
 
 pub fn Output.new(folder: Path, layout: Layout) -> Output { Output { folder, layout } }
 
@@ -48,9 +54,11 @@ pub fn Output.update(edit self) {
   }
 
   snapshot = database.state()
-  if @revision == snapshot.revision { return }
+  if @written?.file != io.stat("{@folder}/image") { @written = none }
+  if @written is not none and @reported == @reports_of(snapshot) { return }
 
   // The image comes first, so that the list never leaves out a hole that's still there.
+  @reported = none
   @update_image(snapshot)
   layout = @layout
   (holes, record) = store.read_state(
@@ -59,7 +67,14 @@ pub fn Output.update(edit self) {
   )
   io.save("{@folder}/volunteers.txt", record)
   io.save("{@folder}/holes.txt", holes)
-  @revision = snapshot.revision
+  @reported = @reports_of(snapshot)
+}
+
+fn Output.reports_of(self, snapshot: Frozen<State>) -> Reported {
+  Reported {
+    revision: snapshot.revision,
+    files: [io.stat("{@folder}/volunteers.txt"), io.stat("{@folder}/holes.txt")],
+  }
 }
 
 fn Output.update_image(edit self, snapshot: Frozen<State>) {
@@ -69,18 +84,24 @@ fn Output.update_image(edit self, snapshot: Frozen<State>) {
 
   path: Path = "{@folder}/image"
   verified = BitSet.of(snapshot.verified_pieces())
-  written = @written else return @replace_image(path, snapshot, verified)
-  if io.stat(path)?.size != @layout.image_size { return @replace_image(path, snapshot, verified) }
+  written = @written?.pieces else return @replace_image(path, snapshot, verified)
 
-  image = io.open_to_write(path)
-  for number in verified.iter().filter(number => not written.has(number)) {
-    image.write_at_yielding(@layout.bytes_of_piece(number).start, verified_bytes(snapshot, number))
+  image = io.open_to_write(path, create: false)
+  {
+    for number in verified.iter().filter(number => not written.has(number)) {
+      bytes = verified_bytes(snapshot, number)
+      image.write_at_yielding(@layout.bytes_of_piece(number).start, bytes)
+    }
+  } catch e {
+    // These writes were the server's own, so a shutdown that cuts them off needn't start afresh.
+    @written = Written { pieces: written, file: image.stat() }
+    fail e
   }
 
   // After a failed sync, even writing the same bytes again may not save them. It takes a new file.
   @written = none
   tasks.uncanceled(sync_timeout, () => image.sync())
-  @written = verified
+  @written = Written { pieces: verified, file: image.stat() }
 }
 
 fn Output.replace_image(edit self, path: Path, snapshot: Frozen<State>, take verified: BitSet) {
@@ -98,7 +119,7 @@ fn Output.replace_image(edit self, path: Path, snapshot: Frozen<State>, take ver
     }
   })
 
-  @written = verified
+  @written = io.stat(path).map(file => Written { pieces: verified, file })
 }
 
 // Returns zeros, unless the earlier image has this piece right. That happens if the saved data was
