@@ -687,6 +687,13 @@ test "the volunteer's program gives what it's asked for, and prints its record" 
   })
 }
 
+test "the volunteer's program offers a block that two ranges cover between them" {
+  with_server(() => {
+    _ = run_client("ann", image, "--bytes 0-4 --bytes 5-18")
+    expect output_file("holes.txt") == ""
+  })
+}
+
 type Mishap = bad_spot | cut_short
 
 test "the volunteer's program leaves out a block that it can't read, so its owner isn't blamed" {
