@@ -4,17 +4,32 @@ test "a range needs two numbers, in order" {
   expect ByteRange.read(each("", "3", "3-", "-3", "9-3", "3--9", "a-b")) is none
 }
 
-test "a block is offered exactly when all of it is in the file and the range" (
+// Each range begins near the end of the one before, so that they often touch or overlap.
+type Step = Int where -6 <= it <= 6
+
+test "a block is offered exactly when each of its bytes is in the file and in some range" (
   first: u8,
-  extra: u8,
+  parts: List<(Step, u8)>,
+  is_reversed: Bool,
   file_size: u8,
 ) {
+  var ranges = List<ByteRange>(), last: Int = first
+  for (step, extra) in parts {
+    start = max(last + step, 0)
+    last = start + extra
+    ranges.push(ByteRange { first: start, last })
+  }
+
+  if is_reversed { ranges.reverse() }
+
   layout = Layout(101, 8, 4)
-  range = ByteRange { first, last: Int(first) + extra }
-  offered = whole_blocks([range], file_size, layout)
+  offered = whole_blocks(ranges, file_size, layout)
   for block in 0..layout.block_count() {
     Span { start, end } = layout.bytes_of_block(block)
-    expect offered.any(span => span.start <= block < span.end)
-      == (range.first <= start and end - 1 <= range.last and end <= file_size)
+    is_named = every byte in start..end {
+      ranges.is_empty() or ranges.any(range => range.first <= byte <= range.last)
+    }
+
+    expect offered.any(span => span.start <= block < span.end) == (is_named and end <= file_size)
   }
 }
