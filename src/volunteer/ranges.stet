@@ -18,11 +18,30 @@ pub ByteRange is FromText {
   }
 }
 
-// Returns the blocks that lie wholly inside the file and one of the ranges, or just inside the file
-// if there are no ranges. Part of a block is no use, and would be counted as a bad one.
+// Returns the blocks that lie wholly inside the file and the ranges, or just inside the file if
+// there are no ranges. Part of a block is no use, and would be counted as a bad one.
 pub fn whole_blocks(ranges: [ByteRange], file_size: Size, layout: Layout) -> List<Span> {
-  offered = if ranges.is_empty() { [ByteRange { first: 0, last: file_size }] } else { copy ranges }
+  offered = if ranges.is_empty() {
+    [ByteRange { first: 0, last: file_size }]
+  } else {
+    joined(ranges)
+  }
+
   offered.filter_map(range => inside(range.first, min(range.last + 1, file_size), layout))
+}
+
+// Ranges that touch or overlap become one, since a block may lie across the join.
+fn joined(ranges: [ByteRange]) -> List<ByteRange> {
+  var runs = List<ByteRange>()
+  for range in ranges.sorted_by(range => range.first) {
+    if edit runs.last() is some(run) and range.first <= run.last + 1 {
+      run.last = max(run.last, range.last)
+    } else {
+      runs.push(range)
+    }
+  }
+
+  runs
 }
 
 fn inside(first_byte: Size, end_byte: Size, layout: Layout) -> Span? {
