@@ -726,6 +726,16 @@ test "the volunteer's program can read the longest request" {
   })
 }
 
+test "the volunteer's program refuses a folder, and anything whose size is 0" {
+  path = each("/dev/null", "disc", "empty")
+  with_server(() => {
+    write_file("disc/image", image)
+    write_file("empty", "")
+    result = run_command(client_arguments("ann").replace("copy", path), program: "volunteer")
+    expect result.exit_code == 1 and result.stdout == "" and result.stderr.contains(path)
+  })
+}
+
 test "the volunteer's program fails if its blocks weren't saved" {
   with_server(() => {
     write_file("copy", image)
