@@ -23,7 +23,7 @@ data Options is cli.Cli {
 fn main() {
   options = cli.read<Options>("volunteer")
   token = settings.secret("TOKEN") else fail error.other("TOKEN isn't set")
-  file = io.open(options.image.path())
+  file = open_copy(options.image.path())
   socket = tasks.limit_waits(reply_timeout, () => {
     net.connect(options.server.host, options.server.port)
   })
@@ -37,6 +37,16 @@ fn main() {
 
   supply(edit server, file, layout)
   print_status(ask(edit server, "STATUS"))
+}
+
+// A device's size may read as 0, and offering nothing would look as if nothing was needed.
+fn open_copy(path: Path) -> io.File {
+  file = io.open(path)
+  if file.stat().kind is :folder or file.size() == 0 {
+    fail error.other("{path} is a folder or has no size. Copy a disc to a single file first")
+  }
+
+  file
 }
 
 fn ask(edit server: Connection, line: Str) -> Text {
