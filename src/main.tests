@@ -736,6 +736,37 @@ test "the volunteer's program refuses a folder, and anything whose size is 0" {
   })
 }
 
+// Plays a tunnel that takes all of the program's blocks at once, and passes them on to the server
+// over `delay`. Returns the program's exit code.
+fn give_through_tunnel(delay: Duration) -> Int? {
+  scenarios.listen_at("tunnel", 7_400)
+  write_file("copy", "aabbccdd")
+  program = start_command(client_arguments("ann").replace("8090", "7400"), program: "volunteer")
+
+  var sent = write_bytes("tunnel", "", 1s).bytes()
+  while not sent.is_empty() {
+    if sent.starts_with("BLOCK") {
+      for byte in sent[..sent.size - 1] {
+        _ = write_bytes("ann", [byte], 0s)
+        wait(delay / (sent.size - 1))
+      }
+
+      sent = copy sent[sent.size - 1..]
+    }
+
+    sent = write_bytes("tunnel", write_bytes("ann", sent, 1s).bytes(), 2s).bytes()
+  }
+
+  program.wait_for_exit(1s)
+}
+
+test "the volunteer's program waits for its blocks to get through a slow tunnel" {
+  with_server(() => {
+    expect give_through_tunnel(210s) == 0
+    expect output_file("image") == "aabbccdd___________"
+  })
+}
+
 test "the volunteer's program fails if its blocks weren't saved" {
   with_server(() => {
     write_file("copy", image)
