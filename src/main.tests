@@ -767,6 +767,12 @@ test "the volunteer's program waits for its blocks to get through a slow tunnel"
   })
 }
 
+test "the volunteer's program never gives up on a request that the server would still take" {
+  limit = talk.options.request_read_timeout else panic("the server has a limit")
+  delay = (limit - 1s) / each(1, 2, 10)
+  with_server(() => { expect give_through_tunnel(delay) == 0 })
+}
+
 test "the volunteer's program fails if its blocks weren't saved" {
   with_server(() => {
     write_file("copy", image)
