@@ -36,6 +36,7 @@
   caller is cut off after 60 seconds of silence, or 10 minutes over one request.
 - A line of over 1,024 bytes ends the call.
 - The volunteers' program answers `LACK` for a block that it can't read, so nobody is blamed for one.
+- The volunteers' program waits 12 minutes for a reply.
 - The volunteers' program refuses a folder, and a file or device whose size is 0.
 - A data folder belongs to one manifest. With other sizes or checksums, the server won't start.
 - Each start writes the image afresh from the saved blocks, and the reports wait for that.

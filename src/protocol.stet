@@ -1,6 +1,9 @@
 // The lines that a volunteer sends after signing in. README.md describes the protocol.
 import ./layout { Layout, Span }
 
+// How long the blocks of one request may take to reach the server.
+pub const request_timeout = 10m
+
 pub type Command = have(blocks: Span) | next | status
 
 // What a volunteer says about one of the blocks that it was asked for.

@@ -16,7 +16,7 @@ import ./state { database, SentBlock, State }
 const max_line_size = 1_024
 
 pub const options: listener.Options = listener.Options {
-  request_read_timeout: 10m,
+  request_read_timeout: protocol.request_timeout,
   shutdown_timeout: 4s,
   files_per_connection: 0,
   memory_per_connection: 4 * session.max_request_bytes,

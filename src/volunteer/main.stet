@@ -7,11 +7,15 @@ import settings
 import tasks
 import server/listener { Connection }
 import /src/layout { Layout }
+import /src/protocol
 import ./ranges { ByteRange }
 
 const max_line_size = 4_096
-const reply_timeout = 2m
+const connect_timeout = 2m
 const poll_interval = 1s
+
+// A tunnel may still be passing the blocks on, long after it has taken them.
+const reply_timeout = protocol.request_timeout + 2m
 
 // Gives a partial copy of a lost release to the server that's rebuilding it. TOKEN is your token.
 data Options is cli.Cli {
@@ -24,7 +28,7 @@ fn main() {
   options = cli.read<Options>("volunteer")
   token = settings.secret("TOKEN") else fail error.other("TOKEN isn't set")
   file = open_copy(options.image.path())
-  socket = tasks.limit_waits(reply_timeout, () => {
+  socket = tasks.limit_waits(connect_timeout, () => {
     net.connect(options.server.host, options.server.port)
   })
 
