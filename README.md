@@ -83,10 +83,10 @@ see a collision.
 | Saved data | No change alters or undoes a verified piece, changes or removes a block's bytes, drops a copy or changes its sender or digest, or forgets a failure. From an empty data folder on, every copy on record has its bytes saved | That the disk keeps it through a crash or a power cut |
 | Taking blocks | Blocks are saved only under the name whose token the caller gave. Each is filed at the position that it's passed with, unless that volunteer has already sent one. Blocks are only counted as saved once their change is on disk | Which bytes of the call are taken for which block, and the `SAVED` line and its count |
 | Blame | The text of volunteers.txt lists a block as bad exactly when that volunteer's copy differs from the same block of a verified piece. Its other lists are right too, and so are the caller's three counts in `STATUS`. A copy with the very bytes that passed is never judged bad | That the text reaches the right file or caller, that a name is one word, and the count of verified pieces |
-| Repeats | The checker never tries a combination that's saved as failed. It saves each failure before it goes on. A failure rules out only its own combination | That there's only one checker. A crash between a try and its save repeats that one try, and so does a shutdown while the disk can't save it |
+| Repeats | The checker never tries a combination that's saved as failed. Once it hears that a try has failed, it saves that before it goes on. A failure rules out only its own combination | That there's only one checker. A crash between a try and its save repeats that one try, and so does a shutdown during the try, or while the disk can't save it |
 | The limit | A piece is tried only while its count of failures is under the limit. Each new failure on the same copies adds one, and only a new copy resets the count | That the limit is the one in `--tries`, and its default |
 | The search | It chooses only among the copies that were sent, and gives up only when every combination of them has failed. If any piece has tries left, the one that has used the fewest is due | The order of the combinations, and that the checker wakes up when a piece is due |
-| The output | The text of holes.txt has a line for each piece that isn't verified, and the rest are the pieces listed for the image. A report is only saved after the image's update from the same state has ended and been synced | That each listed piece is written at its place in the image, and how soon |
+| The output | The text of holes.txt has a line for each piece that isn't verified, and the rest are the pieces listed for the image. A report is only saved after the image's update from the same state has ended and been synced. Of an old image, only a piece with the right checksum is kept | That each listed piece is written at its place in the image, and how soon. That an old image's right pieces are all kept, and that a file which was tampered with is written again |
 
 Checked at run time:
 - A piece still has its checksum just before it's written to the image.

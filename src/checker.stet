@@ -6,10 +6,11 @@ import tasks
 import server/rules
 import server/saved_state
 import server/store
+import ./manifest { Digest }
 import ./piece { Combination, Piece }
 import ./search
 import ./state { database, Outcome, State }
-import ./trial
+import ./trial { Verified }
 
 // How many combinations of a piece may fail before it has to wait for another copy.
 pub type TryLimit = Int where 1 <= it <= 1_000
@@ -93,8 +94,11 @@ fn try_combination(number: Size, current: Piece, combination: Combination) -> Ou
     }
   }
 
+  // A verdict that has come back is never dropped, or that try would be made again.
+  claim if verify_on_helper returned some(_) { succeeds and result is not none }
+
   blocks = store.read_state(database.state(), state => state.assemble(number, combination))
-  verdict = try cores.compute(() => trial.verify(current.checksum, blocks))
+  verdict = try verify_on_helper(current.checksum, blocks)
   label = codec.hex(piece.fingerprint(combination)[..6])
   if verdict is some(verified) {
     Log.line("piece {number}: combination {label} passed")
@@ -103,6 +107,13 @@ fn try_combination(number: Size, current: Piece, combination: Combination) -> Ou
 
   Log.line("piece {number}: combination {label} failed")
   :failed(combination, current.copy_count())
+}
+
+// Returns none if it's canceled before the helper thread's verdict has come back.
+fn verify_on_helper(checksum: Digest, blocks: [List<u8>]) -> (Verified?)? {
+  claim if result is some(verdict) { trial.verify returned verdict }
+
+  cores.compute(() => trial.verify(checksum, blocks))
 }
 
 // Giving up would mean trying that combination again, so this keeps on until a shutdown. It does no

@@ -130,6 +130,11 @@ fn Output.unverified_bytes(
   snapshot: Frozen<State>,
   number: Size,
 ) -> List<u8> {
+  // Nothing of the earlier file is kept unless it has the piece's checksum.
+  claim if succeeds {
+    result.all(byte => byte == 0) or snapshot.pieces.row(number)?.checksum == sha256.sha256(result)
+  }
+
   place = @layout.bytes_of_piece(number)
   zeros = List.filled(place.size(), u8(0))
   file = earlier else return zeros
