@@ -672,6 +672,13 @@ fn run_client(volunteer: Str, contents: Str, options: Str = "") -> scenarios.Com
   run_command("{client_arguments(volunteer)} {options}", program: "volunteer")
 }
 
+// Starts ann's program, and has it call the test, on the connection named "tunnel".
+fn call_tunnel(contents: Str) -> scenarios.HostProcess {
+  scenarios.listen_at("tunnel", 7_400)
+  write_file("copy", contents)
+  start_command(client_arguments("ann").replace("8090", "7400"), program: "volunteer")
+}
+
 test "the volunteer's program gives what it's asked for, and prints its record" {
   with_server(() => {
     expect run_client("ann", "aaXXccddeeffgghhi").stdout == """
@@ -691,6 +698,16 @@ test "the volunteer's program offers a block that two ranges cover between them"
   with_server(() => {
     _ = run_client("ann", image, "--bytes 0-4 --bytes 5-18")
     expect output_file("holes.txt") == ""
+  })
+}
+
+test "the volunteer's program doesn't offer blocks that are past the end of its file" {
+  with_server(() => {
+    program = call_tunnel("aabbc")
+    expect write_bytes("tunnel", "", 1s).bytes().starts_with("HELLO")
+    expect send("tunnel", "RELEASE 19 8 2") == "HAVE 0 1"
+    close("tunnel")
+    expect program.wait_for_exit(1s) == 1
   })
 }
 
@@ -739,10 +756,7 @@ test "the volunteer's program refuses a folder, and anything whose size is 0" {
 // Plays a tunnel that takes all of the program's blocks at once, and passes them on to the server
 // over `delay`. Returns the program's exit code.
 fn give_through_tunnel(delay: Duration) -> Int? {
-  scenarios.listen_at("tunnel", 7_400)
-  write_file("copy", "aabbccdd")
-  program = start_command(client_arguments("ann").replace("8090", "7400"), program: "volunteer")
-
+  program = call_tunnel("aabbccdd")
   var sent = write_bytes("tunnel", "", 1s).bytes()
   while not sent.is_empty() {
     if sent.starts_with("BLOCK") {

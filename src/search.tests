@@ -62,6 +62,12 @@ test "after the theories, fewer changes come before more" {
     == ["abc", "XYZ", "Xbc", "aYc", "abZ", "XYc", "XbZ", "aYZ"]
 }
 
+test "the closest vote is overturned first" {
+  // Block 0 was won by three votes to one, and block 1 by two to one. Eve lost both.
+  sent: [(Str, Str)] = [("ann", "ab"), ("bob", "ab"), ("cy", "a_"), ("eve", "XY")]
+  expect first_tries(4, sent) == ["ab", "XY", "aY", "Xb"]
+}
+
 // A plain model, which lists every way to pick one of the sent letters for each block.
 fn all_combinations(sent: [Text]) -> List<Text> {
   var prefixes: List<Text> = [""]

@@ -55,6 +55,8 @@ def finish(folder, server, image):
     server.terminate()
     assert server.wait(60) == 0, "the server didn't stop cleanly"
     assert (folder / "data/out/image").read_bytes() == image
+    for path in (folder / "data").rglob("*"):
+        assert path.stat().st_mode & 0o077 == 0, f"other users can reach {path}"
 
 
 def write_manifest(folder, image, piece_size, block_size):
