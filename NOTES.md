@@ -5,11 +5,14 @@
 - **Who is a volunteer?** Blame means nothing if anyone can use any name, so the operator gives each
   volunteer a token. Nobody else may call in.
 - **What does the limit on combinations count?** A limit for all time would let bad copies use it up
-  and lose a piece for good. So it counts the tries since the piece's latest new copy.
+  and lose a piece for good. So it counts the tries since the piece's latest new copy. A volunteer
+  who sends one block at a time renews them each time: 64 junk blocks led to 3,516 tries of one piece.
 - **Does "never tried again" hold through a crash?** Each failure is saved before the next try
-  begins. If the server dies between a try and that save, or is stopped while its disk can't take
-  the save, it repeats that one try. Saving first would avoid this, but a crash could then rule out
-  the right combination forever.
+  begins. If the server dies between a try and that save, or is stopped during the try or while its
+  disk can't take the save, it repeats that one try. Saving first would avoid this, but a crash could
+  then rule out the right combination forever.
+- **What if the server's own disk damages a saved block?** It logs that, but can't ask for the block
+  again, and checking or the output stops until the store's file is restored from a backup.
 
 ## Rules that must always hold
 1. A piece counts as verified only if its bytes match the project's checksum.
@@ -30,8 +33,9 @@
 - Combinations are tried in this order: one volunteer's whole piece, the majority, the cleanest
   records, trusting each volunteer, leaving each one out, and then ever more changes to the majority.
 - Blame only affects those two orders. Nobody is turned away for it.
-- A block that was asked of one caller isn't asked of another for 30 seconds. A copy that arrives after
-  its piece was verified is still judged.
+- A block that was asked of one caller isn't asked of another for 30 seconds. Once those are up, or
+  the caller lacks it, any number of callers may be asked for it at once, until a copy arrives.
+- A copy that arrives after its piece was verified is still judged.
 - A request is for at most 256 blocks and 1 MiB. If the call ends partway, none of them are saved. A
   caller is cut off after 60 seconds of silence, or 10 minutes over one request.
 - A line of over 1,024 bytes ends the call.
