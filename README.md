@@ -100,5 +100,5 @@ Only tested:
 - That through crashes, power cuts and a failing disk, confirmed blocks are kept and holes.txt leaves
   out no hole.
 
-With three volunteers on the same four-core machine, a 4.7 GB image took under two minutes, and the
+With three volunteers on the same four-core machine, a 4.7 GB image took about two minutes, and the
 server used about 200 MB of memory. Allow disk for three times the image, and for each bad copy.
