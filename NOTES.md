@@ -1,40 +1,50 @@
 # Notes
 
 ## Open questions about the spec
-- **Which checksum?** The spec doesn't say. The server takes SHA-256, for pieces of one size.
-- **Who is a volunteer?** Blame means nothing if anyone can use any name, so the operator gives each
-  volunteer a token. Nobody else may call in.
-- **What does the limit on combinations count?** A limit for all time would let bad copies use it up
-  and lose a piece for good. So it counts the tries since the piece's latest new copy. A volunteer
-  who sends one block at a time renews them each time: 64 junk blocks led to 3,516 tries of one piece.
-- **Does "never tried again" hold through a crash?** Each failure is saved before the next try
-  begins. If the server dies between a try and that save, or is stopped during the try or while its
-  disk can't take the save, it repeats that one try. Saving first would avoid this, but a crash could
-  then rule out the right combination forever.
-- **What if the server's own disk damages a saved block?** It logs that, but can't ask for the block
-  again, and checking or the output stops until the store's file is restored from a backup.
+- **Does the promise about two volunteers and five runs allow for other senders?** Their copies split
+  the runs, and half of the tries can't cover every pair. So it's kept where just two sent the whole
+  piece and at most 14 others sent parts. With a third whole copy, it's a guess.
 
 ## Rules that must always hold
 1. A piece counts as verified only if its bytes match the project's checksum.
 2. A verified piece is never altered, in the saved data or in the image.
 3. A volunteer is blamed only for a block that differs from the same block in a verified piece.
-4. A combination that has already failed is never tried again.
-5. Only a limited number of combinations are tried on the same copies.
+4. A combination that has already failed is never tried again, however its zeros arrived. The one
+   exception is a try whose failure a crash or a shutdown kept from being saved, which is repeated.
+5. Only a limited number of combinations are tried on the same copies, and repeating a blank (a copy
+   of a block that's all zeros) earns no tries.
 6. A block that the server has said it saved is never lost, and nor is the record of who sent it.
 7. Whatever the list of holes leaves out is in the image, and is right.
+8. Nobody is ever blamed for a blank, and a blank never stops its sender from giving the real block
+   later.
+9. A piece that truly contains zeros is still recovered.
 
 ## Other rules
-- A volunteer's first copy of a block is final, and it's never asked for that block again. Someone
-  with two different copies needs two tokens.
+- A volunteer's first real copy of a block is final, and it's never asked for that block again.
+  Someone with two different copies needs two tokens.
+- A first blank is saved and counted like any copy, whether it came as `BLANK`, as a `BLOCK` of zeros
+  or before the server knew of blanks. While the piece is failing, its sender is asked for that block
+  again in later calls, never twice in one call.
+- Another blank from that sender changes nothing, and isn't counted in `SAVED`. Real bytes become its
+  copy, and only they are judged, though the search may still use the blank.
+- Each new copy renews a piece's tries, even if they come one block at a time.
 - Until a piece has failed, only its missing blocks are asked for. So a volunteer who was told `NONE`
   may be needed later, and has to call again to find out.
-- In a failed piece, a volunteer is asked first for blocks whose versions are tied, then for those
-  whose only copy is from someone already blamed, then for other single copies, and last for the rest.
+- In a failed piece, a volunteer is asked first for blocks that have only blanks. Then, counting only
+  real copies, it's asked for blocks whose versions are tied, for those whose only copy is from someone
+  already blamed, for other single copies, and last for the rest.
 - Combinations are tried in this order: one volunteer's whole piece, the majority, the cleanest
-  records, trusting each volunteer, leaving each one out, and then ever more changes to the majority.
-- Blame only affects those two orders. Nobody is turned away for it.
+  records, trusting each volunteer, leaving each one out, taking each run whole from one of its
+  senders, and then ever more changes to the majority.
+- A whole piece includes its sender's blanks. In the next four guesses a blank has no vote, and is
+  chosen only where there's no real copy. Runs and changes may use any blank, but prefer real copies.
+- A run is a longest stretch of neighboring blocks whose senders disagree, and divide in the same way.
+  A blank counts as its sender's side there, until real bytes replace it. Runs get at most half of
+  `--tries`, rounded down, and a new copy renews that share too.
+- Blame only affects those two orders, and a gap affects neither. Nobody is turned away for blame.
 - A block that was asked of one caller isn't asked of another for 30 seconds. Once those are up, or
-  the caller lacks it, any number of callers may be asked for it at once, until a copy arrives.
+  the caller lacks it or repeats a blank, any number of callers may be asked for it at once, until a
+  new copy arrives.
 - A copy that arrives after its piece was verified is still judged.
 - A request is for at most 256 blocks and 1 MiB. If the call ends partway, none of them are saved. A
   caller is cut off after 60 seconds of silence, or 10 minutes over one request.
@@ -43,6 +53,8 @@
 - The volunteers' program waits 12 minutes for a reply.
 - The volunteers' program refuses a folder, and a file or device whose size is 0.
 - A data folder belongs to one manifest. With other sizes or checksums, the server won't start.
+- If the server's own disk damages a saved block, that's logged, and checking or the output stops
+  until the store's file is restored from a backup.
 - Each start writes the image afresh from the saved blocks, and the reports wait for that.
 - A file in `out/` that's removed, replaced or edited is written again at the next update. The server
   goes by its size, time and inode, so an edit that keeps those, or comes while the server is writing
