@@ -1,5 +1,6 @@
-// Says which of a volunteer's blocks are good, bad or not judged yet, for the reports' claims. None
-// of it runs, and it shares no code with the reports, so that one slip can't change both.
+// Says which of a volunteer's blocks are good, bad, gaps or not judged yet, for the reports'
+// claims. None of it runs, and it shares no code with the reports, so that one slip can't change
+// both.
 import ./layout { Layout }
 import ./piece { BlockCopy, Piece, Verdict }
 import ./state { State }
@@ -24,7 +25,8 @@ pub spec fn names_everyone(names: [Text], judgments: [Judgment]) -> Bool {
   }
 }
 
-// A volunteer is blamed for a block exactly when its copy differs from that of a verified piece.
+// A volunteer is blamed for a block exactly when it sent real bytes that differ from those of a
+// verified piece.
 pub proof fn is_fair(state: State, layout: Layout, volunteer: Text, block: Int) {
   claim blocks(of_image(state, layout), volunteer, :bad).has(block)
     == any number in 0..piece_count(layout) {
@@ -39,7 +41,9 @@ spec fn spoils(piece: Piece, volunteer: Str, position: Int) -> Bool {
   piece.progress is :verified(verified)
     and piece.copies.get(position) is some(copies)
     and any sent in copies {
-      sent.volunteer == volunteer and verified.digests.get(position) != sent.digest
+      sent.volunteer == volunteer
+        and not piece.blanks.has(sent.digest)
+        and verified.digests.get(position) != sent.digest
     }
 }
 
@@ -95,5 +99,6 @@ pub spec fn of_copies(piece: Piece, start: Int, position: Int, copies: [BlockCop
 
 spec fn deserved(piece: Piece, position: Int, sent: BlockCopy) -> Verdict {
   :verified(verified) = piece.progress else return :unjudged
-  if verified.digests.get(position) == sent.digest { :good } else { :bad }
+  if verified.digests.get(position) == sent.digest { return :good }
+  if piece.blanks.has(sent.digest) { :gap } else { :bad }
 }

@@ -55,6 +55,15 @@ fn read_tokens() -> config.Tokens {
   tokens
 }
 
+fn set_blanks(layout: Layout) {
+  blanks = manifest.blank_digests(layout)
+  count = layout.piece_count()
+  var next: Size = 0
+  while next < count {
+    next = database.change(rules.no_caller(), (state, _) => state.set_blanks(next, count, blanks))
+  }
+}
+
 fn serve(address: net.Address, layout: Layout, tokens: config.Tokens, max_tries: TryLimit) {
   has_listened = listener.serve(
     address.host,
@@ -83,6 +92,7 @@ fn main() {
         fail config.exit_error(2, "the data folder belongs to a different manifest")
       }
 
+      set_blanks(release.layout)
       var results = Output("{data}/out", release.layout)
       tasks.cancel_when_with(
         edit results,

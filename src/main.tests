@@ -4,7 +4,7 @@ import server/scenarios {
   Checkpoint, checkpoint, close, count_writes_containing, power_loss, read_file, remove_file,
   run_command, send_sigterm, set_disk_fault, start, start_command, wait, write_bytes, write_file,
 }
-import ./samples { image, manifest_of }
+import ./samples { image, manifest_of, with_zeros }
 import ./volunteer/main as client
 
 with scenarios
@@ -37,10 +37,16 @@ fn send(connection: Str, line: Str) -> Text {
   write_bytes(connection, "{line}\n", 10s).bytes().utf8_lossy().trim_end()
 }
 
+// What the server says to a volunteer who signs in.
+fn greeting() -> Text {
+  lines = (read_file("manifest.txt") else panic("there's no manifest")).lines()
+  "RELEASE {lines[..3].map(line => line.cut(' ').1 else "").join(" ")}"
+}
+
 // Signs in on a connection that has the volunteer's name, and offers each block of `contents` but
 // those that begin with `_`.
 fn call_in(volunteer: Str, contents: Str) {
-  var lines = "HELLO {token(volunteer)}", replies = "RELEASE 19 8 2"
+  var lines = "HELLO {token(volunteer)}", replies = greeting()
   for block, bytes in contents.bytes.chunks(2).list() {
     if bytes[0] == '_' { continue }
     lines.add("\nHAVE {block} {block}")
@@ -58,7 +64,7 @@ fn answer(volunteer: Str, request: Str, contents: Str) -> Text {
     blocks.add("BLOCK {block}\n{contents[2 * block..min(2 * block + 2, contents.size)]}")
   }
 
-  write_bytes(volunteer, blocks, 10s).bytes().utf8_lossy().trim_end()
+  write_bytes(volunteer, with_zeros(blocks), 10s).bytes().utf8_lossy().trim_end()
 }
 
 // Calls in, and sends all that the server asks for. Returns its requests, and then its last word.
@@ -552,12 +558,12 @@ test "whatever is done to a file of results, the running server puts it right" {
 
     expect [output_file("image"), output_file("holes.txt"), output_file("volunteers.txt")]
       == if sequel is :more_blocks {
-        [image, "", "ann good 10 0-9\nann bad 0\nann unjudged 0\n"]
+        [image, "", "ann good 10 0-9\nann bad 0\nann unjudged 0\nann gaps 0\n"]
       } else {
         [
           "aabbccdd________iij",
           "piece 1 bytes 8-15 missing 4-7\n",
-          "ann good 6 0-3,8-9\nann bad 0\nann unjudged 0\n",
+          "ann good 6 0-3,8-9\nann bad 0\nann unjudged 0\nann gaps 0\n",
         ]
       }
   })
@@ -621,7 +627,8 @@ test "blame waits for a verified piece, and falls only on the blocks that differ
   with_server(() => {
     _ = give("bob", "aaXXccddeeffgghhXXj")
     expect status("bob") == "STATUS 1 3 4 0 6"
-    expect output_file("volunteers.txt") == "bob good 4 4-7\nbob bad 0\nbob unjudged 6 0-3,8-9\n"
+    expect output_file("volunteers.txt")
+      == "bob good 4 4-7\nbob bad 0\nbob unjudged 6 0-3,8-9\nbob gaps 0\n"
 
     _ = give("ann", "aabbccYY")
     expect status("ann") == "STATUS 2 3 3 1 0" and status("cy") == "STATUS 2 3 0 0 0"
@@ -629,9 +636,11 @@ test "blame waits for a verified piece, and falls only on the blocks that differ
       ann good 3 0-2
       ann bad 1 3
       ann unjudged 0
+      ann gaps 0
       bob good 7 0,2-7
       bob bad 1 1
       bob unjudged 2 8-9
+      bob gaps 0
 
       """
   })
@@ -658,6 +667,26 @@ test "a volunteer whose token is removed is turned away, but its blocks and its 
     expect give("bob", "__bb") == ["WANT 1", "NONE"]
     expect output_file("image") == "aabbccdd___________"
     expect output_file("volunteers.txt").starts_with("ann good 3 0,2-3\nann bad 1 1\n")
+  })
+}
+
+// ## Blanks
+
+// Returns a volunteer's four lines of the record, as in "good 2 0,2; bad 0; unjudged 0; gaps 2
+// 1,3".
+fn record_of(volunteer: Str) -> Text {
+  output_file("volunteers.txt")
+    .lines()
+    .filter_map(line => line.strip_prefix("{volunteer} "))
+    .join("; ")
+}
+
+test "a wrong blank is a gap, even in the image's short last block" {
+  with_server(() => {
+    _ = give("ann", "aa..ccXXeeffgghhii.")
+    _ = give("bob", image)
+    expect record_of("ann") == "good 7 0,2,4-8; bad 1 3; unjudged 0; gaps 2 1,9"
+    expect status("ann") == "STATUS 3 3 7 1 0"
   })
 }
 

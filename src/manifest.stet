@@ -50,6 +50,12 @@ fn parse_digest(hex: Str) -> Digest? {
   digest
 }
 
+// Returns the digest of a block of zeros, at the first block's size and at the last one's.
+pub fn blank_digests(layout: Layout) -> List<Digest> {
+  blocks: List<Size> = [0, layout.block_count() - 1]
+  blocks.map(block => sha256.sha256(List.filled(layout.bytes_of_block(block).size(), u8(0))))
+}
+
 // Differs between two manifests unless they have the same sizes and checksums.
 pub fn Manifest.identity(self) -> Digest {
   var hash = sha256.Sha256.new()

@@ -62,6 +62,9 @@ pub type Piece {
   pub readonly copies: List<List<BlockCopy>>,  // for each block, in the order that they came
   pub readonly failed: Set<Digest> = Set(),    // fingerprints
   pub readonly progress: Progress = :gathering,
+
+  // The digests of a block that's all zeros. The server fills these in before it takes any calls.
+  pub readonly blanks: List<Digest> = [],
 }
   // Only this piece's own checksum can verify it.
   claim if @progress is :verified(verified) {
@@ -97,6 +100,17 @@ pub fn Piece.new(checksum: Digest, block_count: Size) -> Piece {
 }
 
 pub fn Piece.is_verified(self) -> Bool { @progress is :verified(_) }
+
+// ## Blanks
+
+// A blank is a copy that's all zeros, which may be a gap or the truth. Any other copy is real.
+pub fn Piece.is_blank(self, digest: Digest) -> Bool { @blanks.has(digest) }
+
+pub fn Piece.set_blanks(edit self, blanks: [Digest]) {
+  require @blanks.is_empty()
+
+  @blanks = blanks
+}
 
 // ## Copies
 
@@ -205,19 +219,26 @@ pub fn Piece.record_success(edit self, take verified: Verified) {
 
 // ## Blame
 
-pub type Verdict = good | bad | unjudged
+pub table Verdict | heading: Str {
+  good            | "good"
+  bad             | "bad"
+  unjudged        | "unjudged"
+  gap             | "gaps"  // A blank that turned out to be wrong, which nobody is blamed for.
+}
 
 // A verdict is never saved, so it can't get out of step with the piece.
 pub fn Piece.verdict(self, position: Size, sent: BlockCopy) -> Verdict {
   require position < @copies.size
 
-  // A copy is bad exactly when it differs from the same block of a verified piece.
-  claim (result is :bad)
-    == (@progress is :verified(piece) and piece.digests[position] != sent.digest)
+  // A copy is bad exactly when it's real, and differs from the same block of a verified piece.
+  spec differs = @progress is :verified(piece) and piece.digests[position] != sent.digest
+  claim (result is :bad) == (differs and not @blanks.has(sent.digest))
+  claim (result is :gap) == (differs and @blanks.has(sent.digest))
   claim (result is :unjudged) == (@progress is not :verified(_))
 
   :verified(verified) = @progress else return :unjudged
-  if sent.digest == verified.digests[position] { :good } else { :bad }
+  if sent.digest == verified.digests[position] { return :good }
+  if @is_blank(sent.digest) { :gap } else { :bad }
 }
 
 // Returns the volunteers who sent a bad copy.

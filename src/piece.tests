@@ -66,3 +66,12 @@ test "a late copy is judged, and doesn't alter the piece" {
   expect piece.progress == progress
   expect piece.verdicts(0) == [:good, :bad] and piece.verdicts(1) == [:good, :good]
 }
+
+test "a blank is good if it matches, and is otherwise a gap that spoils nothing" {
+  var piece = piece_of("a.", [("ann", ".."), ("bob", "aX")])
+  expect piece.verdicts(0) == [:unjudged, :unjudged]
+
+  mark_verified(edit piece, "a.")
+  expect piece.verdicts(0) == [:gap, :good] and piece.verdicts(1) == [:good, :bad]
+  expect piece.spoilers().keys() == ["bob"]
+}

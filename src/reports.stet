@@ -138,8 +138,8 @@ fn Listing.text(self, judgments: ProofOnly<List<Judgment>>) -> Text {
 fn line(volunteer: Str, verdict: Verdict, blocks: [Size]) -> Text {
   claim result == wording.line(volunteer, verdict, blocks)
 
-  if blocks.is_empty() { return "{volunteer} {verdict.name} 0\n" }
-  "{volunteer} {verdict.name} {blocks.size} {ranges(blocks)}\n"
+  if blocks.is_empty() { return "{volunteer} {verdict.heading} 0\n" }
+  "{volunteer} {verdict.heading} {blocks.size} {ranges(blocks)}\n"
 }
 
 // Writes rising numbers briefly, as in "0-2,5".
@@ -207,6 +207,7 @@ fn Counts.add_piece(edit self, piece: Piece, caller: Str) {
         :good => @good += 1
         :bad => @bad += 1
         :unjudged => @unjudged += 1
+        :gap => {}
       }
     }
   }

@@ -8,13 +8,21 @@ pub const image = "aabbccddeeffgghhiij"
 
 pub fn manifest_of(contents: Str, piece_size: Size = 8, block_size: Size = 2) -> Text {
   var text = "size {contents.size}\npiece-size {piece_size}\nblock-size {block_size}\n"
-  for piece in contents.bytes.chunks(piece_size) { text.add("{codec.hex(sha256.sha256(piece))}\n") }
+  for piece in with_zeros(contents).bytes.chunks(piece_size) {
+    text.add("{codec.hex(sha256.sha256(piece))}\n")
+  }
+
   text
 }
 
+// In a copy or an image, `.` stands for a zero byte.
+pub fn with_zeros(contents: Str) -> Text { contents.replace(".", "\0") }
+
 // In these, each letter is a block, and `_` is one that the volunteer doesn't send.
 
-pub fn blocks_of(letters: Str) -> List<List<u8>> { letters.bytes.map(letter => [letter]) }
+pub fn blocks_of(letters: Str) -> List<List<u8>> {
+  with_zeros(letters).bytes.map(letter => [letter])
+}
 
 pub fn combination_of(letters: Str) -> Combination {
   blocks_of(letters).map(block => sha256.sha256(block))
@@ -28,7 +36,8 @@ pub fn add_copies(edit piece: Piece, volunteer: Str, letters: Str) {
 
 // Returns the piece whose true contents are `truth`, once these volunteers have sent their copies.
 pub fn piece_of(truth: Str, sent: [(Str, Str)]) -> Piece {
-  var piece = Piece(sha256.sha256(truth), truth.size)
+  var piece = Piece(sha256.sha256(with_zeros(truth)), truth.size)
+  piece.set_blanks(combination_of("."))
   for (volunteer, letters) in sent { add_copies(edit piece, volunteer, letters) }
   piece
 }

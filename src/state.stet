@@ -150,6 +150,26 @@ pub fn State.adopt(edit self, manifest: Manifest) -> Bool {
   true
 }
 
+// One change may only write 64 MiB, and this many copies, blocks and failures take about 4.
+const max_batch_entries = 1 << 16
+
+// Tells a batch of the pieces, from `first` on, which digests are blanks. Returns where the next
+// batch starts. This is also what finds the blanks that were saved before the server knew of them.
+pub fn State.set_blanks(edit self, first: Size, piece_count: Size, blanks: [Digest]) -> Size {
+  var entries = 0
+  for number in first..piece_count {
+    if entries >= max_batch_entries { return number }
+    if @read_piece(number, piece => not piece.blanks.is_empty()) { continue }
+
+    var piece = @piece(number)
+    piece.set_blanks(blanks)
+    entries += piece.copy_count() + piece.copies.size + piece.failed.size
+    @put_piece(number, piece)
+  }
+
+  piece_count
+}
+
 // Looks at a piece without copying it.
 pub fn State.read_piece<T: Owned>(self, number: Size, look: fn(Piece) -> T) -> T {
   @pieces.read(number, look) else panic("`adopt` adds every piece")

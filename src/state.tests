@@ -40,6 +40,29 @@ test "a volunteer's reputation counts the verified pieces that it spoiled" {
   expect state.reputations(state.piece(0)).spoiled == Map.of_pairs([("ann", 1), ("bob", 0)])
 }
 
+test "zeros that were saved before the server knew of blanks no longer harm a reputation" {
+  var state = disputed_state()
+  expect state.add_letters("cy", "a.cd") == 4
+  expect state.pieces.update(0, piece => mark_verified(edit piece, "abcd"))
+  expect state.reputations(state.piece(0)).spoiled_by("cy") == 1
+
+  expect state.set_blanks(0, 1, combination_of(".")) == 1
+  expect state.reputations(state.piece(0)).spoiled
+    == Map.of_pairs([("ann", 1), ("bob", 0), ("cy", 0)])
+}
+
+test "a large image is told of blanks in batches, and only once" {
+  sizes = "size {100 * 1_024}\npiece-size 1024\nblock-size 1\n"
+  var state = State {}
+  expect state.adopt(manifest.parse(sizes + "{"0".repeat(64)}\n".repeat(100)))
+  blanks = combination_of(".")
+  expect state.set_blanks(0, 100, blanks) == 64 and state.set_blanks(64, 100, blanks) == 100
+  for number in 0..100 { expect state.piece(number).blanks == blanks }
+
+  revision = state.revision
+  expect state.set_blanks(0, 100, blanks) == 100 and state.revision == revision
+}
+
 // The tests below break each of the rules on purpose, which the server never does.
 
 // Returns the first rule that the edit breaks, or "" if it's allowed.

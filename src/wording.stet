@@ -42,7 +42,7 @@ pub spec fn lines(volunteer: Str, verdicts: [Verdict], judgments: [Judgment]) ->
 }
 
 pub spec fn line(volunteer: Str, verdict: Verdict, blocks: [Int]) -> [u8] {
-  head = volunteer + " " + verdict.name + " " + signed_decimal(blocks.size)
+  head = volunteer + " " + verdict.heading + " " + signed_decimal(blocks.size)
   if blocks.is_empty() { head + "\n" } else { head + " " + ranges(blocks) + "\n" }
 }
 

@@ -111,7 +111,9 @@ def rebuild(folder, log, image_size, piece_size, block_size):
 
     for (name, verdict), blocks in read_record(folder).items():
         spoiled = damaged[name]
-        expected = {"good": blocks - spoiled, "bad": blocks & spoiled, "unjudged": set()}
+        expected = {
+            "good": blocks - spoiled, "bad": blocks & spoiled, "unjudged": set(), "gaps": set(),
+        }
         assert blocks == expected[verdict], f"{name}'s {verdict} blocks are wrong"
     print(f"{image_size} {piece_size} {block_size}: {time.monotonic() - began:.1f} s", flush=True)
 
