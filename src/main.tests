@@ -681,6 +681,23 @@ fn record_of(volunteer: Str) -> Text {
     .join("; ")
 }
 
+// The image is a single piece.
+fn with_piece(truth: Str = "aabbccdd", max_tries: Int? = none, scene: fn()) {
+  with_server(max_tries, manifest_of(truth, piece_size: truth.size), scene)
+}
+
+test "one real copy outweighs any number of blanks" {
+  with_piece(max_tries: 1, () => {
+    since = checkpoint()
+    for name in ["ann", "bob", "cy"] { _ = give(name, "aa..ccdd") }
+    expect give("dee", "__bb") == ["WANT 1", "DONE"]
+    expect tries(since).size == 2
+    for name in ["ann", "bob", "cy"] {
+      expect record_of(name) == "good 3 0,2-3; bad 0; unjudged 0; gaps 1 1"
+    }
+  })
+}
+
 test "a wrong blank is a gap, even in the image's short last block" {
   with_server(() => {
     _ = give("ann", "aa..ccXXeeffgghhii.")

@@ -9,10 +9,14 @@ pub data Reputations { spoiled: Map<Text, Size> = Map() }
 pub fn Reputations.spoiled_by(self, volunteer: Str) -> Size { @spoiled.get(volunteer) else 0 }
 
 // What one or more volunteers say that a block holds. `spoiled` is its cleanest sender's count.
-data Version { digest: Digest, senders: List<Text>, spoiled: Size }
+data Version { digest: Digest, senders: List<Text>, spoiled: Size, is_real: Bool }
 
-// Returns a block's versions, with the most senders first. The cleanest sender breaks a tie.
-fn ranked_versions(copies: [BlockCopy], reputations: Reputations) -> List<Version> {
+fn Version.votes(self) -> Size {
+  if @is_real { @senders.size } else { 0 }
+}
+
+// Returns a block's versions, with the most votes first. The cleanest sender breaks a tie.
+fn ranked_versions(piece: Piece, copies: [BlockCopy], reputations: Reputations) -> List<Version> {
   claim every sent in copies {
     any version in result { version.digest == sent.digest }
   }
@@ -26,14 +30,16 @@ fn ranked_versions(copies: [BlockCopy], reputations: Reputations) -> List<Versio
 
   versions = senders.map((digest, names) => {
     spoiled = names.map(name => reputations.spoiled_by(name)).min() else panic("it has a sender")
-    Version { digest, senders: names, spoiled }
+    Version { digest, senders: names, spoiled, is_real: not piece.is_blank(digest) }
   })
 
-  versions.sorted_by(version => (-version.senders.size, version.spoiled))
+  versions.sorted_by(version => (-version.votes(), version.spoiled))
 }
 
 // A guess at what's wrong with a piece. Where it says nothing, a block gets its leading version.
+// Only a whole piece can take a blank over a real copy.
 type Theory =
+  | whole(Text)  // This volunteer sent every block, and even its blanks are right.
   | majority
   | reputation      // Those who spoiled other pieces are wrong here too, however many they are.
   | trust(Text)     // All that this volunteer sent is right.
@@ -43,10 +49,13 @@ fn Theory.choose(self, versions: [Version]) -> Digest {
   claim any version in versions { version.digest == result }
 
   preferred = match self {
+    :whole(name) => versions.find_where(version => version.senders.has(name))
     :majority => none
-    :reputation => versions.find_min_by(version => version.spoiled)
-    :trust(name) => versions.find_where(version => version.senders.has(name))
-    :distrust(name) => versions.find_where(version => version.senders.any(other => other != name))
+    :reputation => versions.find_min_by(version => (not version.is_real, version.spoiled))
+    :trust(name) => versions.find_where(version => version.is_real and version.senders.has(name))
+    :distrust(name) => versions.find_where(
+      version => version.is_real and version.senders.any(other => other != name)
+    )
   }
 
   versions[preferred else 0].digest
@@ -62,8 +71,11 @@ fn theories(piece: Piece, reputations: Reputations) -> List<Theory> {
   cleanest_first = blocks_sent.keys().sorted_by(name => reputations.spoiled_by(name))
   var whole = List<Theory>(), partial = List<Theory>()
   for name in cleanest_first {
-    edit group = if blocks_sent.get(name) == piece.copies.size { whole } else { partial }
-    group.push(:trust(name))
+    if blocks_sent.get(name) == piece.copies.size {
+      whole.push(:whole(name))
+    } else {
+      partial.push(:trust(name))
+    }
   }
 
   suspects = cleanest_first.reversed().map(name => Theory.distrust(name))
@@ -95,7 +107,7 @@ pub fn next_combination(piece: Piece, reputations: Reputations) -> Combination? 
   claim if result is none { has_all_failed(piece) }
   claim terminates
 
-  blocks = piece.copies.map(copies => ranked_versions(copies, reputations))
+  blocks = piece.copies.map(copies => ranked_versions(piece, copies, reputations))
   for theory in theories(piece, reputations) {
     combination = blocks.map(versions => theory.choose(versions))
     if not piece.has_failed(combination) { return combination }
@@ -137,7 +149,7 @@ fn disputes_in(blocks: [List<Version>]) -> List<Dispute> {
     disputes.push(Dispute {
       position,
       alternatives: versions[1..].map(version => version.digest),
-      lead: versions[0].senders.size - versions[1].senders.size,
+      lead: versions[0].votes() - versions[1].votes(),
     })
   }
 

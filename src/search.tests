@@ -1,11 +1,11 @@
-import sha256
-import ./samples { add_copies, piece_of }
+import ./samples { add_copies, combination_of, piece_of }
 
 fn letters_of(combination: [Digest]) -> Text {
+  alphabet = "abcdefXYZ."
+  digests = combination_of(alphabet)
   var letters = ""
   for digest in combination {
-    letter = "abcdefXYZ".bytes.first_where(byte => sha256.sha256([byte]) == digest)
-    letters.push(letter else panic("nobody sent that block"))
+    letters.push(alphabet[digests.find(digest) else panic("nobody sent that block")])
   }
 
   letters
@@ -68,6 +68,17 @@ test "the closest vote is overturned first" {
   expect first_tries(4, sent) == ["ab", "XY", "aY", "Xb"]
 }
 
+test "a whole piece is tried with its blanks, and then they have no vote" {
+  sent: [(Str, Str)] = [("ann", "a.."), ("bob", "a.."), ("cy", "..c")]
+  expect first_tries(3, sent) == ["a..", "..c", "a.c"]
+}
+
+test "no other theory takes a blank over a real copy" {
+  // Bob's blank is cleaner than ann's copy, and is what's left if she's distrusted or he's trusted.
+  sent: [(Str, Str)] = [("ann", "a_"), ("bob", "._"), ("cy", "_X"), ("dee", "_b")]
+  expect first_tries(9, sent, spoiled: [("ann", 1)]) == ["aX", "ab", ".X", ".b"]
+}
+
 // A plain model, which lists every way to pick one of the sent letters for each block.
 fn all_combinations(sent: [Text]) -> List<Text> {
   var prefixes: List<Text> = [""]
@@ -79,7 +90,7 @@ fn all_combinations(sent: [Text]) -> List<Text> {
   prefixes
 }
 
-type Letter = Int where 0 <= it <= 3
+type Letter = Int where 0 <= it <= 4
 type Call { blocks: [Letter; 4], tries_before: u8, spoiled: Letter }
 
 test "however copies and tries interleave, each combination is tried exactly once" (
@@ -89,7 +100,7 @@ test "however copies and tries interleave, each combination is tried exactly onc
   var piece = piece_of("ffff", [("first", "aaaa")])
   for at, call in calls {
     tried += fail_tries(edit piece, call.tries_before % 8, reputations)
-    sent.push(call.blocks.map(letter => "{Char("_abc"[letter])}").join(""))
+    sent.push(call.blocks.map(letter => "{Char("_abc."[letter])}").join(""))
     add_copies(edit piece, "caller-{at}", sent[at + 1])
     reputations.spoiled["caller-{at}"] = call.spoiled
   }
