@@ -333,7 +333,7 @@ test "a restart doesn't renew the tries, but a higher limit carries the search o
     wait(1m)
     power_loss()
     start([])
-    expect output_file("holes.txt") == "piece 0 bytes 0-7 failed 4\n"
+    expect output_file("holes.txt") == "piece 0 bytes 0-7 failed 4 disputed 0-3\n"
 
     start(arguments(max_tries: 16))
     expect output_file("image") == image
@@ -352,7 +352,7 @@ test "64 combinations are tried by default" {
     }
 
     wait(1m)
-    expect output_file("holes.txt") == "piece 0 bytes 0-13 failed {1 + 64}\n"
+    expect output_file("holes.txt") == "piece 0 bytes 0-13 failed {1 + 64} disputed 0-6\n"
   })
 }
 
@@ -695,6 +695,35 @@ test "one real copy outweighs any number of blanks" {
     for name in ["ann", "bob", "cy"] {
       expect record_of(name) == "good 3 0,2-3; bad 0; unjudged 0; gaps 1 1"
     }
+  })
+}
+
+test "a failed piece's line names the blocks with only blanks, and then the disputed ones" {
+  with_piece(() => {
+    _ = give("ann", "aaXXcc..")
+    _ = give("bob", "aaYYcc..")
+    expect output_file("holes.txt") == "piece 0 bytes 0-7 failed 2 blank 3 disputed 1\n"
+    expect record_of("ann") == "good 0; bad 0; unjudged 4 0-3; gaps 0"
+  })
+}
+
+test "those blocks are numbered across the image, and a blank disputes nothing" {
+  with_server(() => {
+    _ = give("ann", "aabbccdd....ggXX..")
+    _ = give("bob", "________..ffgghh")
+    expect output_file("holes.txt")
+      == "piece 1 bytes 8-15 failed 4 blank 4 disputed 7\npiece 2 bytes 16-18 missing 9\n"
+  })
+}
+
+test "a piece that truly contains zeros is recovered, and its blanks are good" {
+  with_piece("aa....dd", () => {
+    _ = give("bob", "aaXX..dd")
+    expect output_file("holes.txt") == "piece 0 bytes 0-7 failed 1 blank 2\n"
+    expect give("ann", "aa....dd").last() == "DONE"
+    expect output_file("image") == "aa____dd"
+    expect record_of("ann") == "good 4 0-3; bad 0; unjudged 0; gaps 0"
+    expect record_of("bob") == "good 3 0,2-3; bad 1 1; unjudged 0; gaps 0"
   })
 }
 

@@ -125,6 +125,21 @@ pub fn Piece.has_copy_from(self, volunteer: Str, position: Size) -> Bool {
   @copies[position].any(held => held.volunteer == volunteer)
 }
 
+// Why a block may be the one that makes its piece fail.
+pub type Trouble =
+  | blank     // It has only blanks.
+  | disputed  // It has real copies that differ.
+
+pub fn Piece.trouble_at(self, position: Size) -> Trouble? {
+  copies = @copies[position]
+  first = copies.first_where(sent => not @is_blank(sent.digest)) else return :blank
+  if copies.any(sent => sent.digest != first.digest and not @is_blank(sent.digest)) {
+    :disputed
+  } else {
+    none
+  }
+}
+
 // Copies are never removed, so this also tells whether any have come since an earlier look.
 pub fn Piece.copy_count(self) -> Size {
   claim result == size_of(@copies)

@@ -1,7 +1,7 @@
 // What the server says about the image and the volunteers. README.md describes the formats.
 import ./blame { Judgment }
 import ./layout { Layout }
-import ./piece { Piece, Verdict }
+import ./piece { Piece, Trouble, Verdict }
 import ./state { State }
 import ./wording { Run }
 
@@ -39,9 +39,27 @@ fn why_unverified(piece: Piece, first_block: Size) -> Text? {
 
       "missing {ranges(missing)}"
     }
-    :searching(_) | :exhausted => "failed {piece.failed.size}"
+    :searching(_) | :exhausted => {
+      blank = troubles(piece, first_block, :blank)
+      disputed = troubles(piece, first_block, :disputed)
+      "failed {piece.failed.size}{blank}{disputed}"
+    }
     :verified(_) => none
   }
+}
+
+// Returns a part of a failed piece's line, such as " blank 1,3", or "" if it would name no block.
+fn troubles(piece: Piece, first_block: Size, trouble: Trouble) -> Text {
+  claim result == wording.troubles(piece, first_block, trouble)
+
+  var blocks = List<Size>()
+  for position in 0..piece.copies.size {
+    invariant blocks == wording.troubled(piece, first_block, position, trouble)
+
+    if piece.trouble_at(position) == trouble { blocks.push(first_block + position) }
+  }
+
+  if blocks.is_empty() { "" } else { " {trouble.name} {ranges(blocks)}" }
 }
 
 // ## The record

@@ -1,7 +1,7 @@
 // Says what holes.txt and volunteers.txt have to hold, for the reports' claims. None of it runs.
 import ./blame { Judgment }
 import ./layout { Layout }
-import ./piece { Piece, Verdict }
+import ./piece { BlockCopy, Piece, Trouble, Verdict }
 import ./state { State }
 
 // Of the first `count` pieces, only a verified one goes without a line.
@@ -20,8 +20,37 @@ pub spec fn holes(state: State, layout: Layout, count: Size) -> [u8] {
 }
 
 pub spec fn reason(piece: Piece, start: Int) -> [u8] {
-  if piece.progress is not :gathering { return "failed " + signed_decimal(piece.failed.size) }
-  "missing " + ranges(missing(piece, start, piece.copies.size))
+  if piece.progress is :gathering {
+    return "missing " + ranges(missing(piece, start, piece.copies.size))
+  }
+
+  failed = "failed " + signed_decimal(piece.failed.size)
+  failed + troubles(piece, start, :blank) + troubles(piece, start, :disputed)
+}
+
+pub spec fn troubles(piece: Piece, start: Int, trouble: Trouble) -> [u8] {
+  blocks = troubled(piece, start, piece.copies.size, trouble)
+  if blocks.is_empty() { [] } else { " " + trouble.name + " " + ranges(blocks) }
+}
+
+// Those of the piece's first `count` blocks that have this trouble.
+pub spec fn troubled(piece: Piece, start: Int, count: Int, trouble: Trouble) -> [Int] {
+  copies = piece.copies.get(count - 1) else return []
+  earlier = troubled(piece, start, count - 1, trouble)
+  if has_trouble(piece, copies, trouble) { earlier + [start + count - 1] } else { earlier }
+}
+
+spec fn has_trouble(piece: Piece, copies: [BlockCopy], trouble: Trouble) -> Bool {
+  match trouble {
+    :blank => every sent in copies { piece.blanks.has(sent.digest) }
+    :disputed => any one in copies {
+      any other in copies {
+        one.digest != other.digest
+          and not piece.blanks.has(one.digest)
+          and not piece.blanks.has(other.digest)
+      }
+    }
+  }
 }
 
 // Those of the piece's first `count` blocks that nobody has sent.
