@@ -8,7 +8,7 @@ import ./state { State }
 // What one copy deserves. Its block is numbered across the whole image.
 pub spec data Judgment { volunteer: Text, block: Int, verdict: Verdict }
 
-// Has a judgment for every copy, in the order of the image.
+// Has a judgment for every copy but a replaced blank, in the order of the image.
 pub spec fn of_image(state: State, layout: Layout) -> [Judgment] {
   of_first_pieces(state, layout, piece_count(layout))
 }
@@ -90,11 +90,19 @@ pub spec fn of_first_blocks(piece: Piece, start: Int, count: Int) -> [Judgment] 
 }
 
 pub spec fn of_copies(piece: Piece, start: Int, position: Int, copies: [BlockCopy]) -> [Judgment] {
-  copies.map(sent => Judgment {
+  copies.filter(sent => is_judged(piece, position, sent)).map(sent => Judgment {
     volunteer: sent.volunteer,
     block: start + position,
     verdict: deserved(piece, position, sent),
   })
+}
+
+// Once a volunteer has sent real bytes for a block, only those are judged.
+spec fn is_judged(piece: Piece, position: Int, sent: BlockCopy) -> Bool {
+  copies = piece.copies.get(position) else return true
+  not piece.blanks.has(sent.digest) or every other in copies {
+    other.volunteer != sent.volunteer or piece.blanks.has(other.digest)
+  }
 }
 
 spec fn deserved(piece: Piece, position: Int, sent: BlockCopy) -> Verdict {

@@ -727,6 +727,22 @@ test "a piece that truly contains zeros is recovered, and its blanks are good" {
   })
 }
 
+test "a volunteer who sends a blank and real bytes on two connections is judged by the real ones" {
+  (first, second, reply) = each(("..", "XX", "SAVED 1"), ("XX", "..", "SAVED 0"))
+  with_piece(() => {
+    call_in("ann", "aa")
+    expect send("ann", "NEXT") == "WANT 0"
+    wait(30s)
+    expect send("again", "HELLO {token("ann")}\nHAVE 0 0\nNEXT").ends_with("WANT 0")
+    expect answer("again", "WANT 0", first) == "SAVED 1"
+    expect answer("ann", "WANT 0", second) == reply
+    expect send("ann", "STATUS") == "STATUS 0 1 0 0 1"
+
+    _ = give("bob", "aabbccdd")
+    expect record_of("ann") == "good 0; bad 1 0; unjudged 0; gaps 0"
+  })
+}
+
 test "a wrong blank is a gap, even in the image's short last block" {
   with_server(() => {
     _ = give("ann", "aa..ccXXeeffgghhii.")

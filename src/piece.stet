@@ -125,6 +125,16 @@ pub fn Piece.has_copy_from(self, volunteer: Str, position: Size) -> Bool {
   @copies[position].any(held => held.volunteer == volunteer)
 }
 
+// A real copy is final, but a blank isn't.
+pub fn Piece.has_real_copy_from(self, volunteer: Str, position: Size) -> Bool {
+  @copies[position].any(held => held.volunteer == volunteer and not @is_blank(held.digest))
+}
+
+// Whether this is a blank whose sender has since sent real bytes. It's only kept for the search.
+pub fn Piece.is_replaced(self, position: Size, sent: BlockCopy) -> Bool {
+  @is_blank(sent.digest) and @has_real_copy_from(sent.volunteer, position)
+}
+
 // Why a block may be the one that makes its piece fail.
 pub type Trouble =
   | blank     // It has only blanks.
@@ -149,11 +159,15 @@ pub fn Piece.copy_count(self) -> Size {
 
 spec fn size_of(copies: [List<BlockCopy>]) -> Int { copies.sum(block => block.size) }
 
-// Returns false, and changes nothing, if that volunteer has already sent this block.
+// Returns false, and changes nothing, if that volunteer has already sent this block, unless these
+// are real bytes that follow its blank.
 pub fn Piece.add_copy(edit self, position: Size, take sent: BlockCopy) -> Bool {
   require position < @copies.size
 
-  claim result == every held in (old @copies)[position] { held.volunteer != sent.volunteer }
+  claim result == every held in (old @copies)[position] {
+    held.volunteer != sent.volunteer or (@blanks.has(held.digest) and not @blanks.has(sent.digest))
+  }
+
   claim if result {
     @copies == (old @copies).with_item_at(position, (old @copies)[position] + [sent])
   }
@@ -166,7 +180,8 @@ pub fn Piece.add_copy(edit self, position: Size, take sent: BlockCopy) -> Bool {
     old @progress is :verified(_) or @progress is :searching(0)
   }
 
-  if @has_copy_from(sent.volunteer, position) { return false }
+  if @has_real_copy_from(sent.volunteer, position) { return false }
+  if @is_blank(sent.digest) and @has_copy_from(sent.volunteer, position) { return false }
   @copies[position].push(sent)
   if not @is_verified() and @copies.all(block => not block.is_empty()) { @progress = :searching(0) }
   true

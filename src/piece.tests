@@ -75,3 +75,19 @@ test "a blank is good if it matches, and is otherwise a gap that spoils nothing"
   expect piece.verdicts(0) == [:gap, :good] and piece.verdicts(1) == [:good, :bad]
   expect piece.spoilers().keys() == ["bob"]
 }
+
+test "real bytes may follow a blank, and nothing else may follow a copy" {
+  (first, second) = (each("a", "X", "."), each("a", "X", "."))
+  var piece = piece_of("a", [("ann", first)])
+  piece.record_failure(combination_of(first), 1)
+  earlier = copy piece
+  add_copies(edit piece, "ann", second)
+  if first != "." or second == "." {
+    expect piece == earlier
+  } else {
+    expect piece.progress == :searching(0)
+    expect piece.copies[0].map(sent => sent.digest) == combination_of(".{second}")
+    expect piece.copies[0].map(sent => piece.is_replaced(0, sent)) == [true, false]
+    expect not piece.add_copy(0, BlockCopy.of("ann", blocks_of(each("a", "b", "."))[0]))
+  }
+}

@@ -122,6 +122,7 @@ fn Listing.add_piece(edit self, piece: Piece, start: Size) {
     for at, sent in copies {
       invariant @adds(earlier, blame.of_copies(piece, start, position, copies[..at]))
 
+      if piece.is_replaced(position, sent) { continue }
       @add(sent.volunteer, start + position, piece.verdict(position, sent))
     }
   }
@@ -220,7 +221,7 @@ fn Counts.add_piece(edit self, piece: Piece, caller: Str) {
         @adds(earlier, blame.of_copies(piece, start, position, copies[..at]), caller)
       }
 
-      if sent.volunteer != caller { continue }
+      if sent.volunteer != caller or piece.is_replaced(position, sent) { continue }
       match piece.verdict(position, sent) {
         :good => @good += 1
         :bad => @bad += 1

@@ -64,8 +64,10 @@ fn Theory.choose(self, versions: [Version]) -> Digest {
 // A volunteer's whole piece comes first, so that no amount of bad copies can crowd out a good one.
 fn theories(piece: Piece, reputations: Reputations) -> List<Theory> {
   var blocks_sent = Map<Text, Int>()
-  for block in piece.copies {
-    for sent in block { blocks_sent.increment(sent.volunteer) }
+  for position, block in piece.copies {
+    for sent in block {
+      if not piece.is_replaced(position, sent) { blocks_sent.increment(sent.volunteer) }
+    }
   }
 
   cleanest_first = blocks_sent.keys().sorted_by(name => reputations.spoiled_by(name))

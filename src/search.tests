@@ -79,6 +79,11 @@ test "no other theory takes a blank over a real copy" {
   expect first_tries(9, sent, spoiled: [("ann", 1)]) == ["aX", "ab", ".X", ".b"]
 }
 
+test "a volunteer's whole piece has the real bytes that followed its blank, which is tried last" {
+  sent: [(Str, Str)] = [("bob", "X_"), ("cy", "X_"), ("ann", "a."), ("ann", "_b")]
+  expect first_tries(9, sent) == ["ab", "Xb", "X.", "a."]
+}
+
 // A plain model, which lists every way to pick one of the sent letters for each block.
 fn all_combinations(sent: [Text]) -> List<Text> {
   var prefixes: List<Text> = [""]

@@ -244,7 +244,7 @@ pub fn State.add_blocks(edit self, number: Size, volunteer: Str, blocks: [SentBl
     if not @versions.has(key) { @versions.insert(key, Contents { bytes: block.bytes }) }
   }
 
-  @put_piece(number, piece)
+  if added > 0 { @put_piece(number, piece) }
   added
 }
 

@@ -24,6 +24,17 @@ test "each version's bytes are kept once, and a repeat is ignored" {
   expect state.assemble(0, combination_of(letters)) == blocks_of(letters)
 }
 
+test "a repeated blank changes nothing, and the real bytes that follow are saved" {
+  var state = disputed_state()
+  expect state.set_blanks(0, 1, combination_of(".")) == 1
+  expect state.add_letters("cy", "..") == 2
+  revision = state.revision
+  expect state.add_letters("cy", "..") == 0 and state.revision == revision
+  expect state.add_letters("cy", ".Y") == 1
+  letters = each("aYcd", "a.cd")
+  expect state.assemble(0, combination_of(letters)) == blocks_of(letters)
+}
+
 test "a piece is due until it has used up its tries" {
   var state = disputed_state()
   expect state.next_to_try(1) == 0
