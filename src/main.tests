@@ -686,6 +686,97 @@ fn with_piece(truth: Str = "aabbccdd", max_tries: Int? = none, scene: fn()) {
   with_server(max_tries, manifest_of(truth, piece_size: truth.size), scene)
 }
 
+test "two copies with gaps in different places make a good piece" {
+  with_piece(() => {
+    expect give("ann", "aa..cc..") == ["WANT 0 1 2 3", "NONE"]
+    expect output_file("holes.txt") == "piece 0 bytes 0-7 failed 1 blank 1,3\n"
+    expect give("bob", "..bb..dd") == ["WANT 1 3", "DONE"]
+    expect status("ann") == "STATUS 1 1 2 0 0"
+    expect output_file("volunteers.txt") == """
+      ann good 2 0,2
+      ann bad 0
+      ann unjudged 0
+      ann gaps 2 1,3
+      bob good 2 1,3
+      bob bad 0
+      bob unjudged 0
+      bob gaps 0
+
+      """
+  })
+}
+
+test "a repeated blank changes nothing, and its sender can still give the real block" {
+  with_piece(() => {
+    _ = give("ann", "aa..cc..")
+    reports = [output_file("holes.txt"), output_file("volunteers.txt")]
+    since = checkpoint()
+    call_in("ann", "aa..cc..")
+    expect send("ann", "NEXT") == "WANT 1 3"
+    expect answer("ann", "WANT 1 3", "aa..cc..") == "SAVED 0"
+    expect send("ann", "NEXT") == "NONE"
+    close("ann")
+    expect [output_file("holes.txt"), output_file("volunteers.txt")] == reports
+    expect tries(since) == []
+
+    start([])
+    expect give("ann", "aabbccdd") == ["WANT 1 3", "DONE"]
+    expect record_of("ann") == "good 4 0-3; bad 0; unjudged 0; gaps 0"
+  })
+}
+
+test "a repeated blank doesn't carry on a search that has used its tries" {
+  with_piece(max_tries: 1, () => {
+    _ = give("ann", "XXXXXX..")
+    _ = give("bob", "YYYYYY..")
+    holes = output_file("holes.txt")
+    expect holes == "piece 0 bytes 0-7 failed 2 blank 3 disputed 0-2\n"
+    call_in("bob", "______..")
+    expect answer("bob", send("bob", "NEXT"), "______..") == "SAVED 0"
+    expect output_file("holes.txt") == holes
+  })
+}
+
+test "the real bytes that follow a blank are final" {
+  with_piece(() => {
+    _ = give("ann", "aa..ccdd")
+    expect give("ann", "aaXXccdd") == ["WANT 1", "NONE"]
+    expect output_file("holes.txt") == "piece 0 bytes 0-7 failed 2\n"
+    expect give("ann", "aabbccdd") == ["NONE"]
+    expect give("bob", "aabbccdd").last() == "DONE"
+    expect record_of("ann") == "good 3 0,2-3; bad 1 1; unjudged 0; gaps 0"
+  })
+}
+
+test "a blank that its sender has replaced can still be the truth" {
+  with_piece("aa..ccdd", () => {
+    _ = give("ann", "aa..cc..")
+    expect give("ann", "aaXXccdd") == ["WANT 1 3", "DONE"]
+    expect record_of("ann") == "good 3 0,2-3; bad 1 1; unjudged 0; gaps 0"
+  })
+}
+
+test "a blank's sender is asked once in a call, even if it offers the block again" {
+  reply = each("BLOCK 1\n\0\0", "LACK 1\n")
+  with_piece(() => {
+    _ = give("ann", "aa..ccdd")
+    call_in("ann", "aa..ccdd")
+    expect send("ann", "NEXT") == "WANT 1"
+    expect send("ann", "{reply}HAVE 0 3\nNEXT") == "SAVED 0\nOK\nNONE"
+  })
+}
+
+test "a caller can't keep a block from the others by repeating its blank" {
+  with_piece(() => {
+    _ = give("ann", "aa..ccdd")
+    call_in("ann", "aa..ccdd")
+    expect answer("ann", send("ann", "NEXT"), "aa..ccdd") == "SAVED 0"
+    expect send("again", "HELLO {token("ann")}\nHAVE 1 1\nNEXT").ends_with("WANT 1")
+    call_in("bob", "__bb")
+    expect send("bob", "NEXT") == "WANT 1"
+  })
+}
+
 test "one real copy outweighs any number of blanks" {
   with_piece(max_tries: 1, () => {
     since = checkpoint()

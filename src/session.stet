@@ -14,6 +14,7 @@ pub type Session {
   pub readonly volunteer: Text,
   pub readonly layout: Layout,
   held: BitSet = BitSet.new(),
+  asked: BitSet = BitSet.new(),  // in this call
   latest_piece: Size = 0,
 }
 
@@ -48,6 +49,7 @@ pub fn Session.next_step(edit self) -> Step {
         blocks = reservations.reserve(wanted, @request_size())
         if not blocks.is_empty() {
           @latest_piece = number
+          for block in blocks { @asked.add(block) }
           return :want(Request { piece: number, blocks })
         }
 
@@ -79,7 +81,12 @@ fn Session.need_in(self, number: Size) -> Need {
     if wants.awaits_try(piece) { return Need.not_yet }
 
     var held = List<Size>()
-    @held.each_in(start, end, block => held.push(block - start))
+    @held.each_in(start, end, block => {
+      // A blank's sender is only asked for that block again in a later call.
+      is_answered = @asked.has(block) and piece.has_copy_from(@volunteer, block - start)
+      if not is_answered { held.push(block - start) }
+    })
+
     wanted = wants.wanted(piece, @volunteer, held, state.reputations(piece))
     if wanted.is_empty() { :nothing } else { :blocks(wanted.map(position => start + position)) }
   })

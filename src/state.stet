@@ -212,8 +212,13 @@ pub fn State.reputations(self, piece: Piece) -> Reputations {
 
 pub data SentBlock { position: Size, bytes: List<u8> }
 
-// Returns how many of the blocks were new from this volunteer.
-pub fn State.add_blocks(edit self, number: Size, volunteer: Str, blocks: [SentBlock]) -> Size {
+// Returns the positions of the blocks that were new from this volunteer.
+pub fn State.add_blocks(
+  edit self,
+  number: Size,
+  volunteer: Str,
+  blocks: [SentBlock],
+) -> List<Size> {
   // The volunteer now has a copy of each of these blocks on record.
   claim @pieces.row(number) is some(now) and has_all(now, volunteer, blocks)
 
@@ -223,7 +228,7 @@ pub fn State.add_blocks(edit self, number: Size, volunteer: Str, blocks: [SentBl
     and @pieces.row(number) is some(now)
     and adds_only(was, now, volunteer, blocks)
 
-  var piece = @piece(number), added = 0
+  var piece = @piece(number), added = List<Size>()
   spec earlier = piece
   for at, block in blocks {
     invariant every saved: VersionKey {
@@ -238,13 +243,13 @@ pub fn State.add_blocks(edit self, number: Size, volunteer: Str, blocks: [SentBl
 
     sent = BlockCopy.of(volunteer, block.bytes)
     if not piece.add_copy(block.position, sent) { continue }
-    added += 1
+    added.push(block.position)
 
     key: VersionKey = (number, block.position, sent.digest)
     if not @versions.has(key) { @versions.insert(key, Contents { bytes: block.bytes }) }
   }
 
-  if added > 0 { @put_piece(number, piece) }
+  if not added.is_empty() { @put_piece(number, piece) }
   added
 }
 

@@ -4,7 +4,7 @@ import ./samples { blocks_of, combination_of, manifest_of, mark_verified, piece_
 fn State.add_letters(edit self, volunteer: Str, letters: Str) -> Size {
   blocks = blocks_of(letters)
   sent = List.filled_by(blocks.size, position => SentBlock { position, bytes: blocks[position] })
-  @add_blocks(0, volunteer, sent)
+  @add_blocks(0, volunteer, sent).size
 }
 
 // One piece, of which ann has sent a damaged copy and bob a good one.

@@ -97,7 +97,9 @@ fn take_next_step(edit connection: Connection, edit caller: Session) -> Text {
 fn collect(edit connection: Connection, edit caller: Session, request: Request) -> Size {
   // The count that's confirmed comes from a change that reached the disk.
   claim if succeeds and result > 0 {
-    State.add_blocks returned result and saved_state.Database<State>.change<Size> returned result
+    any State.add_blocks returned added {
+      added.size == result and saved_state.Database<State>.change<List<Size>> returned added
+    }
   }
 
   connection.send("WANT {request.blocks.map(block => "{block}").join(" ")}\n")
@@ -124,8 +126,13 @@ fn collect(edit connection: Connection, edit caller: Session, request: Request) 
     fail Refusal.down
   }
 
-  reservations.fulfill(sent.map(block => first_block + block.position))
-  added
+  // A repeated blank mustn't clear its reservation, or its sender could renew that forever.
+  for block in sent {
+    if not added.has(block.position) { reservations.give_up(first_block + block.position) }
+  }
+
+  reservations.fulfill(added.map(position => first_block + position))
+  added.size
 }
 
 pub fn send_goodbye(socket: net.Conn, reason: listener.EndReason) {

@@ -3,44 +3,54 @@ import ./piece { BlockCopy, Piece }
 import ./search { Reputations }
 
 // Why the server might want another copy of a block in a failed piece. The highest rank goes first.
+// Only real copies are counted.
 table Doubt   | rank: Int {
+  blank       | 5  // There are only blanks.
   disputed    | 4  // Two versions are tied.
   tainted     | 3  // The only copy is from a volunteer who has spoiled another piece.
   unconfirmed | 2  // There's only one copy.
   confirmed   | 1  // One version has won a vote, though its senders may share the same damage.
 }
 
-fn doubt_about(copies: [BlockCopy], reputations: Reputations) -> Doubt {
-  match copies {
-    [only] => if reputations.spoiled_by(only.volunteer) > 0 { :tainted } else { :unconfirmed }
-    else => if is_tied(copies) { :disputed } else { :confirmed }
-  }
-}
-
 // This runs for every block that a waiting caller holds, so it allocates nothing.
-fn is_tied(copies: [BlockCopy]) -> Bool {
-  leader = copies.max_by(sent => votes_for(sent, copies)) else return false
-  most_votes = votes_for(leader, copies)
-  copies.any(sent => sent.digest != leader.digest and votes_for(sent, copies) == most_votes)
+fn doubt_about(piece: Piece, position: Size, reputations: Reputations) -> Doubt {
+  first =
+    piece.copies[position].first_where(sent => not piece.is_blank(sent.digest)) else return :blank
+  if real_count(piece, position) > 1 {
+    return if is_tied(piece, position) { :disputed } else { :confirmed }
+  }
+
+  if reputations.spoiled_by(first.volunteer) > 0 { :tainted } else { :unconfirmed }
 }
 
-fn votes_for(sent: BlockCopy, copies: [BlockCopy]) -> Size {
-  copies.count(other => other.digest == sent.digest)
+fn real_count(piece: Piece, position: Size) -> Size {
+  piece.copies[position].count(sent => not piece.is_blank(sent.digest))
+}
+
+fn is_tied(piece: Piece, position: Size) -> Bool {
+  copies = piece.copies[position]
+  leader = copies.max_by(sent => votes_for(piece, sent, copies)) else return false
+  most_votes = votes_for(piece, leader, copies)
+  copies.any(sent => sent.digest != leader.digest and votes_for(piece, sent, copies) == most_votes)
+}
+
+fn votes_for(piece: Piece, sent: BlockCopy, copies: [BlockCopy]) -> Size {
+  if piece.is_blank(sent.digest) { 0 } else { copies.count(other => other.digest == sent.digest) }
 }
 
 // A new copy gets one try before any more are fetched, since that's usually all it takes.
 pub fn awaits_try(piece: Piece) -> Bool { piece.progress is :searching(0) }
 
 // Returns positions in the piece, out of the `held` ones that the volunteer can supply. Those with
-// the fewest copies come first, or a crowd of callers would all be asked for the same few.
+// the fewest real copies come first, or a crowd of callers would all be asked for the same few.
 pub fn wanted(piece: Piece, volunteer: Str, held: [Size], reputations: Reputations) -> List<Size> {
   if piece.is_verified() or awaits_try(piece) { return [] }
   if piece.progress is :gathering { return held.filter(at => piece.copies[at].is_empty()) }
 
   var most_doubted = List<Size>(), top_rank = 0
   for position in held {
-    if piece.has_copy_from(volunteer, position) { continue }
-    rank = doubt_about(piece.copies[position], reputations).rank
+    if piece.has_real_copy_from(volunteer, position) { continue }
+    rank = doubt_about(piece, position, reputations).rank
     if rank < top_rank { continue }
 
     if rank > top_rank { most_doubted.clear() }
@@ -48,5 +58,5 @@ pub fn wanted(piece: Piece, volunteer: Str, held: [Size], reputations: Reputatio
     most_doubted.push(position)
   }
 
-  most_doubted.sorted_by(position => piece.copies[position].size)
+  most_doubted.sorted_by(position => real_count(piece, position))
 }

@@ -33,7 +33,26 @@ test "confirmed blocks are doubted in the end, those with the fewest copies firs
   expect wanted_from("dee", piece) == [2, 3, 0, 1]
 }
 
-test "nobody is asked for the same block twice" {
+test "blocks with only blanks come first, and a blank counts for nothing in the rest of the order" {
+  // Block 0 is confirmed, 1 is unconfirmed, 2 is tainted, 3 is disputed and 4 is blank.
+  var piece =
+    piece_of("abcde", [("ann", "ab.X."), ("bob", "a..Y."), ("cy", "..Z.."), ("eve", ".....")])
+  piece.record_failure(combination_of("abZX."), piece.copy_count())
+  last = each(0..5)
+  expect wanted_from(each("dee", "eve"), piece, List.filled_by(last + 1, at => at)) == [last]
+}
+
+test "blanks don't put a block behind those with more real copies" {
+  var piece = piece_of("ab", [("ann", "Xb"), ("bob", "Xb"), ("cy", "X."), ("eve", "_.")])
+  piece.record_failure(combination_of("Xb"), piece.copy_count())
+  expect wanted_from("dee", piece, [0, 1]) == [1, 0]
+}
+
+test "a blank isn't asked for again before its piece has failed" {
+  expect wanted_from(each("ann", "dee"), piece_of("abcd", [("ann", "a._d")])) == [2]
+}
+
+test "nobody is asked again for a block that they sent real bytes for" {
   expect wanted_from("ann", mixed_piece(["abZX", "abZY"])) == [2]
 }
 
