@@ -56,19 +56,24 @@ fn call_in(volunteer: Str, contents: Str) {
   expect send(volunteer, lines) == replies
 }
 
+// How a blank is sent. The volunteers' program used to send its bytes.
+type Blanks = as_line | as_bytes
+
 // Answers a WANT with the blocks of `contents`, and returns the reply.
-fn answer(volunteer: Str, request: Str, contents: Str) -> Text {
+fn answer(volunteer: Str, request: Str, contents: Str, blanks: Blanks = :as_line) -> Text {
   var blocks = ""
   for word in request.trim_prefix("WANT ").words() {
     block = word.to_int() else panic("{request} isn't a request")
-    blocks.add("BLOCK {block}\n{contents[2 * block..min(2 * block + 2, contents.size)]}")
+    bytes = contents[2 * block..min(2 * block + 2, contents.size)]
+    is_line = blanks is :as_line and bytes.bytes.all(byte => byte == '.')
+    blocks.add(if is_line { "BLANK {block}\n" } else { "BLOCK {block}\n{bytes}" })
   }
 
   write_bytes(volunteer, with_zeros(blocks), 10s).bytes().utf8_lossy().trim_end()
 }
 
 // Calls in, and sends all that the server asks for. Returns its requests, and then its last word.
-fn give(volunteer: Str, contents: Str) -> List<Text> {
+fn give(volunteer: Str, contents: Str, blanks: Blanks = :as_line) -> List<Text> {
   call_in(volunteer, contents)
   var heard = List<Text>()
   loop {
@@ -80,7 +85,7 @@ fn give(volunteer: Str, contents: Str) -> List<Text> {
 
     heard.push(reply)
     if not reply.starts_with("WANT") { break }
-    expect answer(volunteer, reply, contents) == "SAVED {reply.count(" ")}"
+    expect answer(volunteer, reply, contents, blanks) == "SAVED {reply.count(" ")}"
   }
 
   close(volunteer)
@@ -198,6 +203,8 @@ test "a block that a volunteer turns out to lack isn't asked of it again" {
 test "a block that wasn't asked for ends the call, and nothing of it is saved" {
   (lines, replies) = each(
     ("BLOCK 0\naa", "ERR bad\n"),
+    ("BLANK 3\n", "ERR bad\n"),
+    ("NEXT\nBLANK 0\nBLANK 3\n", "WANT 0 1\nERR bad\n"),
     ("NEXT\nBLOCK 0\naaBLOCK 2\ncc", "WANT 0 1\nERR bad\n"),
     ("NEXT\nBLOCK 0\naaaBLOCK 1\nbb", "WANT 0 1\nERR bad\n"),
   )
@@ -707,13 +714,14 @@ test "two copies with gaps in different places make a good piece" {
 }
 
 test "a repeated blank changes nothing, and its sender can still give the real block" {
+  (first, second) = (each(Blanks.all), each(Blanks.all))
   with_piece(() => {
-    _ = give("ann", "aa..cc..")
+    _ = give("ann", "aa..cc..", first)
     reports = [output_file("holes.txt"), output_file("volunteers.txt")]
     since = checkpoint()
     call_in("ann", "aa..cc..")
     expect send("ann", "NEXT") == "WANT 1 3"
-    expect answer("ann", "WANT 1 3", "aa..cc..") == "SAVED 0"
+    expect answer("ann", "WANT 1 3", "aa..cc..", second) == "SAVED 0"
     expect send("ann", "NEXT") == "NONE"
     close("ann")
     expect [output_file("holes.txt"), output_file("volunteers.txt")] == reports
@@ -757,7 +765,7 @@ test "a blank that its sender has replaced can still be the truth" {
 }
 
 test "a blank's sender is asked once in a call, even if it offers the block again" {
-  reply = each("BLOCK 1\n\0\0", "LACK 1\n")
+  reply = each("BLANK 1\n", "BLOCK 1\n\0\0", "LACK 1\n")
   with_piece(() => {
     _ = give("ann", "aa..ccdd")
     call_in("ann", "aa..ccdd")
@@ -834,9 +842,27 @@ test "a volunteer who sends a blank and real bytes on two connections is judged 
   })
 }
 
+test "zeros are the same combination however they arrive" {
+  with_piece(() => {
+    since = checkpoint()
+    _ = give("ann", "aa..ccdd", :as_bytes)
+    _ = give("bob", "aa..ccdd", :as_line)
+    expect output_file("holes.txt") == "piece 0 bytes 0-7 failed 1 blank 1\n"
+    expect tries(since).size == 1
+  })
+}
+
+test "an image that's all zeros is recovered from blanks" {
+  with_server(manifest_text: manifest_of("....."), () => {
+    expect give("ann", ".....") == ["WANT 0 1 2", "DONE"]
+    expect record_of("ann") == "good 3 0-2; bad 0; unjudged 0; gaps 0"
+  })
+}
+
 test "a wrong blank is a gap, even in the image's short last block" {
+  blanks = each(Blanks.all)
   with_server(() => {
-    _ = give("ann", "aa..ccXXeeffgghhii.")
+    _ = give("ann", "aa..ccXXeeffgghhii.", blanks)
     _ = give("bob", image)
     expect record_of("ann") == "good 7 0,2,4-8; bad 1 3; unjudged 0; gaps 2 1,9"
     expect status("ann") == "STATUS 3 3 7 1 0"
@@ -888,6 +914,17 @@ test "the volunteer's program doesn't offer blocks that are past the end of its 
     program = call_tunnel("aabbc")
     expect write_bytes("tunnel", "", 1s).bytes().starts_with("HELLO")
     expect send("tunnel", "RELEASE 19 8 2") == "HAVE 0 1"
+    close("tunnel")
+    expect program.wait_for_exit(1s) == 1
+  })
+}
+
+test "the volunteer's program sends no bytes for a blank, but does for a block with some zeros" {
+  with_server(() => {
+    program = call_tunnel(with_zeros("..b.."))
+    expect write_bytes("tunnel", "", 1s).bytes().starts_with("HELLO")
+    expect send("tunnel", "RELEASE 5 8 2") == "HAVE 0 2" and send("tunnel", "OK") == "NEXT"
+    expect send("tunnel", "WANT 0 1 2") == with_zeros("BLANK 0\nBLOCK 1\nb.BLANK 2")
     close("tunnel")
     expect program.wait_for_exit(1s) == 1
   })

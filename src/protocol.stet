@@ -7,7 +7,7 @@ pub const request_timeout = 10m
 pub type Command = have(blocks: Span) | next | status
 
 // What a volunteer says about one of the blocks that it was asked for.
-pub type Answer = block | lack
+pub type Answer = block | blank | lack
 
 pub fn parse_command(line: [u8], layout: Layout) -> Command? {
   match (try line.utf8()).words().list() {
@@ -26,6 +26,7 @@ pub fn parse_command(line: [u8], layout: Layout) -> Command? {
 pub fn parse_answer(line: [u8], due: Size) -> Answer? {
   match (try line.utf8()).words().list() {
     ["BLOCK", block] if block.to_int() == due => :block
+    ["BLANK", block] if block.to_int() == due => :blank
     ["LACK", block] if block.to_int() == due => :lack
     else => none
   }

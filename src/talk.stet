@@ -108,11 +108,11 @@ fn collect(edit connection: Connection, edit caller: Session, request: Request) 
   var sent = List<SentBlock>()
   for block in request.blocks {
     line = connection.read_line(max_line_size)
+    position = block - first_block
+    size = caller.layout.bytes_of_block(block).size()
     match protocol.parse_answer(line, block) else fail Refusal.bad {
-      :block => {
-        bytes = connection.read_exact(caller.layout.bytes_of_block(block).size())
-        sent.push(SentBlock { position: block - first_block, bytes })
-      }
+      :block => sent.push(SentBlock { position, bytes: connection.read_exact(size) })
+      :blank => sent.push(SentBlock { position, bytes: List.filled(size, u8(0)) })
       :lack => caller.withdraw(block)
     }
   }

@@ -105,6 +105,7 @@ fn send_block(edit server: Connection, file: io.File, layout: Layout, block: Siz
   }
 
   match contents {
+    some(bytes) if bytes.all(byte => byte == 0) => server.send("BLANK {block}\n")
     some(bytes) => server.send(concat(["BLOCK {block}\n", bytes]))
     none => server.send("LACK {block}\n")
   }
