@@ -869,6 +869,27 @@ test "a wrong blank is a gap, even in the image's short last block" {
   })
 }
 
+// The journal of the release before blanks, which took "aa..ccdd" from ann and failed one try.
+const old_journal: [u8] = embed "old-data/state.1"
+
+test "zeros that an earlier release saved are blanks" {
+  settings = [volunteers(["ann"])] + arguments(none)
+  scenarios.run(
+    main,
+    autostart: false,
+    settings: settings.map(setting => setting[..]),
+    files: [("manifest.txt", manifest_of("aabbccdd")), ("data/state.1", old_journal)],
+    () => {
+      since = checkpoint()
+      start([])
+      expect output_file("holes.txt") == "piece 0 bytes 0-7 failed 1 blank 1\n"
+      expect tries(since) == []
+      expect give("ann", "aabbccdd") == ["WANT 1", "DONE"]
+      expect output_file("image") == "aabbccdd"
+    },
+  )
+}
+
 // ## The volunteer's program
 
 fn client_arguments(volunteer: Str) -> Text {
