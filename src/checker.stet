@@ -7,8 +7,8 @@ import server/rules
 import server/saved_state
 import server/store
 import ./manifest { Digest }
-import ./piece { Combination, Piece }
-import ./search
+import ./piece { Piece }
+import ./search { Guess }
 import ./state { database, Outcome, State }
 import ./trial { Verified }
 
@@ -21,8 +21,13 @@ const save_timeout = 3s
 // Runs until it's canceled.
 pub fn run(max_tries: TryLimit) {
   // A piece is only tried while it has tries left, and never with a combination that has failed.
-  claim before try_combination(_, current, combination) {
-    current.has_tries_left(max_tries) and not current.has_failed(combination)
+  claim before try_combination(_, current, guess) {
+    current.has_tries_left(max_tries) and not current.has_failed(guess.combination)
+  }
+
+  // Runs get at most half of the tries.
+  claim before try_combination(_, current, guess) {
+    if guess.is_of_runs { 2 * (current.run_failures + 1) <= max_tries }
   }
 
   claim never uses trial.verify except [try_combination]
@@ -54,7 +59,7 @@ fn take_turn(max_tries: TryLimit) {
     return
   }
 
-  outcome = try_next(number, current) else return
+  outcome = try_next(number, current, max_tries) else return
   save(number, outcome)
 }
 
@@ -65,31 +70,31 @@ fn due_piece(max_tries: TryLimit) -> (Size, Piece)? {
 }
 
 // Returns none if it's canceled first.
-fn try_next(number: Size, current: Piece) -> Outcome? {
+fn try_next(number: Size, current: Piece, max_tries: TryLimit) -> Outcome? {
   // A search only ends early once every combination of the copies that it saw has failed.
   claim if succeeds and result is some(:exhausted(copy_count)) {
     search.has_all_failed(current) and copy_count == current.copy_count()
   }
 
   reputations = database.state().reputations(current)
-  chosen = try cores.compute(() => search.next_combination(current, reputations))
-  combination = chosen else return :exhausted(current.copy_count())
-  try_combination(number, current, combination)
+  chosen = try cores.compute(() => search.next_guess(current, reputations, max_tries))
+  guess = chosen else return :exhausted(current.copy_count())
+  try_combination(number, current, guess)
 }
 
-fn try_combination(number: Size, current: Piece, combination: Combination) -> Outcome? {
-  require not current.has_failed(combination)
+fn try_combination(number: Size, current: Piece, guess: Guess) -> Outcome? {
+  require not current.has_failed(guess.combination)
 
   // The outcome is that of this combination's own bytes, against this piece's checksum.
   claim before trial.verify(checksum, blocks) {
-    checksum == current.checksum and State.assemble(_, number, combination) returned blocks
+    checksum == current.checksum and State.assemble(_, number, guess.combination) returned blocks
   }
 
   claim if succeeds and result is some(outcome) {
     match outcome {
       :passed(verified) => trial.verify returned some(verified)
       :failed(tried, copy_count) =>
-        trial.verify returned none and tried == combination and copy_count == current.copy_count()
+        trial.verify returned none and tried == guess and copy_count == current.copy_count()
       :exhausted(_) => false
     }
   }
@@ -97,16 +102,16 @@ fn try_combination(number: Size, current: Piece, combination: Combination) -> Ou
   // A verdict that has come back is never dropped, or that try would be made again.
   claim if verify_on_helper returned some(_) { succeeds and result is not none }
 
-  blocks = store.read_state(database.state(), state => state.assemble(number, combination))
+  blocks = store.read_state(database.state(), state => state.assemble(number, guess.combination))
   verdict = try verify_on_helper(current.checksum, blocks)
-  label = codec.hex(piece.fingerprint(combination)[..6])
+  label = codec.hex(piece.fingerprint(guess.combination)[..6])
   if verdict is some(verified) {
     Log.line("piece {number}: combination {label} passed")
     return :passed(verified)
   }
 
   Log.line("piece {number}: combination {label} failed")
-  :failed(combination, current.copy_count())
+  :failed(guess, current.copy_count())
 }
 
 // Returns none if it's canceled before the helper thread's verdict has come back.

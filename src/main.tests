@@ -890,6 +890,22 @@ test "zeros that an earlier release saved are blanks" {
   )
 }
 
+// ## Runs
+
+test "runs get half of the tries, and single blocks get the rest" {
+  // The copies differ in seven runs, and ann's only fault is in the first block of the first.
+  truth = "aabbcc".repeat(7)
+  with_piece(truth, max_tries: 8, () => {
+    since = checkpoint()
+    _ = give("ann", "XX{truth[2..]}")
+    _ = give("bob", "aaYYcc" + "YYYYcc".repeat(6))
+    expect output_file("image") == truth
+
+    // After the two whole pieces come four guesses at runs, and then the first single change.
+    expect tries(since).size == 2 + 4 + 1
+  })
+}
+
 // ## The volunteer's program
 
 fn client_arguments(volunteer: Str) -> Text {

@@ -62,6 +62,7 @@ pub type Piece {
   pub readonly copies: List<List<BlockCopy>>,  // for each block, in the order that they came
   pub readonly failed: Set<Digest> = Set(),    // fingerprints
   pub readonly progress: Progress = :gathering,
+  pub readonly run_failures: Size = 0,  // how many of the tries since the latest copy went on runs
 
   // The digests of a block that's all zeros. The server fills these in before it takes any calls.
   pub readonly blanks: List<Digest> = [],
@@ -183,6 +184,7 @@ pub fn Piece.add_copy(edit self, position: Size, take sent: BlockCopy) -> Bool {
   if @has_real_copy_from(sent.volunteer, position) { return false }
   if @is_blank(sent.digest) and @has_copy_from(sent.volunteer, position) { return false }
   @copies[position].push(sent)
+  @run_failures = 0
   if not @is_verified() and @copies.all(block => not block.is_empty()) { @progress = :searching(0) }
   true
 }
@@ -212,7 +214,12 @@ pub fn Piece.has_failed(self, combination: [Digest]) -> Bool {
 
 // `copy_count` is from when the combination was chosen. If copies have come since, the failure
 // doesn't use up one of their tries.
-pub fn Piece.record_failure(edit self, combination: [Digest], copy_count: Size) {
+pub fn Piece.record_failure(
+  edit self,
+  combination: [Digest],
+  copy_count: Size,
+  is_of_runs: Bool = false,
+) {
   // This failure is remembered, and no other combination is ruled out.
   claim @has_failed(combination)
   claim every other: Digest {
@@ -222,12 +229,15 @@ pub fn Piece.record_failure(edit self, combination: [Digest], copy_count: Size) 
   // Each new failure on the current copies uses up exactly one try.
   claim if old @progress is :searching(used) {
     is_charged = not (old self).has_failed(combination) and copy_count == @copy_count()
-    @progress is :searching(now) and now == if is_charged { used + 1 } else { used }
+    @progress is :searching(now)
+      and now == (if is_charged { used + 1 } else { used })
+      and @run_failures == old @run_failures + if is_charged and is_of_runs { 1 } else { 0 }
   }
 
   is_new = @failed.add(fingerprint(combination))
   if is_new and copy_count == @copy_count() and @progress is :searching(failures) {
     @progress = :searching(failures + 1)
+    if is_of_runs { @run_failures += 1 }
   }
 }
 

@@ -2,6 +2,7 @@
 // come first.
 import ./manifest { Digest }
 import ./piece { BlockCopy, Combination, Piece }
+import ./runs
 
 // How many verified pieces each volunteer sent a bad block for. This only orders guesses.
 pub data Reputations { spoiled: Map<Text, Size> = Map() }
@@ -9,9 +10,9 @@ pub data Reputations { spoiled: Map<Text, Size> = Map() }
 pub fn Reputations.spoiled_by(self, volunteer: Str) -> Size { @spoiled.get(volunteer) else 0 }
 
 // What one or more volunteers say that a block holds. `spoiled` is its cleanest sender's count.
-data Version { digest: Digest, senders: List<Text>, spoiled: Size, is_real: Bool }
+pub data Version { digest: Digest, senders: List<Text>, spoiled: Size, is_real: Bool }
 
-fn Version.votes(self) -> Size {
+pub fn Version.votes(self) -> Size {
   if @is_real { @senders.size } else { 0 }
 }
 
@@ -97,13 +98,18 @@ pub spec fn has_all_failed(piece: Piece) -> Bool {
   }
 }
 
+pub data Guess { combination: Combination, is_of_runs: Bool = false }
+
 // Returns none if every combination has failed.
-pub fn next_combination(piece: Piece, reputations: Reputations) -> Combination? {
+pub fn next_guess(piece: Piece, reputations: Reputations, max_tries: Size) -> Guess? {
   require piece.copies.all(block => not block.is_empty())
 
   // A combination that has already failed is never chosen again.
-  claim if result is some(combination) { not piece.has_failed(combination) }
-  claim if result is some(combination) { is_combination_of(piece, combination) }
+  claim if result is some(guess) { not piece.has_failed(guess.combination) }
+  claim if result is some(guess) { is_combination_of(piece, guess.combination) }
+
+  // Even with this try, runs have had no more than half.
+  claim if result is some(guess) and guess.is_of_runs { 2 * (piece.run_failures + 1) <= max_tries }
 
   // It only gives up when there's nothing left to try.
   claim if result is none { has_all_failed(piece) }
@@ -112,7 +118,11 @@ pub fn next_combination(piece: Piece, reputations: Reputations) -> Combination? 
   blocks = piece.copies.map(copies => ranked_versions(piece, copies, reputations))
   for theory in theories(piece, reputations) {
     combination = blocks.map(versions => theory.choose(versions))
-    if not piece.has_failed(combination) { return combination }
+    if not piece.has_failed(combination) { return Guess { combination } }
+  }
+
+  if piece.run_failures < max_tries / 2 and guess_at_runs(piece, reputations) is some(combination) {
+    return Guess { combination, is_of_runs: true }
   }
 
   majority = blocks.map(versions => versions[0].digest)
@@ -124,10 +134,26 @@ pub fn next_combination(piece: Piece, reputations: Reputations) -> Combination? 
       }
     }
 
-    if first_untried(piece, majority, disputes, changes) is some(combination) { return combination }
+    if first_untried(piece, majority, disputes, changes) is some(combination) {
+      return Guess { combination }
+    }
   }
 
   none
+}
+
+fn guess_at_runs(piece: Piece, reputations: Reputations) -> Combination? {
+  claim terminates
+  claim if result is some(combination) {
+    not piece.has_failed(combination) and is_combination_of(piece, combination)
+  }
+
+  blocks = List.filled_by(piece.copies.size, position => {
+    current = piece.copies[position].filter(sent => not piece.is_replaced(position, sent))
+    ranked_versions(piece, current, reputations)
+  })
+
+  runs.first_untried(piece, blocks, runs.runs_in(blocks))
 }
 
 // A block that has other versions than its leading one.

@@ -1,3 +1,4 @@
+import random
 import ./samples { add_copies, combination_of, piece_of }
 
 fn letters_of(combination: [Digest]) -> Text {
@@ -12,11 +13,16 @@ fn letters_of(combination: [Digest]) -> Text {
 }
 
 // Returns the next tries, up to `limit` of them, and fails each one.
-fn fail_tries(edit piece: Piece, limit: Size, reputations: Reputations) -> List<Text> {
+fn fail_tries(
+  edit piece: Piece,
+  limit: Size,
+  reputations: Reputations,
+  max_tries: Size = 64,
+) -> List<Text> {
   var tried = List<Text>()
-  while tried.size < limit and next_combination(piece, reputations) is some(combination) {
-    piece.record_failure(combination, piece.copy_count())
-    tried.push(letters_of(combination))
+  while tried.size < limit and next_guess(piece, reputations, max_tries) is some(guess) {
+    piece.record_failure(guess.combination, piece.copy_count(), guess.is_of_runs)
+    tried.push(letters_of(guess.combination))
   }
 
   tried
@@ -84,6 +90,35 @@ test "a volunteer's whole piece has the real bytes that followed its blank, whic
   expect first_tries(9, sent) == ["ab", "Xb", "X.", "a."]
 }
 
+test "whole runs are tried before single blocks" {
+  expect first_tries(5, [("ann", "XXcde"), ("bob", "abcYY")])
+    == ["XXcde", "abcYY", "abcde", "XXcYY", "aXcde"]
+}
+
+test "a run ends where its senders divide in another way" {
+  // Ann is outvoted in blocks 0 and 1, and cy in blocks 2 and 3.
+  sent: [(Str, Str)] = [("ann", "abXX"), ("bob", "YYXX"), ("cy", "YYcd")]
+  expect first_tries(5, sent) == ["abXX", "YYXX", "YYcd", "abcd", "aYXX"]
+}
+
+test "a run isn't split by the order of its copies, or by a blank, even a replaced one" {
+  sent: [(Str, Str)] = [("bob", "a_.___"), ("ann", "X.Xdef"), ("bob", "_bcdYY")]
+  theories: List<Text> = ["abcdYY", "X.Xdef", "abXdef", "XbXdef"]
+  expect first_tries(6, sent) == theories + ["abcdef", "X.XdYY"]
+}
+
+test "runs get half of the tries, and a new copy renews their share" {
+  (max_tries, share) = each((1, 0), (2, 1), (7, 3), (10, 5))
+  var piece = piece_of("aabaabaabaa", [("ann", "aabaabaabaa"), ("bob", "XXbXXbXXbXX")])
+  _ = fail_tries(edit piece, 2, Reputations {}, max_tries)
+  for name in ["cy", "dee"] {
+    tried = fail_tries(edit piece, share + 1, Reputations {}, max_tries)
+    expect tried.map(letters => letters.split('b').all(run => run[0] == run[1]))
+      == List.filled(share, true) + [false]
+    add_copies(edit piece, name, "__b")
+  }
+}
+
 // A plain model, which lists every way to pick one of the sent letters for each block.
 fn all_combinations(sent: [Text]) -> List<Text> {
   var prefixes: List<Text> = [""]
@@ -112,4 +147,55 @@ test "however copies and tries interleave, each combination is tried exactly onc
 
   tried += fail_tries(edit piece, 1_000, reputations)
   expect tried.sorted() == all_combinations(sent).sorted()
+}
+
+// ## What's promised with the default tries
+
+fn is_recovered(truth: Str, sent: [(Text, Text)], spoiled: Map<Text, Size>) -> Bool {
+  var piece = piece_of(truth, sent.map(((name, letters)) => (name[..], letters[..])))
+  fail_tries(edit piece, 64, Reputations { spoiled }).has(truth)
+}
+
+test "a piece whose only damage is blanks is recovered from 30 volunteers" (seed: u64) {
+  var rng = random.new(seed), sent = List<(Text, Text)>(), spoiled = Map<Text, Size>()
+  truth = "abc.def..abcdef."
+  keepers = truth.bytes.map(_ => rng.below(30))
+  for volunteer in 0..30 {
+    fillers = if rng.below(8) == 0 { "._" } else { "." }
+    letters = List.filled_by(truth.size, at => {
+      is_kept = keepers[at] == volunteer or rng.below(4) == 0
+      "{Char(if is_kept { truth[at] } else { fillers[rng.below(fillers.size)] })}"
+    })
+
+    sent.push(("caller-{volunteer}", letters.join("")))
+    spoiled["caller-{volunteer}"] = rng.below(3)
+  }
+
+  expect is_recovered(truth, sent, spoiled)
+}
+
+// Returns a piece, and two copies that differ in five runs. Any of the three may have zeros.
+fn scratched_pair(edit rng: random.Rng) -> (Text, List<(Text, Text)>) {
+  var truth = "", copies: List<(Text, Text)> = [("ann", ""), ("bob", "")]
+  for _run in 0..5 {
+    scratched = rng.below(2)
+    for _ in 0..=rng.below(4) {
+      (right, wrong) = [('a', 'X'), ('a', 'X'), ('a', '.'), ('.', 'X')][rng.below(4)]
+      truth.push_char(right)
+      copies[scratched].1.push_char(wrong)
+      copies[1 - scratched].1.push_char(right)
+    }
+
+    between = ["b", ".", "bc"][rng.below(3)]
+    truth.add(between)
+    for edit sent in copies { sent.1.add(between) }
+  }
+
+  (truth, copies)
+}
+
+test "two whole copies that differ in five runs are recovered" (seed: u64) {
+  var rng = random.new(seed)
+  (truth, sent) = scratched_pair(edit rng)
+  expect is_recovered(truth, sent, Map.of(sent, ((name, _)) => (name, rng.below(2))))
 }

@@ -38,7 +38,7 @@ test "a repeated blank changes nothing, and the real bytes that follow are saved
 test "a piece is due until it has used up its tries" {
   var state = disputed_state()
   expect state.next_to_try(1) == 0
-  state.record(0, :failed(combination_of("aXcd"), 8))
+  state.record(0, :failed(Guess { combination: combination_of("aXcd") }, 8))
   expect state.next_to_try(1) is none and state.next_to_try(2) == 0
   state.record(0, :exhausted(8))
   expect state.next_to_try(2) is none
@@ -107,7 +107,7 @@ test "a failure can't be forgotten" {
 
 test "a piece can't get its tries back without a new copy" {
   var before = disputed_state()
-  before.record(0, :failed(combination_of("aXcd"), 8))
+  before.record(0, :failed(Guess { combination: combination_of("aXcd") }, 8))
   if each(true, false) { before.record(0, :exhausted(8)) }
   expect broken_rule(before, state => { _ = state.add_letters("cy", "a") }) == ""
 
