@@ -62,19 +62,24 @@ fn Theory.choose(self, versions: [Version]) -> Digest {
   versions[preferred else 0].digest
 }
 
-// A volunteer's whole piece comes first, so that no amount of bad copies can crowd out a good one.
-fn theories(piece: Piece, reputations: Reputations) -> List<Theory> {
-  var blocks_sent = Map<Text, Int>()
+fn blocks_sent(piece: Piece) -> Map<Text, Int> {
+  var counts = Map<Text, Int>()
   for position, block in piece.copies {
     for sent in block {
-      if not piece.is_replaced(position, sent) { blocks_sent.increment(sent.volunteer) }
+      if not piece.is_replaced(position, sent) { counts.increment(sent.volunteer) }
     }
   }
 
-  cleanest_first = blocks_sent.keys().sorted_by(name => reputations.spoiled_by(name))
+  counts
+}
+
+// A volunteer's whole piece comes first, so that no amount of bad copies can crowd out a good one.
+fn theories(piece: Piece, reputations: Reputations) -> List<Theory> {
+  counts = blocks_sent(piece)
+  cleanest_first = counts.keys().sorted_by(name => reputations.spoiled_by(name))
   var whole = List<Theory>(), partial = List<Theory>()
   for name in cleanest_first {
-    if blocks_sent.get(name) == piece.copies.size {
+    if counts.get(name) == piece.copies.size {
       whole.push(:whole(name))
     } else {
       partial.push(:trust(name))
@@ -121,7 +126,8 @@ pub fn next_guess(piece: Piece, reputations: Reputations, max_tries: Size) -> Gu
     if not piece.has_failed(combination) { return Guess { combination } }
   }
 
-  if piece.run_failures < max_tries / 2 and guess_at_runs(piece, reputations) is some(combination) {
+  share = max_tries / 2
+  if piece.run_failures < share and guess_at_runs(piece, reputations, share) is some(combination) {
     return Guess { combination, is_of_runs: true }
   }
 
@@ -142,18 +148,40 @@ pub fn next_guess(piece: Piece, reputations: Reputations, max_tries: Size) -> Gu
   none
 }
 
-fn guess_at_runs(piece: Piece, reputations: Reputations) -> Combination? {
+// `share` is how many tries the runs may have.
+fn guess_at_runs(piece: Piece, reputations: Reputations, share: Size) -> Combination? {
   claim terminates
   claim if result is some(combination) {
     not piece.has_failed(combination) and is_combination_of(piece, combination)
   }
 
-  blocks = List.filled_by(piece.copies.size, position => {
-    current = piece.copies[position].filter(sent => not piece.is_replaced(position, sent))
-    ranked_versions(piece, current, reputations)
-  })
+  // Other volunteers' fragments split the runs of two whole copies. So those two are first mixed by
+  // themselves, if there are enough tries for every mix.
+  counts = blocks_sent(piece)
+  whole = counts.keys().filter(name => counts.get(name) == piece.copies.size)
+  if whole.size == 2 {
+    pair = current_versions(piece, reputations, name => whole.has(name))
+    pair_runs = runs.runs_in(pair)
+    is_affordable = 2.checked_pow(pair_runs.size) is some(mixes) and mixes <= share
+    if is_affordable and runs.first_untried(piece, pair, pair_runs) is some(mix) { return mix }
+  }
 
+  blocks = current_versions(piece, reputations, _ => true)
   runs.first_untried(piece, blocks, runs.runs_in(blocks))
+}
+
+// Returns each block's versions, without the blanks that were replaced.
+fn current_versions(
+  piece: Piece,
+  reputations: Reputations,
+  is_included: fn(Str) -> Bool,
+) -> List<List<Version>> {
+  List.filled_by(piece.copies.size, position => {
+    copies = piece.copies[position].filter(
+      sent => is_included(sent.volunteer) and not piece.is_replaced(position, sent)
+    )
+    ranked_versions(piece, copies, reputations)
+  })
 }
 
 // A block that has other versions than its leading one.

@@ -199,3 +199,15 @@ test "two whole copies that differ in five runs are recovered" (seed: u64) {
   (truth, sent) = scratched_pair(edit rng)
   expect is_recovered(truth, sent, Map.of(sent, ((name, _)) => (name, rng.below(2))))
 }
+
+test "they're still recovered when 14 others have sent parts, which split the runs" (seed: u64) {
+  var rng = random.new(seed)
+  (truth, pair) = scratched_pair(edit rng)
+  others = List.filled_by(14, other => {
+    letters = List.filled_by(truth.size - 1, _ => "{Char("______aXYZ."[rng.below(11)])}")
+    ("caller-{other}", letters.join(""))
+  })
+
+  sent = others + pair
+  expect is_recovered(truth, sent, Map.of(sent, ((name, _)) => (name, rng.below(2))))
+}
