@@ -73,7 +73,13 @@ fn answer(volunteer: Str, request: Str, contents: Str, blanks: Blanks = :as_line
 }
 
 // Calls in, and sends all that the server asks for. Returns its requests, and then its last word.
-fn give(volunteer: Str, contents: Str, blanks: Blanks = :as_line) -> List<Text> {
+// `repeats` are the blanks that it has sent before, which shouldn't be counted.
+fn give(
+  volunteer: Str,
+  contents: Str,
+  blanks: Blanks = :as_line,
+  repeats: [Int] = [],
+) -> List<Text> {
   call_in(volunteer, contents)
   var heard = List<Text>()
   loop {
@@ -85,11 +91,16 @@ fn give(volunteer: Str, contents: Str, blanks: Blanks = :as_line) -> List<Text> 
 
     heard.push(reply)
     if not reply.starts_with("WANT") { break }
-    expect answer(volunteer, reply, contents, blanks) == "SAVED {reply.count(" ")}"
+    new_count = blocks_in([reply]).count(block => not repeats.has(block))
+    expect answer(volunteer, reply, contents, blanks) == "SAVED {new_count}"
   }
 
   close(volunteer)
   heard
+}
+
+fn blocks_in(requests: [Text]) -> List<Int> {
+  requests.join(" ").words().filter_map(word => word.to_int())
 }
 
 // ## Starting and signing in
@@ -473,6 +484,27 @@ test "callers with damaged copies rebuild the image together, and no try is repe
     // A caller may have left before a piece failed, so they all call once more.
     for (name, sent) in damaged_copies { _ = give(name, sent) }
     expect give("dee", "") == ["DONE"]
+    expect_no_repeats(since)
+  })
+}
+
+const unfinished_copies: [(Str, Str)] = [
+  ("ann", "aa....dd..ff....ii."),
+  ("bob", "..bb..ddee....hh..."),
+  ("cy", "....cc......gg..iij"),
+]
+
+test "callers with gaps rebuild the image together, and nobody is blamed" {
+  with_server(() => {
+    since = checkpoint()
+    heard =
+      simulate(only: [], () => tasks.map(unfinished_copies, ((name, sent)) => give(name, sent)))
+    for at, (name, sent) in unfinished_copies {
+      _ = give(name, sent, repeats: blocks_in(heard[at]))
+    }
+
+    expect output_file("image") == image
+    for (name, _) in unfinished_copies { expect record_of(name).contains("bad 0; unjudged 0") }
     expect_no_repeats(since)
   })
 }
@@ -1156,8 +1188,7 @@ test "a piece is recovered exactly when each block survives somewhere, and blame
     var asked = List.filled(3, List<Int>())
     for _round in 0..2 {
       for at, name in names {
-        words = give(name, damage(fates[at], "{at}")).join(" ").words().list()
-        asked[at] += words.filter_map(word => word.to_int())
+        asked[at] += blocks_in(give(name, damage(fates[at], "{at}")))
       }
     }
 
@@ -1172,6 +1203,69 @@ test "a piece is recovered exactly when each block survives somewhere, and blame
         } else {
           "STATUS 0 3 0 0 {asked[at].size}"
         }
+    }
+  })
+}
+
+// What a volunteer's file has for one block, in one call.
+type Holding = right | zeros | wrong | nothing
+
+// Three real copies and a blank make at most 256 combinations, so the limit isn't reached.
+test "with blanks and copies that change, a piece is recovered and judged as a plain model says" (
+  is_zero: [Bool; 4],
+  rounds: [[[Holding; 4]; 3]; 2],
+  blanks: Blanks,
+) {
+  names = ["ann", "bob", "cy"]
+  truth = List.filled_by(4, block => if is_zero[block] {
+    ".."
+  } else {
+    "{image[2 * block..2 * block + 2]}"
+  })
+
+  with_piece(truth.join(""), max_tries: 256, () => {
+    since = checkpoint()
+
+    // Each volunteer's latest copy of each block, and whether anyone has ever sent it right.
+    var latest = List.filled(3, List<Text>.filled(4, "")), was_right = List.filled(4, false)
+    for files in rounds {
+      for at, name in names {
+        file = List.filled_by(4, block => match files[at][block] {
+          :right => copy truth[block]
+          :zeros => ".."
+          :wrong => "{at}."
+          :nothing => "__"
+        })
+
+        repeats = [0, 1, 2, 3].filter(block => latest[at][block] == ".." and file[block] == "..")
+        was_failing = latest.any(sent => sent.all(bytes => bytes != "")) and was_right.has(false)
+        asked = blocks_in(give(name, file.join(""), blanks, repeats))
+        expect Set.of(asked).size == asked.size
+        for block in 0..4 {
+          if not asked.has(block) { continue }
+          expect file[block] != "__" and latest[at][block] is "" | ".."
+          latest[at][block] = file[block]
+          was_right[block] = was_right[block] or file[block] == truth[block]
+        }
+
+        // While the piece fails, all that this volunteer could add has been asked for.
+        if was_failing and was_right.has(false) {
+          for block in 0..4 {
+            expect file[block] == "__" or asked.has(block) or latest[at][block] is not "" | ".."
+          }
+        }
+      }
+    }
+
+    is_recovered = not was_right.has(false)
+    expect output_file("holes.txt").is_empty() == is_recovered
+    expect_no_repeats(since)
+    for at, name in names {
+      sent = [0, 1, 2, 3].filter(block => latest[at][block] != "")
+      good = sent.count(block => latest[at][block] == truth[block])
+      bad = sent.count(block => latest[at][block] == "{at}.")
+      expect status(name)
+        == if is_recovered { "STATUS 1 1 {good} {bad} 0" } else { "STATUS 0 1 0 0 {sent.size}" }
     }
   })
 }
