@@ -2,7 +2,8 @@
 """Rebuilds random images with the built programs, and checks the results against the originals.
 
 PROGRAM is the server, BIN is the folder with the volunteer's program, and PORT is a free port. To
-try another size, pass IMAGE_SIZE PIECE_SIZE BLOCK_SIZE, as slow/largest.sh does.
+try another size, pass IMAGE_SIZE PIECE_SIZE BLOCK_SIZE, as slow/largest.sh does. To repair
+scratches and gaps in the largest piece, pass largest-repairs.
 """
 import hashlib
 import os
@@ -141,6 +142,66 @@ def outvote_junk(folder, log):
     assert blamed == {"ann", "bob"}, blamed
 
 
+def spoil(image, block_size, blocks, filler):
+    """Returns a copy of the image that has filler(size) in place of these blocks."""
+    copy = bytearray(image)
+    for block in blocks:
+        place = slice(block * block_size, (block + 1) * block_size)
+        copy[place] = filler(len(copy[place]))
+    return copy
+
+
+def recover(folder, log, image, piece_size, block_size, faults):
+    """Each volunteer calls once, with the blocks and the filler that faults has for its name."""
+    write_manifest(folder, image, piece_size, block_size)
+    for name, (blocks, filler) in faults.items():
+        (folder / name).write_bytes(spoil(image, block_size, blocks, filler))
+
+    began = time.monotonic()
+    server = start_server(folder, log)
+    try:
+        for name in faults:
+            give(folder, [name])
+        finish(folder, server, image)
+    finally:
+        server.kill()
+
+    print(f"{len(image)} {piece_size} {block_size}: {time.monotonic() - began:.1f} s", flush=True)
+    return read_record(folder)
+
+
+def two_scratched_discs(folder, log, bobs_filler, piece_size=MIB, block_size=16_384):
+    """The piece is cut into 64 parts, and the copies differ in five runs of those."""
+    scale = piece_size // block_size // 64
+
+    def blocks_in(*runs):
+        return {block for first, last in runs for block in range(first * scale, (last + 1) * scale)}
+
+    anns, bobs = blocks_in((2, 9), (30, 37), (56, 60)), blocks_in((14, 25), (42, 50))
+    faults = {"ann": (anns, random.randbytes), "bob": (bobs, bobs_filler)}
+    record = recover(folder, log, random.randbytes(piece_size), piece_size, block_size, faults)
+    assert (record["ann", "bad"], record["ann", "gaps"]) == (anns, set())
+    expected = (set(), bobs) if bobs_filler is bytes else (bobs, set())
+    assert (record["bob", "bad"], record["bob", "gaps"]) == expected
+
+
+def unfinished_downloads(folder, log, image_size=32 * MIB + 123, piece_size=MIB, block_size=16_384):
+    """Four downloads are each about 70% complete, and every block is in one of them."""
+    names = NAMES + CROWD[:1]
+    gaps = {name: set() for name in names}
+    for block in range(-(-image_size // block_size)):
+        for name in random.sample(names, 3):
+            if random.random() < 0.4:
+                gaps[name].add(block)
+
+    faults = {name: (gaps[name], bytes) for name in names}
+    record = recover(folder, log, random.randbytes(image_size), piece_size, block_size, faults)
+    assert record["ann", "gaps"] == gaps["ann"]
+    for name in names:
+        assert not record[name, "bad"] and not record[name, "unjudged"], name
+        assert record[name, "gaps"] <= gaps[name] and not record[name, "good"] & gaps[name], name
+
+
 def run(case, *arguments):
     with tempfile.TemporaryDirectory(dir=".") as folder, open("server.log", "w") as log:
         case(Path(folder), log, *arguments)
@@ -148,10 +209,16 @@ def run(case, *arguments):
 
 def main():
     random.seed(1)
+    if sys.argv[1:] == ["largest-repairs"]:
+        run(two_scratched_discs, random.randbytes, 64 * MIB, 65_536)
+        return run(unfinished_downloads, 64 * MIB + 1_000, 64 * MIB, 65_536)
     if sys.argv[1:]:
         return run(rebuild, *map(int, sys.argv[1:]))
     run(rebuild, 200 * MIB + 123, MIB, 16_384)
     run(outvote_junk)
+    run(two_scratched_discs, random.randbytes)
+    run(two_scratched_discs, bytes)
+    run(unfinished_downloads)
 
 
 main()
