@@ -25,11 +25,6 @@ pub fn run(max_tries: TryLimit) {
     current.has_tries_left(max_tries) and not current.has_failed(guess.combination)
   }
 
-  // Runs get at most half of the tries.
-  claim before try_combination(_, current, guess) {
-    if guess.is_of_runs { 2 * (current.run_failures + 1) <= max_tries }
-  }
-
   claim never uses trial.verify except [try_combination]
 
   while not tasks.is_canceled() {
@@ -74,6 +69,11 @@ fn try_next(number: Size, current: Piece, max_tries: TryLimit) -> Outcome? {
   // A search only ends early once every combination of the copies that it saw has failed.
   claim if succeeds and result is some(:exhausted(copy_count)) {
     search.has_all_failed(current) and copy_count == current.copy_count()
+  }
+
+  // Runs get at most half of the tries.
+  claim before try_combination(_, _, guess) {
+    if guess.is_of_runs { 2 * (current.run_failures + 1) <= max_tries }
   }
 
   reputations = database.state().reputations(current)

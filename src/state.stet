@@ -158,6 +158,13 @@ const max_batch_entries = 1 << 16
 pub fn State.set_blanks(edit self, first: Size, piece_count: Size, blanks: [Digest]) -> Size {
   var entries = 0
   for number in first..piece_count {
+    invariant every key: Size {
+      match (old @pieces).row(key) {
+        some(was) => @pieces.row(key) is some(now) and differs_only_in_blanks(was, now)
+        none => @pieces.row(key) is none
+      }
+    }
+
     if entries >= max_batch_entries { return number }
     if @read_piece(number, piece => not piece.blanks.is_empty()) { continue }
 
@@ -168,6 +175,13 @@ pub fn State.set_blanks(edit self, first: Size, piece_count: Size, blanks: [Dige
   }
 
   piece_count
+}
+
+spec fn differs_only_in_blanks(was: Piece, now: Piece) -> Bool {
+  now.checksum == was.checksum
+    and now.copies == was.copies
+    and now.failed == was.failed
+    and now.progress == was.progress
 }
 
 // Looks at a piece without copying it.
@@ -237,6 +251,7 @@ pub fn State.add_blocks(
 
     invariant has_all(piece, volunteer, blocks[..at])
       and adds_only(earlier, piece, volunteer, blocks)
+    invariant if added.is_empty() { identical(piece, earlier) }
     invariant if (old self).has_every_block() {
       @has_blocks_of(number, piece) and @has_true_digests()
     }
