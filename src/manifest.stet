@@ -52,8 +52,19 @@ fn parse_digest(hex: Str) -> Digest? {
 
 // Returns the digest of a block of zeros, at the first block's size and at the last one's.
 pub fn blank_digests(layout: Layout) -> List<Digest> {
+  // That covers every block of the image, and nothing but zeros.
+  claim every block in 0..layout.block_count() { result.has(zeros_digest(layout, block)) }
+  claim every digest in result {
+    digest == zeros_digest(layout, 0) or digest == zeros_digest(layout, layout.block_count() - 1)
+  }
+
   blocks: List<Size> = [0, layout.block_count() - 1]
   blocks.map(block => sha256.sha256(List.filled(layout.bytes_of_block(block).size(), u8(0))))
+}
+
+pub spec fn zeros_digest(layout: Layout, block: Size) -> Digest {
+  size = min(layout.block_size, layout.image_size - block * layout.block_size)
+  sha256.sha256_of(range_list(0, size).map(_ => u8(0)))
 }
 
 // Differs between two manifests unless they have the same sizes and checksums.

@@ -2,6 +2,7 @@
 // named here by its position in the piece, and its contents by their digest.
 import sha256
 import server/store
+import ./layout { Layout }
 import ./manifest { Digest }
 import ./trial { Verified }
 
@@ -83,8 +84,12 @@ pub type Piece {
 
   // Only a new copy renews the tries.
   claim every method {
-    @copies != old @copies or keeps_tries(old @progress, @progress)
+    @copies != old @copies
+      or (keeps_tries(old @progress, @progress) and @run_failures >= old @run_failures)
   }
+
+  // Once it knows its blanks, they never change.
+  claim every method { (old @blanks).is_empty() or @blanks == old @blanks }
 
   // A failure is never forgotten.
   claim every method { @failed.has_all(old @failed) }
@@ -299,4 +304,20 @@ pub proof fn true_bytes_are_good(piece: Piece, blocks: [List<u8>], position: Siz
   require piece.progress is :verified(verified) and trial.verify(piece.checksum, blocks) == verified
 
   claim piece.verdict(position, BlockCopy.of(volunteer, blocks[position])) is :good
+}
+
+// Nobody is blamed for sending zeros, for any block of the image.
+pub proof fn zeros_are_never_bad(
+  piece: Piece,
+  position: Size,
+  volunteer: Str,
+  layout: Layout,
+  block: Size,
+  bytes: [u8],
+) {
+  require position < piece.copies.size, piece.blanks == manifest.blank_digests(layout)
+  require block < layout.block_count(), bytes.size == layout.bytes_of_block(block).size()
+  require every byte in bytes { byte == 0 }
+
+  claim piece.verdict(position, BlockCopy.of(volunteer, bytes)) is not :bad
 }

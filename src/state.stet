@@ -80,6 +80,14 @@ pub State is saved_state.Stored {
     kept_copies = tx.keeps_rule("a copy is never dropped, changed or renamed", copies_stay)
     proved require kept_copies
 
+    blanks_stay = after.pieces.all_changes(before.pieces, (_, was, now) => {
+      earlier = was else return true
+      earlier.blanks.is_empty() or now?.blanks == earlier.blanks
+    })
+
+    kept_blanks = tx.keeps_rule("a blank stays a blank", blanks_stay)
+    proved require kept_blanks
+
     tries_stay = after.pieces.all_changes(before.pieces, (_, was, now) => {
       (some(earlier), some(later)) = (was, now) else return true
       later.copies != earlier.copies or piece.keeps_tries(earlier.progress, later.progress)
@@ -156,13 +164,20 @@ const max_batch_entries = 1 << 16
 // Tells a batch of the pieces, from `first` on, which digests are blanks. Returns where the next
 // batch starts. This is also what finds the blanks that were saved before the server knew of them.
 pub fn State.set_blanks(edit self, first: Size, piece_count: Size, blanks: [Digest]) -> Size {
+  claim every number in first..result { @has_told(old self, number, blanks) }
+
   var entries = 0
   for number in first..piece_count {
     invariant every key: Size {
       match (old @pieces).row(key) {
-        some(was) => @pieces.row(key) is some(now) and differs_only_in_blanks(was, now)
+        some(was) => @pieces.row(key) is some(now) and only_gains_blanks(was, now)
         none => @pieces.row(key) is none
       }
+    }
+
+    invariant every done in first..number { @has_told(old self, done, blanks) }
+    invariant every key: Size {
+      key < number or @pieces.row(key)?.blanks == (old @pieces).row(key)?.blanks
     }
 
     if entries >= max_batch_entries { return number }
@@ -177,8 +192,15 @@ pub fn State.set_blanks(edit self, first: Size, piece_count: Size, blanks: [Dige
   piece_count
 }
 
-spec fn differs_only_in_blanks(was: Piece, now: Piece) -> Bool {
-  now.checksum == was.checksum
+spec fn State.has_told(self, earlier: State, number: Size, blanks: [Digest]) -> Bool {
+  earlier.pieces.row(number) is some(was)
+    and @pieces.row(number) is some(now)
+    and (not was.blanks.is_empty() or now.blanks == blanks)
+}
+
+spec fn only_gains_blanks(was: Piece, now: Piece) -> Bool {
+  (was.blanks.is_empty() or now.blanks == was.blanks)
+    and now.checksum == was.checksum
     and now.copies == was.copies
     and now.failed == was.failed
     and now.progress == was.progress
@@ -233,8 +255,11 @@ pub fn State.add_blocks(
   volunteer: Str,
   blocks: [SentBlock],
 ) -> List<Size> {
-  // The volunteer now has a copy of each of these blocks on record.
+  // The volunteer now has a copy of each of these blocks on record, and a real one if this was.
   claim @pieces.row(number) is some(now) and has_all(now, volunteer, blocks)
+
+  // If nothing was new, nothing has changed.
+  claim if result.is_empty() { identical(@pieces, old @pieces) }
 
   // Every new copy is one of these blocks, in its own place and under this volunteer's name.
   claim @pieces.differs_only_at(old @pieces, number)
@@ -270,8 +295,10 @@ pub fn State.add_blocks(
 
 spec fn has_all(piece: Piece, volunteer: Str, blocks: [SentBlock]) -> Bool {
   every block in blocks {
-    block.position < piece.copies.size
-      and any sent in piece.copies[block.position] { sent.volunteer == volunteer }
+    block.position < piece.copies.size and any sent in piece.copies[block.position] {
+      sent.volunteer == volunteer
+        and (piece.blanks.has(sha256.sha256(block.bytes)) or not piece.blanks.has(sent.digest))
+    }
   }
 }
 

@@ -146,6 +146,17 @@ test "a piece that isn't verified can't get another checksum or size, or be remo
   expect broken_rule(before, state => state.pieces.remove(0)) == "a piece keeps its checksum"
 }
 
+test "a piece can't forget its blanks, or get others" {
+  var before = State {}
+  expect before.adopt(manifest.parse(manifest_of("abcd", piece_size: 4, block_size: 1)))
+  var piece = before.piece(0)
+  expect broken_rule(before, state => { _ = state.set_blanks(0, 1, combination_of(".")) }) == ""
+  expect before.set_blanks(0, 1, combination_of(".")) == 1
+
+  piece.set_blanks(combination_of(each("", "X")))
+  expect broken_by_put(before, piece) == "a blank stays a blank"
+}
+
 test "a piece can't change without the output hearing of it" {
   before = disputed_state()
   var verified = before.piece(0)

@@ -44,11 +44,21 @@ pub fn awaits_try(piece: Piece) -> Bool { piece.progress is :searching(0) }
 // Returns positions in the piece, out of the `held` ones that the volunteer can supply. Those with
 // the fewest real copies come first, or a crowd of callers would all be asked for the same few.
 pub fn wanted(piece: Piece, volunteer: Str, held: [Size], reputations: Reputations) -> List<Size> {
+  // While the piece is failing, a volunteer is only let go once it has sent real bytes for every
+  // block that it holds. So a blank never shuts it out.
+  claim if result.is_empty() and piece.progress is :exhausted | :searching(1..) {
+    has_sent_real(piece, volunteer, held)
+  }
+
   if piece.is_verified() or awaits_try(piece) { return [] }
   if piece.progress is :gathering { return held.filter(at => piece.copies[at].is_empty()) }
 
   var most_doubted = List<Size>(), top_rank = 0
-  for position in held {
+  for at, position in held {
+    invariant if most_doubted.is_empty() {
+      top_rank == 0 and has_sent_real(piece, volunteer, held[..at])
+    }
+
     if piece.has_real_copy_from(volunteer, position) { continue }
     rank = doubt_about(piece, position, reputations).rank
     if rank < top_rank { continue }
@@ -59,4 +69,12 @@ pub fn wanted(piece: Piece, volunteer: Str, held: [Size], reputations: Reputatio
   }
 
   most_doubted.sorted_by(position => real_count(piece, position))
+}
+
+spec fn has_sent_real(piece: Piece, volunteer: Str, positions: [Size]) -> Bool {
+  every position in positions {
+    piece.copies.get(position) is some(copies) and any sent in copies {
+      sent.volunteer == volunteer and not piece.blanks.has(sent.digest)
+    }
+  }
 }
