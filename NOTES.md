@@ -41,6 +41,8 @@
 - A run is a longest stretch of neighboring blocks whose senders disagree, and divide in the same way.
   A blank counts as its sender's side there, until real bytes replace it. Runs get at most half of
   `--tries`, rounded down, and a new copy renews that share too.
+- If just two volunteers sent the whole piece, and that share covers every mix of their two copies,
+  those mixes are the first guesses at runs.
 - Blame only affects those two orders, and a gap affects neither. Nobody is turned away for blame.
 - A block that was asked of one caller isn't asked of another for 30 seconds. Once those are up, or
   the caller lacks it or repeats a blank, any number of callers may be asked for it at once, until a
