@@ -112,7 +112,8 @@ Checked at run time:
 - The rules on what a change to the saved data may alter are checked as well as proved.
 
 Only tested:
-- Which blocks are asked for, beyond the rule on blanks above, the protocol, and its limits on size and time.
+- Which blocks are asked for, beyond the rule on blanks above, the protocol, and its limits on size
+  and time.
 - The volunteers' program, including that it sends `BLANK` for zeros, and `LACK` for a block that it
   can't read.
 - That no reply depends on another volunteer's token, and that no token is logged or saved.
