@@ -1,9 +1,9 @@
 # Notes
 
 ## Open questions about the spec
-- **Does the promise about two volunteers and five runs allow for other senders?** Their copies split
-  the runs, and half of the tries can't cover every pair. So it's kept where just two sent the whole
-  piece and at most 14 others sent parts. With a third whole copy, it's a guess.
+- **Should there be a limit on corrections?** The ticket gives none, and rule 6 keeps every replaced
+  copy. So a volunteer who keeps sending other bytes with `AGAIN` can use any amount of disk and of
+  tries, and slows that piece down. For now, the remedy is to remove its token.
 
 ## Rules that must always hold
 1. A piece counts as verified only if its bytes match the project's checksum.
@@ -18,16 +18,27 @@
 8. Nobody is ever blamed for a blank, and a blank never stops its sender from giving the real block
    later.
 9. A piece that truly contains zeros is still recovered.
+10. A real copy is only replaced by its own sender, in a call that said `AGAIN`.
+11. Data folders and volunteers' programs from before `AGAIN` work as they did.
 
 ## Other rules
-- A volunteer's first real copy of a block is final, and it's never asked for that block again.
-  Someone with two different copies needs two tokens.
+- A volunteer's *present* copy of a block is the last one that was saved from it. Votes, whole pieces,
+  runs, the order of requests, blame, `STATUS` and both reports go by present copies alone.
+- A volunteer whose present copy is real is only asked for that block after `AGAIN`, while the piece
+  is failing, and never twice in one call. The block takes its usual place in the order.
+- After `AGAIN`, an answer that differs from the present copy replaces it and is counted in `SAVED`,
+  even if it's a blank, or the piece was verified meanwhile. The same bytes, or `LACK`, change nothing.
+- A replaced real copy stays on record. The search only uses it once all else has failed.
 - A first blank is saved and counted like any copy, whether it came as `BLANK`, as a `BLOCK` of zeros
   or before the server knew of blanks. While the piece is failing, its sender is asked for that block
   again in later calls, never twice in one call.
 - Another blank from that sender changes nothing, and isn't counted in `SAVED`. Real bytes become its
   copy, and only they are judged, though the search may still use the blank.
-- Each new copy renews a piece's tries, even if they come one block at a time.
+- Each new copy renews a piece's tries, even if they come one block at a time. A try that's under way
+  at that moment isn't counted.
+- But if a request's answers bring back just the present copies that the piece had before, rule 5
+  comes first, and they only get the tries that they had left. If they had run out of combinations,
+  the count stays as it is.
 - Until a piece has failed, only its missing blocks are asked for. So a volunteer who was told `NONE`
   may be needed later, and has to call again to find out.
 - In a failed piece, a volunteer is asked first for blocks that have only blanks. Then, counting only
@@ -39,14 +50,15 @@
 - A whole piece includes its sender's blanks. In the next four guesses a blank has no vote, and is
   chosen only where there's no real copy. Runs and changes may use any blank, but prefer real copies.
 - A run is a longest stretch of neighboring blocks whose senders disagree, and divide in the same way.
-  A blank counts as its sender's side there, until real bytes replace it. Runs get at most half of
+  A blank counts as its sender's side there, while it's the present copy. Runs get at most half of
   `--tries`, rounded down, and a new copy renews that share too.
 - If just two volunteers sent the whole piece, and that share covers every mix of their two copies,
-  those mixes are the first guesses at runs.
+  those mixes are the first guesses at runs. The promise about two whole copies allows for at most 14
+  others who sent parts.
 - Blame only affects those two orders, and a gap affects neither. Nobody is turned away for blame.
 - A block that was asked of one caller isn't asked of another for 30 seconds. Once those are up, or
-  the caller lacks it or repeats a blank, any number of callers may be asked for it at once, until a
-  new copy arrives.
+  the caller lacks it, repeats a blank or has sent real bytes for it before, any number of callers may
+  be asked for it at once, until someone's first blank or first real copy of it arrives.
 - A copy that arrives after its piece was verified is still judged.
 - A request is for at most 256 blocks and 1 MiB. If the call ends partway, none of them are saved. A
   caller is cut off after 60 seconds of silence, or 10 minutes over one request.
