@@ -1003,7 +1003,7 @@ type Mishap = bad_spot | cut_short
 
 test "the volunteer's program leaves out a block that it can't read, so its owner isn't blamed" {
   (mishap, unread, sent) = each((Mishap.bad_spot, 0, "1-3"), (Mishap.cut_short, 3, "0-2"))
-  with_server(() => {
+  with_piece(() => {
     // While bob has the blocks reserved, the program offers all four and then has to wait.
     call_in("bob", "aabbccdd")
     expect send("bob", "NEXT") == "WANT 0 1 2 3"
@@ -1017,8 +1017,11 @@ test "the volunteer's program leaves out a block that it can't read, so its owne
 
     expect send("bob", "LACK 0\nLACK 1\nLACK 2\nLACK 3") == "SAVED 0"
     expect program.wait_for_exit(10s) == 0
-    expect give("cy", "aabbccdd") == ["WANT {unread}", "NONE"]
-    expect output_file("volunteers.txt").starts_with("ann good 3 {sent}\nann bad 0\n")
+
+    // Zeros in its place would make the piece fail, and then count as a gap.
+    expect output_file("holes.txt") == "piece 0 bytes 0-7 missing {unread}\n"
+    expect give("cy", "aabbccdd") == ["WANT {unread}", "DONE"]
+    expect record_of("ann") == "good 3 {sent}; bad 0; unjudged 0; gaps 0"
   })
 }
 
