@@ -8,7 +8,7 @@ import ./state { State }
 // What one copy deserves. Its block is numbered across the whole image.
 pub spec data Judgment { volunteer: Text, block: Int, verdict: Verdict }
 
-// Has a judgment for every copy but a replaced blank, in the order of the image.
+// Has a judgment for every present copy, in the order of the image.
 pub spec fn of_image(state: State, layout: Layout) -> [Judgment] {
   of_first_pieces(state, layout, piece_count(layout))
 }
@@ -25,8 +25,8 @@ pub spec fn names_everyone(names: [Text], judgments: [Judgment]) -> Bool {
   }
 }
 
-// A volunteer is blamed for a block exactly when it sent real bytes that differ from those of a
-// verified piece.
+// A volunteer is blamed for a block exactly when its present copy is real, and differs from the
+// same block of a verified piece.
 pub proof fn is_fair(state: State, layout: Layout, volunteer: Text, block: Int) {
   claim blocks(of_image(state, layout), volunteer, :bad).has(block)
     == any number in 0..piece_count(layout) {
@@ -40,8 +40,9 @@ pub proof fn is_fair(state: State, layout: Layout, volunteer: Text, block: Int) 
 spec fn spoils(piece: Piece, volunteer: Str, position: Int) -> Bool {
   piece.progress is :verified(verified)
     and piece.copies.get(position) is some(copies)
-    and any sent in copies {
+    and any at, sent in copies {
       sent.volunteer == volunteer
+        and is_present(copies, at)
         and not piece.blanks.has(sent.digest)
         and verified.digests.get(position) != sent.digest
     }
@@ -86,23 +87,29 @@ pub spec fn of_first_pieces(state: State, layout: Layout, count: Size) -> [Judgm
 // `start` is the number of the piece's first block.
 pub spec fn of_first_blocks(piece: Piece, start: Int, count: Int) -> [Judgment] {
   copies = piece.copies.get(count - 1) else return []
-  of_first_blocks(piece, start, count - 1) + of_copies(piece, start, count - 1, copies)
+  of_first_blocks(piece, start, count - 1) + of_copies(piece, start, count - 1, copies, copies.size)
 }
 
-pub spec fn of_copies(piece: Piece, start: Int, position: Int, copies: [BlockCopy]) -> [Judgment] {
-  copies.filter(sent => is_judged(piece, position, sent)).map(sent => Judgment {
-    volunteer: sent.volunteer,
-    block: start + position,
-    verdict: deserved(piece, position, sent),
-  })
+// Judges the first `count` of a block's copies.
+pub spec fn of_copies(
+  piece: Piece,
+  start: Int,
+  position: Int,
+  copies: [BlockCopy],
+  count: Int,
+) -> [Judgment] {
+  sent = copies.get(count - 1) else return []
+  earlier = of_copies(piece, start, position, copies, count - 1)
+  if not is_present(copies, count - 1) { return earlier }
+
+  verdict = deserved(piece, position, sent)
+  earlier + [Judgment { volunteer: sent.volunteer, block: start + position, verdict }]
 }
 
-// Once a volunteer has sent real bytes for a block, only those are judged.
-spec fn is_judged(piece: Piece, position: Int, sent: BlockCopy) -> Bool {
-  copies = piece.copies.get(position) else return true
-  not piece.blanks.has(sent.digest) or every other in copies {
-    other.volunteer != sent.volunteer or piece.blanks.has(other.digest)
-  }
+// A copy only counts until its sender's next copy of that block.
+pub spec fn is_present(copies: [BlockCopy], at: Int) -> Bool {
+  copies.get(at) is some(sent)
+    and every later, other in copies { later <= at or other.volunteer != sent.volunteer }
 }
 
 spec fn deserved(piece: Piece, position: Int, sent: BlockCopy) -> Verdict {

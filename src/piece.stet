@@ -60,7 +60,7 @@ pub type Progress =
 
 pub type Piece {
   pub readonly checksum: Digest,
-  pub readonly copies: List<List<BlockCopy>>,  // for each block, in the order that they came
+  pub readonly copies: List<List<BlockCopy>>,  // all that each block has had, oldest first
   pub readonly failed: Set<Digest> = Set(),    // fingerprints
   pub readonly progress: Progress = :gathering,
   pub readonly run_failures: Size = 0,  // how many of the tries since the latest copy went on runs
@@ -131,29 +131,54 @@ pub fn Piece.has_copy_from(self, volunteer: Str, position: Size) -> Bool {
   @copies[position].any(held => held.volunteer == volunteer)
 }
 
-// A real copy is final, but a blank isn't.
-pub fn Piece.has_real_copy_from(self, volunteer: Str, position: Size) -> Bool {
-  @copies[position].any(held => held.volunteer == volunteer and not @is_blank(held.digest))
+// A volunteer's present copy of a block is the last that it sent. Those that it has replaced are
+// only kept as a record, and for the search's last resort.
+pub fn Piece.is_present(self, position: Size, at: Size) -> Bool {
+  copies = @copies[position]
+  not copies[at + 1..].any(later => later.volunteer == copies[at].volunteer)
 }
 
-// Whether this is a blank whose sender has since sent real bytes. It's only kept for the search.
+// Returns the digest of the volunteer's present copy.
+fn Piece.present_from(self, volunteer: Str, position: Size) -> Digest? {
+  @copies[position].last_where(held => held.volunteer == volunteer)?.digest
+}
+
+// The same, for claims.
+pub spec fn latest_from(copies: [BlockCopy], volunteer: Str) -> Digest? {
+  last = copies.last() else return none
+  if last.volunteer == volunteer { return last.digest }
+  latest_from(copies[..copies.size - 1], volunteer)
+}
+
+// Whether the volunteer's present copy is real.
+pub fn Piece.has_real_copy_from(self, volunteer: Str, position: Size) -> Bool {
+  @present_from(volunteer, position) is some(digest) and not @is_blank(digest)
+}
+
+// Only a copy that's both real and present has a vote.
+pub fn Piece.has_vote(self, position: Size, at: Size) -> Bool {
+  not @is_blank(@copies[position][at].digest) and @is_present(position, at)
+}
+
+// Whether this is a blank whose sender has since sent real bytes.
 pub fn Piece.is_replaced(self, position: Size, sent: BlockCopy) -> Bool {
   @is_blank(sent.digest) and @has_real_copy_from(sent.volunteer, position)
 }
 
-// Why a block may be the one that makes its piece fail.
+// Why a block may be the one that makes its piece fail, going by its present copies.
 pub type Trouble =
   | blank     // It has only blanks.
   | disputed  // It has real copies that differ.
 
 pub fn Piece.trouble_at(self, position: Size) -> Trouble? {
-  copies = @copies[position]
-  first = copies.first_where(sent => not @is_blank(sent.digest)) else return :blank
-  if copies.any(sent => sent.digest != first.digest and not @is_blank(sent.digest)) {
-    :disputed
-  } else {
-    none
+  var first: Digest? = none
+  for at, sent in @copies[position] {
+    if first == sent.digest or not @has_vote(position, at) { continue }
+    if first is not none { return :disputed }
+    first = sent.digest
   }
+
+  if first is none { :blank } else { none }
 }
 
 // Copies are never removed, so this also tells whether any have come since an earlier look.
@@ -165,13 +190,19 @@ pub fn Piece.copy_count(self) -> Size {
 
 spec fn size_of(copies: [List<BlockCopy>]) -> Int { copies.sum(block => block.size) }
 
-// Returns false, and changes nothing, if that volunteer has already sent this block, unless these
-// are real bytes that follow its blank.
-pub fn Piece.add_copy(edit self, position: Size, take sent: BlockCopy) -> Bool {
+// Makes this its sender's present copy. Returns false, and changes nothing, if it already is, or if
+// it would replace a real copy without `may_correct`.
+pub fn Piece.add_copy(
+  edit self,
+  position: Size,
+  take sent: BlockCopy,
+  may_correct: Bool = false,
+) -> Bool {
   require position < @copies.size
 
-  claim result == every held in (old @copies)[position] {
-    held.volunteer != sent.volunteer or (@blanks.has(held.digest) and not @blanks.has(sent.digest))
+  claim result == match latest_from((old @copies)[position], sent.volunteer) {
+    some(held) => held != sent.digest and (may_correct or @blanks.has(held))
+    none => true
   }
 
   claim if result {
@@ -186,8 +217,8 @@ pub fn Piece.add_copy(edit self, position: Size, take sent: BlockCopy) -> Bool {
     old @progress is :verified(_) or @progress is :searching(0)
   }
 
-  if @has_real_copy_from(sent.volunteer, position) { return false }
-  if @is_blank(sent.digest) and @has_copy_from(sent.volunteer, position) { return false }
+  if @present_from(sent.volunteer, position) == sent.digest { return false }
+  if not may_correct and @has_real_copy_from(sent.volunteer, position) { return false }
   @copies[position].push(sent)
   @run_failures = 0
   if not @is_verified() and @copies.all(block => not block.is_empty()) { @progress = :searching(0) }
@@ -286,12 +317,14 @@ pub fn Piece.verdict(self, position: Size, sent: BlockCopy) -> Verdict {
   if @is_blank(sent.digest) { :gap } else { :bad }
 }
 
-// Returns the volunteers who sent a bad copy.
+// Returns the volunteers whose present copy of some block is bad.
 pub fn Piece.spoilers(self) -> Set<Text> {
   var names = Set<Text>()
   for position, block in @copies {
-    for sent in block {
-      if @verdict(position, sent) is :bad { names.add(sent.volunteer) }
+    for at, sent in block {
+      if @verdict(position, sent) is :bad and @is_present(position, at) {
+        names.add(sent.volunteer)
+      }
     }
   }
 

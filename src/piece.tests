@@ -5,6 +5,10 @@ fn Piece.verdicts(self, position: Size) -> List<Verdict> {
   @copies[position].map(sent => @verdict(position, sent))
 }
 
+fn Piece.presence(self, position: Size) -> List<Bool> {
+  List.filled_by(@copies[position].size, at => @is_present(position, at))
+}
+
 test "only the right blocks, in the right order, pass" {
   checksum = sha256.sha256("abc")
   expect trial.verify(checksum, blocks_of("abc"))?.digests == combination_of("abc")
@@ -18,7 +22,7 @@ test "the search begins once every block has a copy" {
   expect piece.progress == :searching(0)
 }
 
-test "a volunteer can't replace a copy, or vote twice" {
+test "without AGAIN, a volunteer can't replace a copy, or vote twice" {
   expect piece_of("ab", [("ann", "aX"), ("ann", "ab")]) == piece_of("ab", [("ann", "aX")])
 }
 
@@ -76,7 +80,7 @@ test "a blank is good if it matches, and is otherwise a gap that spoils nothing"
   expect piece.spoilers().keys() == ["bob"]
 }
 
-test "real bytes may follow a blank, and nothing else may follow a copy" {
+test "without AGAIN, real bytes may follow a blank, and nothing else may follow a copy" {
   (first, second) = (each("a", "X", "."), each("a", "X", "."))
   var piece = piece_of("a", [("ann", first)])
   piece.record_failure(combination_of(first), 1)
@@ -87,7 +91,44 @@ test "real bytes may follow a blank, and nothing else may follow a copy" {
   } else {
     expect piece.progress == :searching(0)
     expect piece.copies[0].map(sent => sent.digest) == combination_of(".{second}")
-    expect piece.copies[0].map(sent => piece.is_replaced(0, sent)) == [true, false]
+    expect piece.presence(0) == [false, true]
     expect not piece.add_copy(0, BlockCopy.of("ann", blocks_of(each("a", "b", "."))[0]))
   }
+}
+
+test "a correction replaces its sender's copy and nobody else's, unless it's the same" {
+  (first, second) = (each("a", "X", "."), each("a", "X", "."))
+  var piece = piece_of("a", [("ann", first), ("bob", "Y")])
+  piece.record_failure(combination_of(first), 2)
+  earlier = copy piece
+  add_copies(edit piece, "ann again", second)
+  if first == second {
+    expect piece == earlier
+  } else {
+    expect piece.progress == :searching(0)
+    expect piece.copies[0].map(sent => sent.digest) == combination_of("{first}Y{second}")
+    expect piece.presence(0) == [false, true, true]
+  }
+}
+
+test "a volunteer who goes back to an earlier copy still has just one present" {
+  piece = piece_of("a", [("ann", "X"), ("ann again", each("Y", ".")), ("ann again", "X")])
+  expect piece.presence(0) == [false, false, true]
+}
+
+test "a blank that replaced real bytes can be followed by more, without AGAIN" {
+  piece = piece_of("a", [("ann", "X"), ("ann again", "."), ("ann", "a"), ("ann", "Y")])
+  expect piece.copies[0].map(sent => sent.digest) == combination_of("X.a")
+}
+
+test "a replaced copy disputes nothing, and doesn't hide a blank" {
+  piece = piece_of("abc", [("ann", "XXc"), ("bob", "a_c"), ("ann again", "a.Y")])
+  expect piece.trouble_at(0) is none
+  expect piece.trouble_at(1) == :blank and piece.trouble_at(2) == :disputed
+}
+
+test "only a present copy can spoil a piece" {
+  var piece = piece_of("a", [("ann", "X"), ("bob", "a"), ("ann again", "a"), ("bob again", "Y")])
+  mark_verified(edit piece, "a")
+  expect piece.spoilers().keys() == ["bob"]
 }

@@ -120,9 +120,9 @@ fn Listing.add_piece(edit self, piece: Piece, start: Size) {
   for position, copies in piece.copies {
     spec earlier = self
     for at, sent in copies {
-      invariant @adds(earlier, blame.of_copies(piece, start, position, copies[..at]))
+      invariant @adds(earlier, blame.of_copies(piece, start, position, copies, at))
 
-      if piece.is_replaced(position, sent) { continue }
+      if not piece.is_present(position, at) { continue }
       @add(sent.volunteer, start + position, piece.verdict(position, sent))
     }
   }
@@ -218,10 +218,10 @@ fn Counts.add_piece(edit self, piece: Piece, caller: Str) {
     spec earlier = self
     for at, sent in copies {
       invariant every start: Int {
-        @adds(earlier, blame.of_copies(piece, start, position, copies[..at]), caller)
+        @adds(earlier, blame.of_copies(piece, start, position, copies, at), caller)
       }
 
-      if sent.volunteer != caller or piece.is_replaced(position, sent) { continue }
+      if sent.volunteer != caller or not piece.is_present(position, at) { continue }
       match piece.verdict(position, sent) {
         :good => @good += 1
         :bad => @bad += 1

@@ -28,9 +28,12 @@ pub fn combination_of(letters: Str) -> Combination {
   blocks_of(letters).map(block => sha256.sha256(block))
 }
 
-pub fn add_copies(edit piece: Piece, volunteer: Str, letters: Str) {
+// A name such as "ann again" stands for a call in which ann said AGAIN.
+pub fn add_copies(edit piece: Piece, caller: Str, letters: Str) {
+  (volunteer, again) = caller.cut(' ')
   for position, block in blocks_of(letters) {
-    if block != "_" { _ = piece.add_copy(position, BlockCopy.of(volunteer, block)) }
+    if block == "_" { continue }
+    _ = piece.add_copy(position, BlockCopy.of(volunteer, block), may_correct: again == "again")
   }
 }
 

@@ -42,15 +42,21 @@ pub spec fn troubled(piece: Piece, start: Int, count: Int, trouble: Trouble) -> 
 
 spec fn has_trouble(piece: Piece, copies: [BlockCopy], trouble: Trouble) -> Bool {
   match trouble {
-    :blank => every sent in copies { piece.blanks.has(sent.digest) }
-    :disputed => any one in copies {
-      any other in copies {
+    :blank => every at in 0..copies.size { not is_present_and_real(piece, copies, at) }
+    :disputed => any at, one in copies {
+      any other_at, other in copies {
         one.digest != other.digest
-          and not piece.blanks.has(one.digest)
-          and not piece.blanks.has(other.digest)
+          and is_present_and_real(piece, copies, at)
+          and is_present_and_real(piece, copies, other_at)
       }
     }
   }
+}
+
+spec fn is_present_and_real(piece: Piece, copies: [BlockCopy], at: Int) -> Bool {
+  copies.get(at) is some(sent)
+    and blame.is_present(copies, at)
+    and not piece.blanks.has(sent.digest)
 }
 
 // Those of the piece's first `count` blocks that nobody has sent.
