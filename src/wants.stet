@@ -1,9 +1,9 @@
 // Decides which blocks of a piece to ask a volunteer for.
-import ./piece { BlockCopy, Piece }
+import ./piece { BlockCopy, latest_from, Piece }
 import ./search { Reputations }
 
 // Why the server might want another copy of a block in a failed piece. The highest rank goes first.
-// Only real copies are counted.
+// Only present, real copies are counted.
 table Doubt   | rank: Int {
   blank       | 5  // There are only blanks.
   disputed    | 4  // Two versions are tied.
@@ -12,30 +12,35 @@ table Doubt   | rank: Int {
   confirmed   | 1  // One version has won a vote, though its senders may share the same damage.
 }
 
-// This runs for every block that a waiting caller holds, so it allocates nothing.
-fn doubt_about(piece: Piece, position: Size, reputations: Reputations) -> Doubt {
-  first =
-    piece.copies[position].first_where(sent => not piece.is_blank(sent.digest)) else return :blank
-  if real_count(piece, position) > 1 {
-    return if is_tied(piece, position) { :disputed } else { :confirmed }
+// This runs for every block that a waiting caller holds, so it reuses one list.
+fn find_voters(piece: Piece, position: Size, edit voters: List<Size>) {
+  voters.clear()
+  for at in 0..piece.copies[position].size {
+    if piece.has_vote(position, at) { voters.push(at) }
+  }
+}
+
+// `voters` says which of the block's copies have a vote.
+fn doubt_about(copies: [BlockCopy], voters: [Size], reputations: Reputations) -> Doubt {
+  first = voters.first() else return :blank
+  if voters.size > 1 {
+    return if is_tied(copies, voters) { :disputed } else { :confirmed }
   }
 
-  if reputations.spoiled_by(first.volunteer) > 0 { :tainted } else { :unconfirmed }
+  if reputations.spoiled_by(copies[first].volunteer) > 0 { :tainted } else { :unconfirmed }
 }
 
-fn real_count(piece: Piece, position: Size) -> Size {
-  piece.copies[position].count(sent => not piece.is_blank(sent.digest))
+fn is_tied(copies: [BlockCopy], voters: [Size]) -> Bool {
+  leader = voters.max_by(at => votes_for(copies[at], copies, voters)) else return false
+  most_votes = votes_for(copies[leader], copies, voters)
+  voters.any(at => {
+    copies[at].digest != copies[leader].digest
+      and votes_for(copies[at], copies, voters) == most_votes
+  })
 }
 
-fn is_tied(piece: Piece, position: Size) -> Bool {
-  copies = piece.copies[position]
-  leader = copies.max_by(sent => votes_for(piece, sent, copies)) else return false
-  most_votes = votes_for(piece, leader, copies)
-  copies.any(sent => sent.digest != leader.digest and votes_for(piece, sent, copies) == most_votes)
-}
-
-fn votes_for(piece: Piece, sent: BlockCopy, copies: [BlockCopy]) -> Size {
-  if piece.is_blank(sent.digest) { 0 } else { copies.count(other => other.digest == sent.digest) }
+fn votes_for(sent: BlockCopy, copies: [BlockCopy], voters: [Size]) -> Size {
+  voters.count(at => copies[at].digest == sent.digest)
 }
 
 // A new copy gets one try before any more are fetched, since that's usually all it takes.
@@ -43,38 +48,47 @@ pub fn awaits_try(piece: Piece) -> Bool { piece.progress is :searching(0) }
 
 // Returns positions in the piece, out of the `held` ones that the volunteer can supply. Those with
 // the fewest real copies come first, or a crowd of callers would all be asked for the same few.
-pub fn wanted(piece: Piece, volunteer: Str, held: [Size], reputations: Reputations) -> List<Size> {
-  // While the piece is failing, a volunteer is only let go once it has sent real bytes for every
-  // block that it holds. So a blank never shuts it out.
+pub fn wanted(
+  piece: Piece,
+  volunteer: Str,
+  held: [Size],
+  reputations: Reputations,
+  may_correct: Bool = false,
+) -> List<Size> {
+  // While the piece is failing, a volunteer is only let go once its present copy of every block
+  // that it holds is real. So a blank never shuts it out, and after AGAIN, nothing does.
   claim if result.is_empty() and piece.progress is :exhausted | :searching(1..) {
-    has_sent_real(piece, volunteer, held)
+    if may_correct { held.is_empty() } else { has_sent_real(piece, volunteer, held) }
   }
 
   if piece.is_verified() or awaits_try(piece) { return [] }
   if piece.progress is :gathering { return held.filter(at => piece.copies[at].is_empty()) }
 
-  var most_doubted = List<Size>(), top_rank = 0
+  // Each position is kept with its number of real copies.
+  var most_doubted = List<(Size, Size)>(), top_rank = 0, voters = List<Size>()
   for at, position in held {
     invariant if most_doubted.is_empty() {
-      top_rank == 0 and has_sent_real(piece, volunteer, held[..at])
+      top_rank == 0
+        and if may_correct { at == 0 } else { has_sent_real(piece, volunteer, held[..at]) }
     }
 
-    if piece.has_real_copy_from(volunteer, position) { continue }
-    rank = doubt_about(piece, position, reputations).rank
+    if not may_correct and piece.has_real_copy_from(volunteer, position) { continue }
+    find_voters(piece, position, edit voters)
+    rank = doubt_about(piece.copies[position], voters, reputations).rank
     if rank < top_rank { continue }
 
     if rank > top_rank { most_doubted.clear() }
     top_rank = rank
-    most_doubted.push(position)
+    most_doubted.push((position, voters.size))
   }
 
-  most_doubted.sorted_by(position => real_count(piece, position))
+  most_doubted.sorted_by(((_, count)) => count).map(((position, _)) => position)
 }
 
 spec fn has_sent_real(piece: Piece, volunteer: Str, positions: [Size]) -> Bool {
   every position in positions {
-    piece.copies.get(position) is some(copies) and any sent in copies {
-      sent.volunteer == volunteer and not piece.blanks.has(sent.digest)
-    }
+    piece.copies.get(position) is some(copies)
+      and latest_from(copies, volunteer) is some(digest)
+      and not piece.blanks.has(digest)
   }
 }
