@@ -160,11 +160,6 @@ pub fn Piece.has_vote(self, position: Size, at: Size) -> Bool {
   not @is_blank(@copies[position][at].digest) and @is_present(position, at)
 }
 
-// Whether this is a blank whose sender has since sent real bytes.
-pub fn Piece.is_replaced(self, position: Size, sent: BlockCopy) -> Bool {
-  @is_blank(sent.digest) and @has_real_copy_from(sent.volunteer, position)
-}
-
 // Why a block may be the one that makes its piece fail, going by its present copies.
 pub type Trouble =
   | blank     // It has only blanks.

@@ -1,7 +1,7 @@
 // Chooses which combination of a piece's copies to try next. Tries are limited, so the likeliest
 // come first.
 import ./manifest { Digest }
-import ./piece { BlockCopy, Combination, Piece }
+import ./piece { Combination, Piece }
 import ./runs
 
 // How many verified pieces each volunteer sent a bad block for. This only orders guesses.
@@ -16,18 +16,23 @@ pub fn Version.votes(self) -> Size {
   if @is_real { @senders.size } else { 0 }
 }
 
-// Returns a block's versions, with the most votes first. The cleanest sender breaks a tie.
-fn ranked_versions(piece: Piece, copies: [BlockCopy], reputations: Reputations) -> List<Version> {
-  claim every sent in copies {
-    any version in result { version.digest == sent.digest }
-  }
-
+// Returns a block's present versions, with the most votes first. The cleanest sender breaks a tie.
+fn ranked_versions(
+  piece: Piece,
+  position: Size,
+  reputations: Reputations,
+  is_included: fn(Str) -> Bool,
+) -> List<Version> {
   claim every version in result {
-    any sent in copies { sent.digest == version.digest }
+    any sent in piece.copies[position] { sent.digest == version.digest }
   }
 
   var senders = Map<Digest, List<Text>>()
-  for sent in copies { senders.get_or_insert(sent.digest, []).push(sent.volunteer) }
+  for at, sent in piece.copies[position] {
+    if is_included(sent.volunteer) and piece.is_present(position, at) {
+      senders.get_or_insert(sent.digest, []).push(sent.volunteer)
+    }
+  }
 
   versions = senders.map((digest, names) => {
     spoiled = names.map(name => reputations.spoiled_by(name)).min() else panic("it has a sender")
@@ -65,8 +70,8 @@ fn Theory.choose(self, versions: [Version]) -> Digest {
 fn blocks_sent(piece: Piece) -> Map<Text, Int> {
   var counts = Map<Text, Int>()
   for position, block in piece.copies {
-    for sent in block {
-      if not piece.is_replaced(position, sent) { counts.increment(sent.volunteer) }
+    for at, sent in block {
+      if piece.is_present(position, at) { counts.increment(sent.volunteer) }
     }
   }
 
@@ -120,7 +125,7 @@ pub fn next_guess(piece: Piece, reputations: Reputations, max_tries: Size) -> Gu
   claim if result is none { has_all_failed(piece) }
   claim terminates
 
-  blocks = piece.copies.map(copies => ranked_versions(piece, copies, reputations))
+  blocks = present_versions(piece, reputations, _ => true)
   for theory in theories(piece, reputations) {
     combination = blocks.map(versions => theory.choose(versions))
     if not piece.has_failed(combination) { return Guess { combination } }
@@ -129,6 +134,44 @@ pub fn next_guess(piece: Piece, reputations: Reputations, max_tries: Size) -> Gu
   share = max_tries / 2
   if piece.run_failures < share and guess_at_runs(piece, reputations, share) is some(combination) {
     return Guess { combination, is_of_runs: true }
+  }
+
+  // A replaced copy may still be the truth. But a real one was taken back by its sender, so it
+  // doesn't get any of the tries that the others could use.
+  combination = try (change_majority(piece, with_replaced(piece, blocks, only_blanks: true))
+    else change_majority(piece, with_replaced(piece, blocks, only_blanks: false)))
+  Guess { combination }
+}
+
+// Adds the versions that are nobody's present copy. They come last, and have no votes.
+fn with_replaced(
+  piece: Piece,
+  take blocks: List<List<Version>>,
+  only_blanks: Bool,
+) -> List<List<Version>> {
+  for position, copies in piece.copies {
+    for sent in copies {
+      is_real = not piece.is_blank(sent.digest)
+      if only_blanks and is_real { continue }
+      if blocks[position].any(version => version.digest == sent.digest) { continue }
+      blocks[position].push(Version { digest: sent.digest, senders: [], spoiled: 0, is_real })
+    }
+  }
+
+  blocks
+}
+
+// Starts from each block's leading version, and tries fewer changes before more.
+fn change_majority(piece: Piece, blocks: [List<Version>]) -> Combination? {
+  claim terminates
+  claim if result is some(combination) {
+    not piece.has_failed(combination) and runs.is_among(combination, blocks)
+  }
+
+  claim if result is none {
+    every target: Combination {
+      if runs.is_among(target, blocks) { piece.rules_out(target) }
+    }
   }
 
   majority = blocks.map(versions => versions[0].digest)
@@ -140,9 +183,7 @@ pub fn next_guess(piece: Piece, reputations: Reputations, max_tries: Size) -> Gu
       }
     }
 
-    if first_untried(piece, majority, disputes, changes) is some(combination) {
-      return Guess { combination }
-    }
+    if first_untried(piece, majority, disputes, changes) is some(combination) { return combination }
   }
 
   none
@@ -160,28 +201,26 @@ fn guess_at_runs(piece: Piece, reputations: Reputations, share: Size) -> Combina
   counts = blocks_sent(piece)
   whole = counts.keys().filter(name => counts.get(name) == piece.copies.size)
   if whole.size == 2 {
-    pair = current_versions(piece, reputations, name => whole.has(name))
+    pair = present_versions(piece, reputations, name => whole.has(name))
     pair_runs = runs.runs_in(pair)
     is_affordable = 2.checked_pow(pair_runs.size) is some(mixes) and mixes <= share
     if is_affordable and runs.first_untried(piece, pair, pair_runs) is some(mix) { return mix }
   }
 
-  blocks = current_versions(piece, reputations, _ => true)
+  blocks = present_versions(piece, reputations, _ => true)
   runs.first_untried(piece, blocks, runs.runs_in(blocks))
 }
 
-// Returns each block's versions, without the blanks that were replaced.
-fn current_versions(
+// Returns each block's versions, among the present copies of the volunteers who are included.
+fn present_versions(
   piece: Piece,
   reputations: Reputations,
   is_included: fn(Str) -> Bool,
 ) -> List<List<Version>> {
-  List.filled_by(piece.copies.size, position => {
-    copies = piece.copies[position].filter(
-      sent => is_included(sent.volunteer) and not piece.is_replaced(position, sent)
-    )
-    ranked_versions(piece, copies, reputations)
-  })
+  List.filled_by(
+    piece.copies.size,
+    position => ranked_versions(piece, position, reputations, is_included),
+  )
 }
 
 // A block that has other versions than its leading one.

@@ -119,6 +119,38 @@ test "runs get half of the tries, and a new copy renews their share" {
   }
 }
 
+test "a volunteer's whole piece has its corrections, even a blank, and what they replaced is last" {
+  sent: [(Str, Str)] = [("bob", "Y_"), ("ann", "XX"), ("ann again", "a.")]
+  expect first_tries(9, sent) == ["a.", "Y.", "X.", "YX", "aX", "XX"]
+}
+
+test "a replaced copy has no vote" {
+  sent: [(Str, Str)] = [
+    ("ann", "X_"),
+    ("bob", "X_"),
+    ("cy", "a_"),
+    ("dee", "_b"),
+    ("ann again", "a_"),
+  ]
+  expect first_tries(1, sent) == ["ab"]
+}
+
+test "corrections don't make half of a piece count as the whole" {
+  sent: [(Str, Str)] = [
+    ("ann", "X_"),
+    ("ann again", "Y_"),
+    ("bob", "a_"),
+    ("cy", "a_"),
+    ("dee", "_b"),
+  ]
+  expect first_tries(1, sent) == ["ab"]
+}
+
+test "a run isn't split by a replaced copy" {
+  sent: [(Str, Str)] = [("ann", "ZbZdZ"), ("ann again", "XXcde"), ("bob", "abcYY")]
+  expect first_tries(4, sent) == ["XXcde", "abcYY", "abcde", "XXcYY"]
+}
+
 // A plain model, which lists every way to pick one of the sent letters for each block.
 fn all_combinations(sent: [Text]) -> List<Text> {
   var prefixes: List<Text> = [""]
@@ -131,7 +163,7 @@ fn all_combinations(sent: [Text]) -> List<Text> {
 }
 
 type Letter = Int where 0 <= it <= 4
-type Call { blocks: [Letter; 4], tries_before: u8, spoiled: Letter }
+type Call { blocks: [Letter; 4], tries_before: u8, spoiled: Letter, corrects_first: Bool }
 
 test "however copies and tries interleave, each combination is tried exactly once" (
   calls: [Call; 3],
@@ -141,7 +173,8 @@ test "however copies and tries interleave, each combination is tried exactly onc
   for at, call in calls {
     tried += fail_tries(edit piece, call.tries_before % 8, reputations)
     sent.push(call.blocks.map(letter => "{Char("_abc."[letter])}").join(""))
-    add_copies(edit piece, "caller-{at}", sent[at + 1])
+    caller = if call.corrects_first { "first again" } else { "caller-{at}" }
+    add_copies(edit piece, caller, sent[at + 1])
     reputations.spoiled["caller-{at}"] = call.spoiled
   }
 
@@ -210,4 +243,18 @@ test "they're still recovered when 14 others have sent parts, which split the ru
 
   sent = others + pair
   expect is_recovered(truth, sent, Map.of(sent, ((name, _)) => (name, rng.below(2))))
+}
+
+test "they're still recovered when both have replaced copies that were quite different" (
+  seed: u64,
+) {
+  var rng = random.new(seed)
+  (truth, pair) = scratched_pair(edit rng)
+  var sent = List<(Text, Text)>()
+  for (name, letters) in pair {
+    sent.push((name, truth.bytes.map(_ => "{Char("aXYZ."[rng.below(5)])}").join("")))
+    sent.push(("{name} again", letters))
+  }
+
+  expect is_recovered(truth, sent, Map.of(pair, ((name, _)) => (name, rng.below(2))))
 }
