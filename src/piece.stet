@@ -58,6 +58,9 @@ pub type Progress =
   | exhausted                  // Every combination of the copies has failed.
   | verified(Verified)
 
+// How far the search had got when a copy was replaced. `failures` is none if it was exhausted.
+data Bookmark { failures: Size?, run_failures: Size }
+
 pub type Piece {
   pub readonly checksum: Digest,
   pub readonly copies: List<List<BlockCopy>>,  // all that each block has had, oldest first
@@ -67,6 +70,7 @@ pub type Piece {
 
   // The digests of a block that's all zeros. The server fills these in before it takes any calls.
   pub readonly blanks: List<Digest> = [],
+  bookmarks: Map<Digest, Bookmark> = Map(),  // by the `lineup` that the search was left at
 }
   // Only this piece's own checksum can verify it.
   claim if @progress is :verified(verified) {
@@ -226,6 +230,44 @@ pub fn Piece.add_copy(
 pub fn keeps_tries(earlier: Progress, later: Progress) -> Bool {
   :searching(used) = later else return true
   earlier is :searching(had_used) and had_used <= used
+}
+
+// Stands for everyone's present copies, whatever order they came in.
+fn Piece.lineup(self) -> Digest {
+  var hash = sha256.Sha256.new()
+  for position, copies in @copies {
+    var present = List<Size>()
+    for at in 0..copies.size {
+      if @is_present(position, at) { present.push(at) }
+    }
+
+    for at in present.sorted_by(at => copies[at].volunteer[..]) {
+      hash.add("{position} {copies[at].volunteer} ")
+      hash.add(copies[at].digest)
+    }
+  }
+
+  hash.digest()
+}
+
+// Call this once copies of `earlier` have been replaced, which renewed the tries. If that only
+// brought back present copies that it has had before, they get just the tries that they had left.
+// Otherwise a volunteer could earn any number, by switching between two files.
+pub fn Piece.resume_search(edit self, earlier: Piece) {
+  require @run_failures == 0
+
+  claim @copies == old @copies and @blanks == old @blanks
+
+  if @progress is not :searching(0) or earlier.progress is :gathering { return }
+  failures: Size? = if earlier.progress is :searching(used) { used } else { none }
+  latest = Bookmark { failures, run_failures: earlier.run_failures }
+  @bookmarks[earlier.lineup()] = latest
+  found = @bookmarks.get(@lineup()) else return
+
+  // Copies that were exhausted need no tries of their own, so the search goes on as it was.
+  resumed = if found.failures is none { latest } else { found }
+  @progress = if resumed.failures is some(used) { :searching(used) } else { :exhausted }
+  @run_failures = resumed.run_failures
 }
 
 pub spec fn Piece.has_tries_left(self, max_tries: Int) -> Bool {

@@ -248,12 +248,14 @@ pub fn State.reputations(self, piece: Piece) -> Reputations {
 
 pub data SentBlock { position: Size, bytes: List<u8> }
 
-// Returns the positions of the blocks that were new from this volunteer.
+// Returns the positions where the volunteer has a new present copy. Without `may_correct`, its real
+// copies stay as they are.
 pub fn State.add_blocks(
   edit self,
   number: Size,
   volunteer: Str,
   blocks: [SentBlock],
+  may_correct: Bool = false,
 ) -> List<Size> {
   // The volunteer now has a copy of each of these blocks on record, and a real one if this was.
   claim @pieces.row(number) is some(now) and has_all(now, volunteer, blocks)
@@ -282,14 +284,19 @@ pub fn State.add_blocks(
     }
 
     sent = BlockCopy.of(volunteer, block.bytes)
-    if not piece.add_copy(block.position, sent) { continue }
+    if not piece.add_copy(block.position, sent, may_correct) { continue }
     added.push(block.position)
 
     key: VersionKey = (number, block.position, sent.digest)
     if not @versions.has(key) { @versions.insert(key, Contents { bytes: block.bytes }) }
   }
 
-  if not added.is_empty() { @put_piece(number, piece) }
+  if added.is_empty() { return added }
+  @read_piece(number, was => {
+    if added.any(position => was.has_copy_from(volunteer, position)) { piece.resume_search(was) }
+  })
+
+  @put_piece(number, piece)
   added
 }
 

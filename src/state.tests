@@ -1,10 +1,10 @@
 import ./manifest
 import ./samples { blocks_of, combination_of, manifest_of, mark_verified, piece_of }
 
-fn State.add_letters(edit self, volunteer: Str, letters: Str) -> Size {
+fn State.add_letters(edit self, volunteer: Str, letters: Str, may_correct: Bool = false) -> Size {
   blocks = blocks_of(letters)
   sent = List.filled_by(blocks.size, position => SentBlock { position, bytes: blocks[position] })
-  @add_blocks(0, volunteer, sent).size
+  @add_blocks(0, volunteer, sent, may_correct).size
 }
 
 // One piece, of which ann has sent a damaged copy and bob a good one.
@@ -33,6 +33,69 @@ test "a repeated blank changes nothing, and the real bytes that follow are saved
   expect state.add_letters("cy", ".Y") == 1
   letters = each("aYcd", "a.cd")
   expect state.assemble(0, combination_of(letters)) == blocks_of(letters)
+}
+
+test "a correction counts the blocks that differ, and the bytes that it replaced are kept" {
+  var state = disputed_state()
+  revision = state.revision
+  expect state.add_letters("ann", "aXcd", may_correct: true) == 0 and state.revision == revision
+  expect state.add_letters("ann", "aYcZ", may_correct: true) == 2
+  letters = each("aXcd", "aYcZ")
+  expect state.assemble(0, combination_of(letters)) == blocks_of(letters)
+}
+
+// Records that each of these combinations failed, as a guess at runs.
+fn State.fail_tries(edit self, tried: [Str]) {
+  for letters in tried {
+    guess = Guess { combination: combination_of(letters), is_of_runs: true }
+    @record(0, :failed(guess, @piece(0).copy_count()))
+  }
+}
+
+// Has ann correct her copy, and returns how many tries the piece has then used, all of them on
+// runs.
+fn State.used_after(edit self, letters: Str) -> Size? {
+  expect @add_letters("ann", letters, may_correct: true) > 0
+  :searching(used) = @piece(0).progress else return none
+  expect @piece(0).run_failures == used
+  used
+}
+
+test "copies that a piece has had before only get the tries that they had left" {
+  var state = disputed_state()
+  state.fail_tries(["aXcd", "XXXX"])
+  expect state.used_after("abYY") == 0
+  state.fail_tries(["abYY"])
+  expect state.used_after("aXcd") == 2
+  state.fail_tries(["YYYY"])
+  expect state.used_after("abYY") == 1 and state.used_after("aXcd") == 3
+}
+
+test "earlier blocks renew the tries if they make a new whole, or others have come since" {
+  var state = disputed_state()
+  state.fail_tries(["aXcd"])
+  expect state.used_after("abYY") == 0
+  state.fail_tries(["abYY"])
+  if each(true, false) {
+    expect state.used_after("aXcY") == 0
+  } else {
+    expect state.add_letters("cy", "Z") == 1
+    state.fail_tries(["ZXcd"])
+    expect state.used_after("aXcd") == 0
+  }
+}
+
+test "going back to copies that were exhausted leaves the search as it is" {
+  var state = disputed_state()
+  state.record(0, :exhausted(8))
+  expect state.used_after("abYY") == 0
+  state.fail_tries(["abYY", "aXYY"])
+  if each(true, false) {
+    expect state.used_after("aXcd") == 2
+  } else {
+    state.record(0, :exhausted(state.piece(0).copy_count()))
+    expect state.used_after("aXcd") is none and state.piece(0).progress == :exhausted
+  }
 }
 
 test "a piece is due until it has used up its tries" {
