@@ -81,6 +81,10 @@ fn give(
   repeats: [Int] = [],
 ) -> List<Text> {
   call_in(volunteer, contents)
+  serve_requests(volunteer, contents, blanks, repeats)
+}
+
+fn serve_requests(volunteer: Str, contents: Str, blanks: Blanks, repeats: [Int]) -> List<Text> {
   var heard = List<Text>()
   loop {
     reply = send(volunteer, "NEXT")
@@ -935,6 +939,176 @@ test "runs get half of the tries, and single blocks get the rest" {
 
     // After the two whole pieces come four guesses at runs, and then the first single change.
     expect tries(since).size == 2 + 4 + 1
+  })
+}
+
+// ## Corrections
+
+fn call_in_again(volunteer: Str, contents: Str) {
+  call_in(volunteer, contents)
+  expect send(volunteer, "AGAIN") == "OK"
+}
+
+// This is `give`, in a call that says AGAIN. Only the blocks in `changed` should be counted.
+fn give_again(
+  volunteer: Str,
+  contents: Str,
+  changed: [Int],
+  blanks: Blanks = :as_line,
+) -> List<Text> {
+  call_in_again(volunteer, contents)
+  repeats =
+    List.filled_by(contents.size, block => Int(block)).filter(block => not changed.has(block))
+  serve_requests(volunteer, contents, blanks, repeats)
+}
+
+fn both_reports() -> List<Text> { [output_file("holes.txt"), output_file("volunteers.txt")] }
+
+test "a volunteer can correct its copy, but only after AGAIN" {
+  with_piece(() => {
+    _ = give("ann", "aaXXccdd")
+    expect give("ann", "aabbccdd") == ["NONE"]
+    expect give_again("ann", "aabbccdd", changed: [1]) == ["WANT 0 1 2 3", "DONE"]
+    expect status("ann") == "STATUS 1 1 4 0 0"
+    expect record_of("ann") == "good 4 0-3; bad 0; unjudged 0; gaps 0"
+  })
+}
+
+test "the same copy again is asked for once in each call, and changes nothing" {
+  with_piece(() => {
+    expect give_again("ann", "aaXXccdd", changed: [0, 1, 2, 3]) == ["WANT 0 1 2 3", "NONE"]
+    reports = both_reports()
+    since = checkpoint()
+    expect give_again("ann", "aaXXccdd", changed: []) == ["WANT 0 1 2 3", "NONE"]
+    expect both_reports() == reports and tries(since) == []
+  })
+}
+
+test "a wrong correction disputes nothing, survives a restart, and is blamed once" {
+  with_piece(() => {
+    _ = give("ann", "aaXXccdd")
+    expect give_again("ann", "aaYYccdd", changed: [1]) == ["WANT 0 1 2 3", "NONE"]
+    expect output_file("holes.txt") == "piece 0 bytes 0-7 failed 2\n"
+    expect record_of("ann") == "good 0; bad 0; unjudged 4 0-3; gaps 0"
+
+    power_loss()
+    start([])
+    expect give("bob", "aabbccdd").last() == "DONE"
+    expect record_of("ann") == "good 3 0,2-3; bad 1 1; unjudged 0; gaps 0"
+  })
+}
+
+test "a correction may be a blank" {
+  blanks = each(Blanks.all)
+  with_piece("aa..ccdd", () => {
+    _ = give("ann", "aaXXccdd")
+    expect give_again("ann", "aa..ccdd", changed: [1], blanks) == ["WANT 0 1 2 3", "DONE"]
+    expect record_of("ann") == "good 4 0-3; bad 0; unjudged 0; gaps 0"
+  })
+}
+
+test "AGAIN may be repeated" {
+  with_piece(() => {
+    expect send("ann", "HELLO {token("ann")}\nAGAIN\nAGAIN") == "RELEASE 8 8 2\nOK\nOK"
+  })
+}
+
+test "AGAIN is refused before HELLO, with a number, or as an answer" {
+  hello = "HELLO {token("ann")}"
+  (lines, replies) = each(
+    ("AGAIN\n", ""),
+    ("{hello}\nAGAIN 1\n", "RELEASE 8 8 2\n"),
+    ("{hello}\nHAVE 0 0\nNEXT\nAGAIN\n", "RELEASE 8 8 2\nOK\nWANT 0\n"),
+  )
+  with_piece(() => {
+    reply = write_bytes("ann", lines, 1s)
+    expect reply.bytes() == "{replies}ERR bad\n" and reply.is_closed()
+  })
+}
+
+test "after AGAIN, a block that's lacking keeps its copy, and none is asked for twice" {
+  with_piece(() => {
+    _ = give("ann", "aaXXccdd")
+    reports = both_reports()
+    call_in("ann", "aabb")
+    expect send("ann", "NEXT\nAGAIN\nNEXT") == "NONE\nOK\nWANT 0 1"
+    expect send("ann", "BLOCK 0\naaLACK 1\nHAVE 0 1\nAGAIN\nNEXT") == "SAVED 0\nOK\nOK\nNONE"
+    expect both_reports() == reports
+  })
+}
+
+test "AGAIN asks for nothing of a piece that's verified or still incomplete, and ends with its call" {
+  with_server(() => {
+    _ = give("ann", "aabbccddeeXXgghhXX")
+    expect give_again("ann", "YYYYYYYYeeYYgghhYY", changed: [5]) == ["WANT 4 5 6 7", "NONE"]
+    expect give("ann", "aabbccddeeffgghhii") == ["NONE"]
+  })
+}
+
+test "AGAIN on one connection doesn't let another replace a real copy" {
+  with_piece(() => {
+    call_in("ann", "aa")
+    expect send("ann", "NEXT") == "WANT 0"
+    wait(30s)
+    expect send("again", "HELLO {token("ann")}\nAGAIN\nHAVE 0 0\nNEXT").ends_with("WANT 0")
+    expect answer("again", "WANT 0", "aa") == "SAVED 1"
+    expect answer("ann", "WANT 0", each("XX", "..")) == "SAVED 0"
+  })
+}
+
+test "a blank that replaces real bytes is a gap, and doesn't shut its sender out" {
+  with_piece(() => {
+    _ = give("ann", "aaXXccdd")
+    _ = give_again("ann", "aa..ccdd", changed: [1])
+    expect output_file("holes.txt") == "piece 0 bytes 0-7 failed 2 blank 1\n"
+    (name, record) = each(
+      ("ann", "good 4 0-3; bad 0; unjudged 0; gaps 0"),
+      ("bob", "good 3 0,2-3; bad 0; unjudged 0; gaps 1 1"),
+    )
+    expect give(name, "aabbccdd") == ["WANT 1", "DONE"] and record_of("ann") == record
+  })
+}
+
+test "a right block that its sender has replaced isn't lost" {
+  with_piece(() => {
+    _ = give("ann", "aaXXccdd")
+    expect give_again("ann", "aabbYYdd", changed: [1, 2]).last() == "DONE"
+    expect record_of("ann") == "good 3 0-1,3; bad 1 2; unjudged 0; gaps 0"
+  })
+}
+
+test "a correction that comes after its piece was verified is judged, and alters nothing" {
+  with_piece(() => {
+    _ = give("ann", "aaXXccdd")
+    call_in_again("ann", "aabbccdd")
+    request = send("ann", "NEXT")
+    expect give("bob", "__bb").last() == "DONE"
+    expect answer("ann", request, "YYbbccdd") == "SAVED 2"
+    expect record_of("ann") == "good 3 1-3; bad 1 0; unjudged 0; gaps 0"
+    expect output_file("image") == "aabbccdd"
+  })
+}
+
+test "switching between two files earns no more tries, even after a restart" {
+  other = each("YYYYYYYY", "........")
+  with_piece(max_tries: 3, () => {
+    since = checkpoint()
+    _ = give("ann", "XXXXXXXX")
+    for _round in 0..3 {
+      for file in [other, "XXXXXXXX"] { _ = give_again("ann", file, changed: [0, 1, 2, 3]) }
+      start([])
+    }
+
+    expect output_file("holes.txt") == "piece 0 bytes 0-7 failed {1 + 3}\n"
+    expect_no_repeats(since)
+  })
+}
+
+test "a right copy is tried even if its sender has sent each of its blocks before" {
+  with_piece(max_tries: 1, () => {
+    _ = give("ann", "XXXXccdd")
+    expect give_again("ann", "aabbYYYY", changed: [0, 1, 2, 3]).last() == "NONE"
+    expect give_again("ann", "aabbccdd", changed: [2, 3]) == ["WANT 0 1 2 3", "DONE"]
   })
 }
 

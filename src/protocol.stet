@@ -4,7 +4,7 @@ import ./layout { Layout, Span }
 // How long the blocks of one request may take to reach the server.
 pub const request_timeout = 10m
 
-pub type Command = have(blocks: Span) | next | status
+pub type Command = have(blocks: Span) | again | next | status
 
 // What a volunteer says about one of the blocks that it was asked for.
 pub type Answer = block | blank | lack
@@ -16,6 +16,7 @@ pub fn parse_command(line: [u8], layout: Layout) -> Command? {
       end = (try layout.parse_block(last)) + 1
       if start < end { :have(Span { start, end }) } else { none }
     }
+    ["AGAIN"] => :again
     ["NEXT"] => :next
     ["STATUS"] => :status
     else => none

@@ -13,6 +13,7 @@ pub const max_request_bytes = layout.max_block_size
 pub type Session {
   pub readonly volunteer: Text,
   pub readonly layout: Layout,
+  pub readonly may_correct: Bool = false,  // It has said AGAIN, so it may replace its real copies.
   held: BitSet = BitSet.new(),
   asked: BitSet = BitSet.new(),  // in this call
   latest_piece: Size = 0,
@@ -21,6 +22,8 @@ pub type Session {
 pub fn Session.new(volunteer: Str, layout: Layout) -> Session { Session { volunteer, layout } }
 
 pub fn Session.offer(edit self, blocks: Span) { _ = @held.add_range(blocks.start, blocks.end) }
+
+pub fn Session.allow_corrections(edit self) { @may_correct = true }
 
 pub fn Session.withdraw(edit self, block: Size) {
   @held.remove(block)
@@ -82,12 +85,12 @@ fn Session.need_in(self, number: Size) -> Need {
 
     var held = List<Size>()
     @held.each_in(start, end, block => {
-      // A blank's sender is only asked for that block again in a later call.
+      // A copy's sender is only asked for that block again in a later call.
       is_answered = @asked.has(block) and piece.has_copy_from(@volunteer, block - start)
       if not is_answered { held.push(block - start) }
     })
 
-    wanted = wants.wanted(piece, @volunteer, held, state.reputations(piece))
+    wanted = wants.wanted(piece, @volunteer, held, state.reputations(piece), @may_correct)
     if wanted.is_empty() { :nothing } else { :blocks(wanted.map(position => start + position)) }
   })
 }

@@ -31,7 +31,7 @@ type Refusal =
 
 pub fn handle_connection(edit connection: Connection, layout: Layout, tokens: config.Tokens) {
   // Blocks are only saved, and a status only given, under the name whose token this caller gave.
-  claim before State.add_blocks(_, _, volunteer, _) { has_signed_in(volunteer) }
+  claim before State.add_blocks(_, _, volunteer, _, _) { has_signed_in(volunteer) }
   claim before reports.status(_, _, volunteer) { has_signed_in(volunteer) }
 
   converse(edit connection, layout, tokens) catch Refusal(refusal) {
@@ -54,6 +54,10 @@ fn converse(edit connection: Connection, layout: Layout, tokens: config.Tokens) 
     reply = match protocol.parse_command(line, layout) else fail Refusal.bad {
       :have(blocks) => {
         caller.offer(blocks)
+        "OK"
+      }
+      :again => {
+        caller.allow_corrections()
         "OK"
       }
       :next => take_next_step(edit connection, edit caller)
@@ -120,7 +124,7 @@ fn collect(edit connection: Connection, edit caller: Session, request: Request) 
   if sent.is_empty() { return 0 }
   added = database.change(
     rules.no_caller(),
-    (state, _) => state.add_blocks(request.piece, caller.volunteer, sent),
+    (state, _) => state.add_blocks(request.piece, caller.volunteer, sent, caller.may_correct),
   ) catch e {
     Log.line("can't save blocks from {caller.volunteer}: {e}")
     fail Refusal.down
