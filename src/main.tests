@@ -1089,6 +1089,21 @@ test "a correction that comes after its piece was verified is judged, and alters
   })
 }
 
+test "a caller can't keep a block from the others by correcting it again and again" {
+  files: List<Str> = each(["__YY"], ["__.."], ["__..", "__YY"])
+  with_piece(() => {
+    _ = give("ann", "aaXXccdd")
+    for file in files {
+      expect give_again("ann", file, changed: [1]) == ["WANT 1", "NONE"]
+    }
+
+    call_in_again("ann", "__ZZ")
+    expect send("ann", "NEXT") == "WANT 1"
+    call_in("bob", "__bb")
+    expect send("bob", "NEXT") == "WANT 1"
+  })
+}
+
 test "switching between two files earns no more tries, even after a restart" {
   other = each("YYYYYYYY", "........")
   with_piece(max_tries: 3, () => {

@@ -6,8 +6,9 @@ const reservation_time = 30s
 
 pub shared port Shared = SharedState<Reservations>
 
-// An entry stays until a new copy of its block arrives, even once it has run out. So a reservation
-// is never renewed, and a caller who stalls can't keep a block from the others.
+// An entry stays until someone's first blank or first real copy of its block arrives, even once it
+// has run out. So a reservation is never renewed, and a caller who stalls can't keep a block from
+// the others.
 pub type Reservations { ends: Table<Size, MonotonicTime> = Table() }
 
 fn Reservations.visit_tables(edit self, edit visitor: Visitor) { @ends.visit(edit visitor) }
@@ -38,7 +39,7 @@ pub fn give_up(block: Size) {
   })
 }
 
-// New copies of these blocks have been saved.
+// First copies of these blocks have been saved.
 pub fn fulfill(blocks: [Size]) {
   shared_state.change(Shared, (state, _) => {
     for block in blocks { state.ends.remove(block) }

@@ -130,12 +130,16 @@ fn collect(edit connection: Connection, edit caller: Session, request: Request) 
     fail Refusal.down
   }
 
-  // A repeated blank mustn't clear its reservation, or its sender could renew that forever.
+  // A repeat or a correction mustn't clear its reservation, or its sender could renew that forever.
+  firsts = database.state().read_piece(request.piece, piece => {
+    added.filter(position => not piece.has_correction_from(caller.volunteer, position))
+  })
+
   for block in sent {
-    if not added.has(block.position) { reservations.give_up(first_block + block.position) }
+    if not firsts.has(block.position) { reservations.give_up(first_block + block.position) }
   }
 
-  reservations.fulfill(added.map(position => first_block + position))
+  reservations.fulfill(firsts.map(position => first_block + position))
   added.size
 }
 
