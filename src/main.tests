@@ -1160,6 +1160,15 @@ test "the volunteer's program gives what it's asked for, and prints its record" 
   })
 }
 
+test "the volunteer's program corrects its copy, but only if it's given --again" {
+  with_piece(() => {
+    _ = run_client("ann", "XXXXXXXX")
+    expect run_client("ann", "aabbccdd").stdout.starts_with("0 of 1 pieces are verified.")
+    expect run_client("ann", "aabbccdd", "--again").stdout
+      == "1 of 1 pieces are verified.\nYour blocks: 4 good, 0 bad, 0 not judged yet.\n"
+  })
+}
+
 test "the volunteer's program offers a block that two ranges cover between them" {
   with_server(() => {
     _ = run_client("ann", image, "--bytes 0-4 --bytes 5-18")

@@ -3,7 +3,7 @@
 
 PROGRAM is the server, BIN is the folder with the volunteer's program, and PORT is a free port. To
 try another size, pass IMAGE_SIZE PIECE_SIZE BLOCK_SIZE, as slow/largest.sh does. To repair
-scratches and gaps in the largest piece, pass largest-repairs.
+scratches and gaps in the largest piece, and correct a copy of it, pass largest-repairs.
 """
 import hashlib
 import os
@@ -34,15 +34,15 @@ def start_server(folder, log):
     return server
 
 
-def start_volunteer(folder, name):
+def start_volunteer(folder, name, *flags):
     return subprocess.Popen(
-        [f"{os.environ['BIN']}/volunteer", "--server", ADDRESS, "--image", name],
+        [f"{os.environ['BIN']}/volunteer", "--server", ADDRESS, "--image", name, *flags],
         cwd=folder, env={**os.environ, "TOKEN": token(name)}, stdout=subprocess.DEVNULL,
     )
 
 
-def give(folder, names):
-    volunteers = [start_volunteer(folder, name) for name in names]
+def give(folder, names, *flags):
+    volunteers = [start_volunteer(folder, name, *flags) for name in names]
     assert [volunteer.wait() for volunteer in volunteers] == [0] * len(names)
 
 
@@ -202,6 +202,29 @@ def unfinished_downloads(folder, log, image_size=32 * MIB + 123, piece_size=MIB,
         assert record[name, "gaps"] <= gaps[name] and not record[name, "good"] & gaps[name], name
 
 
+def cleaned_disc(folder, log, image_size=8 * MIB, piece_size=MIB // 4, block_size=16_384):
+    """Ann sends a copy with a scratch in every piece, and then a perfect one with --again."""
+    image = random.randbytes(image_size)
+    write_manifest(folder, image, piece_size, block_size)
+    blocks = range(-(-image_size // block_size))
+    scratches = [block for block in blocks if block % 16 < 10]
+    (folder / "ann").write_bytes(spoil(image, block_size, scratches, random.randbytes))
+
+    began = time.monotonic()
+    server = start_server(folder, log)
+    try:
+        give(folder, ["ann"])
+        (folder / "ann").write_bytes(image)
+        give(folder, ["ann"], "--again")
+        finish(folder, server, image)
+    finally:
+        server.kill()
+
+    print(f"{image_size} {piece_size} {block_size}: {time.monotonic() - began:.1f} s", flush=True)
+    record = read_record(folder)
+    assert record["ann", "good"] == set(blocks) and not record["ann", "bad"]
+
+
 def run(case, *arguments):
     with tempfile.TemporaryDirectory(dir=".") as folder, open("server.log", "w") as log:
         case(Path(folder), log, *arguments)
@@ -211,6 +234,7 @@ def main():
     random.seed(1)
     if sys.argv[1:] == ["largest-repairs"]:
         run(two_scratched_discs, random.randbytes, 64 * MIB, 65_536)
+        run(cleaned_disc, 64 * MIB + 1_000, 64 * MIB, 65_536)
         return run(unfinished_downloads, 64 * MIB + 1_000, 64 * MIB, 65_536)
     if sys.argv[1:]:
         return run(rebuild, *map(int, sys.argv[1:]))
@@ -219,6 +243,7 @@ def main():
     run(two_scratched_discs, random.randbytes)
     run(two_scratched_discs, bytes)
     run(unfinished_downloads)
+    run(cleaned_disc)
 
 
 main()

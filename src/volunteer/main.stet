@@ -22,6 +22,7 @@ data Options is cli.Cli {
   server: settings.Peer,   // where to call in
   image: cli.File,         // your copy, with each byte at its place in the image
   bytes: List<ByteRange>,  // offer only these parts of it, each as FIRST-LAST
+  again: Bool,             // let this copy replace what you sent before, in pieces that are failing
 }
 
 fn main() {
@@ -34,9 +35,9 @@ fn main() {
 
   var server = listener.wrap_outgoing(socket.id(), reply_timeout)
   layout = parse_release(ask(edit server, "HELLO {token.expose()}"))
+  if options.again { tell(edit server, "AGAIN") }
   for blocks in ranges.whole_blocks(options.bytes, file.size(), layout) {
-    reply = ask(edit server, "HAVE {blocks.start} {blocks.end - 1}")
-    if reply != "OK" { fail unexpected(reply) }
+    tell(edit server, "HAVE {blocks.start} {blocks.end - 1}")
   }
 
   supply(edit server, file, layout)
@@ -56,6 +57,11 @@ fn open_copy(path: Path) -> io.File {
 fn ask(edit server: Connection, line: Str) -> Text {
   server.send("{line}\n")
   server.read_line(max_line_size).utf8_lossy()
+}
+
+fn tell(edit server: Connection, line: Str) {
+  reply = ask(edit server, line)
+  if reply != "OK" { fail unexpected(reply) }
 }
 
 fn unexpected(reply: Str) -> error.Error { error.other("the server said {reply}") }
