@@ -908,22 +908,27 @@ test "a wrong blank is a gap, even in the image's short last block" {
 // The journal of the release before blanks, which took "aa..ccdd" from ann and failed one try.
 const old_journal: [u8] = embed "old-data/state.1"
 
-test "zeros that an earlier release saved are blanks" {
+// The scene has to start the server.
+fn with_journal(journal: [u8], scene: fn()) {
   settings = [volunteers(["ann"])] + arguments(none)
   scenarios.run(
     main,
     autostart: false,
     settings: settings.map(setting => setting[..]),
-    files: [("manifest.txt", manifest_of("aabbccdd")), ("data/state.1", old_journal)],
-    () => {
-      since = checkpoint()
-      start([])
-      expect output_file("holes.txt") == "piece 0 bytes 0-7 failed 1 blank 1\n"
-      expect tries(since) == []
-      expect give("ann", "aabbccdd") == ["WANT 1", "DONE"]
-      expect output_file("image") == "aabbccdd"
-    },
+    files: [("manifest.txt", manifest_of("aabbccdd")), ("data/state.1", journal)],
+    scene,
   )
+}
+
+test "zeros that an earlier release saved are blanks" {
+  with_journal(old_journal, () => {
+    since = checkpoint()
+    start([])
+    expect output_file("holes.txt") == "piece 0 bytes 0-7 failed 1 blank 1\n"
+    expect tries(since) == []
+    expect give("ann", "aabbccdd") == ["WANT 1", "DONE"]
+    expect output_file("image") == "aabbccdd"
+  })
 }
 
 // ## Runs
@@ -1104,6 +1109,26 @@ test "a caller can't keep a block from the others by correcting it again and aga
   })
 }
 
+test "callers who correct their copies at once rebuild the image, and no try is repeated" {
+  with_piece(() => {
+    since = checkpoint()
+    _ = give("ann", "XXXXXXXX")
+    _ = give("bob", "YYYYYYYY")
+    fixes: [(Str, Str, Text)] = [("ann", "aabbZZZZ", "2-3"), ("bob", "ZZZZccdd", "0-1")]
+    heard = simulate(only: [], () => {
+      tasks.map(fixes, ((name, sent, _)) => give_again(name, sent, changed: [0, 1, 2, 3]))
+    })
+
+    expect output_file("image") == "aabbccdd"
+    for at, (name, _, bad) in fixes {
+      expect blocks_in(heard[at]).sorted() == [0, 1, 2, 3]
+      expect record_of(name).ends_with("bad 2 {bad}; unjudged 0; gaps 0")
+    }
+
+    expect_no_repeats(since)
+  })
+}
+
 test "switching between two files earns no more tries, even after a restart" {
   other = each("YYYYYYYY", "........")
   with_piece(max_tries: 3, () => {
@@ -1124,6 +1149,22 @@ test "a right copy is tried even if its sender has sent each of its blocks befor
     _ = give("ann", "XXXXccdd")
     expect give_again("ann", "aabbYYYY", changed: [0, 1, 2, 3]).last() == "NONE"
     expect give_again("ann", "aabbccdd", changed: [2, 3]) == ["WANT 0 1 2 3", "DONE"]
+  })
+}
+
+// The journal of the release before AGAIN, which took "aa..ccdd" from ann, and then "XX" for
+// block 1.
+const journal_before_again: [u8] = embed "old-data/before-again/state.1"
+
+test "a copy that an earlier release saved counts as it did, and can be corrected" {
+  with_journal(journal_before_again, () => {
+    since = checkpoint()
+    start([])
+    expect output_file("holes.txt") == "piece 0 bytes 0-7 failed 2\n" and tries(since) == []
+    expect record_of("ann") == "good 0; bad 0; unjudged 4 0-3; gaps 0"
+    expect give("ann", "aabbccdd") == ["NONE"]
+    expect give_again("ann", "aabbccdd", changed: [1]) == ["WANT 0 1 2 3", "DONE"]
+    expect record_of("ann") == "good 4 0-3; bad 0; unjudged 0; gaps 0"
   })
 }
 
@@ -1411,10 +1452,12 @@ test "a piece is recovered exactly when each block survives somewhere, and blame
 // What a volunteer's file has for one block, in one call.
 type Holding = right | zeros | wrong | nothing
 
-// Three real copies and a blank make at most 256 combinations, so the limit isn't reached.
+// The truth, three wrong copies and a blank make at most 625 combinations, so the limit isn't
+// reached.
 test "with blanks and copies that change, a piece is recovered and judged as a plain model says" (
   is_zero: [Bool; 4],
-  rounds: [[[Holding; 4]; 3]; 2],
+  rounds: [[[Holding; 4]; 3]; 3],
+  says_again: [[Bool; 3]; 3],
   blanks: Blanks,
 ) {
   names = ["ann", "bob", "cy"]
@@ -1424,12 +1467,12 @@ test "with blanks and copies that change, a piece is recovered and judged as a p
     "{image[2 * block..2 * block + 2]}"
   })
 
-  with_piece(truth.join(""), max_tries: 256, () => {
+  with_piece(truth.join(""), max_tries: 625, () => {
     since = checkpoint()
 
     // Each volunteer's latest copy of each block, and whether anyone has ever sent it right.
     var latest = List.filled(3, List<Text>.filled(4, "")), was_right = List.filled(4, false)
-    for files in rounds {
+    for round, files in rounds {
       for at, name in names {
         file = List.filled_by(4, block => match files[at][block] {
           :right => copy truth[block]
@@ -1438,13 +1481,15 @@ test "with blanks and copies that change, a piece is recovered and judged as a p
           :nothing => "__"
         })
 
-        repeats = [0, 1, 2, 3].filter(block => latest[at][block] == ".." and file[block] == "..")
+        is_again = says_again[round][at]
+        repeats = [0, 1, 2, 3].filter(block => latest[at][block] == file[block])
         was_failing = latest.any(sent => sent.all(bytes => bytes != "")) and was_right.has(false)
-        asked = blocks_in(give(name, file.join(""), blanks, repeats))
+        if is_again { call_in_again(name, file.join("")) } else { call_in(name, file.join("")) }
+        asked = blocks_in(serve_requests(name, file.join(""), blanks, repeats))
         expect Set.of(asked).size == asked.size
         for block in 0..4 {
           if not asked.has(block) { continue }
-          expect file[block] != "__" and latest[at][block] is "" | ".."
+          expect file[block] != "__" and (is_again or latest[at][block] is "" | "..")
           latest[at][block] = file[block]
           was_right[block] = was_right[block] or file[block] == truth[block]
         }
@@ -1452,7 +1497,8 @@ test "with blanks and copies that change, a piece is recovered and judged as a p
         // While the piece fails, all that this volunteer could add has been asked for.
         if was_failing and was_right.has(false) {
           for block in 0..4 {
-            expect file[block] == "__" or asked.has(block) or latest[at][block] is not "" | ".."
+            is_final = not is_again and latest[at][block] is not "" | ".."
+            expect file[block] == "__" or asked.has(block) or is_final
           }
         }
       }
