@@ -5,6 +5,7 @@ import server/store
 import ./layout { Layout }
 import ./manifest { Digest }
 import ./trial { Verified }
+import ./wording
 
 // One volunteer's copy of one block.
 pub data BlockCopy { volunteer: Text, digest: Digest }
@@ -177,8 +178,17 @@ pub type Trouble =
   | disputed  // It has real copies that differ.
 
 pub fn Piece.trouble_at(self, position: Size) -> Trouble? {
+  claim (result == :blank) == wording.has_trouble(self, @copies[position], :blank)
+  claim (result == :disputed) == wording.has_trouble(self, @copies[position], :disputed)
+
   var first: Digest? = none
   for at, sent in @copies[position] {
+    invariant every earlier in 0..at {
+      not @has_vote(position, earlier) or first == @copies[position][earlier].digest
+    }
+
+    invariant first is none or any earlier in 0..at { @has_vote(position, earlier) }
+
     if first == sent.digest or not @has_vote(position, at) { continue }
     if first is not none { return :disputed }
     first = sent.digest

@@ -23,12 +23,28 @@ fn ranked_versions(
   reputations: Reputations,
   is_included: fn(Str) -> Bool,
 ) -> List<Version> {
+  claim every at, sent in piece.copies[position] {
+    if is_included(sent.volunteer) and piece.is_present(position, at) {
+      any version in result { version.digest == sent.digest }
+    }
+  }
+
   claim every version in result {
     any sent in piece.copies[position] { sent.digest == version.digest }
   }
 
   var senders = Map<Digest, List<Text>>()
   for at, sent in piece.copies[position] {
+    invariant every done, earlier in piece.copies[position][..at] {
+      if is_included(earlier.volunteer) and piece.is_present(position, done) {
+        senders.has(earlier.digest)
+      }
+    }
+
+    invariant every digest, _ in senders {
+      any earlier in piece.copies[position] { earlier.digest == digest }
+    }
+
     if is_included(sent.volunteer) and piece.is_present(position, at) {
       senders.get_or_insert(sent.digest, []).push(sent.volunteer)
     }
@@ -102,6 +118,15 @@ pub spec fn is_combination_of(piece: Piece, combination: [Digest]) -> Bool {
   }
 }
 
+// Whether each of the piece's blocks has a list of versions, all of which were sent for it.
+spec fn were_sent(piece: Piece, blocks: [List<Version>]) -> Bool {
+  blocks.size == piece.copies.size and every position, versions in blocks {
+    every version in versions {
+      any sent in piece.copies[position] { sent.digest == version.digest }
+    }
+  }
+}
+
 pub spec fn has_all_failed(piece: Piece) -> Bool {
   every combination: Combination {
     if is_combination_of(piece, combination) { piece.rules_out(combination) }
@@ -149,6 +174,17 @@ fn with_replaced(
   take blocks: List<List<Version>>,
   only_blanks: Bool,
 ) -> List<List<Version>> {
+  proved require were_sent(piece, blocks)
+
+  claim were_sent(piece, result)
+  claim if not only_blanks {
+    every position, copies in piece.copies {
+      every sent in copies {
+        any version in result[position] { version.digest == sent.digest }
+      }
+    }
+  }
+
   for position, copies in piece.copies {
     for sent in copies {
       is_real = not piece.is_blank(sent.digest)

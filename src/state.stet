@@ -3,7 +3,7 @@ import sha256
 import server/saved_state
 import server/store
 import ./manifest { Digest, Manifest }
-import ./piece { BlockCopy, Piece }
+import ./piece { BlockCopy, keeps_copies, Piece }
 import ./search { Guess, Reputations }
 import ./trial { Verified }
 
@@ -278,7 +278,14 @@ pub fn State.add_blocks(
 
     invariant has_all(piece, volunteer, blocks[..at])
       and adds_only(earlier, piece, volunteer, blocks)
-    invariant if added.is_empty() { identical(piece, earlier) }
+    invariant if added.is_empty() {
+      identical(piece, earlier)
+    } else {
+      piece.copies != earlier.copies
+    }
+
+    invariant keeps_copies(earlier.copies, piece.copies)
+    invariant if earlier.is_verified() { piece.progress == earlier.progress }
     invariant if (old self).has_every_block() {
       @has_blocks_of(number, piece) and @has_true_digests()
     }

@@ -40,7 +40,7 @@ pub spec fn troubled(piece: Piece, start: Int, count: Int, trouble: Trouble) -> 
   if has_trouble(piece, copies, trouble) { earlier + [start + count - 1] } else { earlier }
 }
 
-spec fn has_trouble(piece: Piece, copies: [BlockCopy], trouble: Trouble) -> Bool {
+pub spec fn has_trouble(piece: Piece, copies: [BlockCopy], trouble: Trouble) -> Bool {
   match trouble {
     :blank => every at in 0..copies.size { not is_present_and_real(piece, copies, at) }
     :disputed => any at, one in copies {
