@@ -2,6 +2,7 @@
 // named here by its position in the piece, and its contents by their digest.
 import sha256
 import server/store
+import ./blame
 import ./layout { Layout }
 import ./manifest { Digest }
 import ./trial { Verified }
@@ -87,6 +88,9 @@ pub type Piece {
   // A copy is never dropped, changed or put under another name.
   claim every method { keeps_copies(old @copies, @copies) }
 
+  // Nothing else adds a copy, so nothing else replaces one.
+  claim every method except [add_copy] { @copies == old @copies }
+
   // Only a new copy renews the tries.
   claim every method {
     @copies != old @copies
@@ -153,6 +157,15 @@ pub spec fn latest_from(copies: [BlockCopy], volunteer: Str) -> Digest? {
   last = copies.last() else return none
   if last.volunteer == volunteer { return last.digest }
   latest_from(copies[..copies.size - 1], volunteer)
+}
+
+// So the copies that the reports judge are the ones that `latest_from` finds.
+pub proof fn present_is_latest(copies: [BlockCopy], at: Size) {
+  require blame.is_present(copies, at)
+
+  claim latest_from(copies, copies[at].volunteer) == copies[at].digest
+
+  if at + 1 < copies.size { present_is_latest(copies[..copies.size - 1], at) }
 }
 
 // Whether the volunteer's present copy is real.

@@ -3,7 +3,7 @@ import sha256
 import server/saved_state
 import server/store
 import ./manifest { Digest, Manifest }
-import ./piece { BlockCopy, keeps_copies, Piece }
+import ./piece { BlockCopy, keeps_copies, latest_from, Piece }
 import ./search { Guess, Reputations }
 import ./trial { Verified }
 
@@ -269,6 +269,11 @@ pub fn State.add_blocks(
     and @pieces.row(number) is some(now)
     and adds_only(was, now, volunteer, blocks)
 
+  // Nobody else's present copy is replaced, and nor is a real one without `may_correct`.
+  claim (old @pieces).row(number) is some(was)
+    and @pieces.row(number) is some(now)
+    and keeps_present_copies(was, now, volunteer, may_correct)
+
   var piece = @piece(number), added = List<Size>()
   spec earlier = piece
   for at, block in blocks {
@@ -285,6 +290,7 @@ pub fn State.add_blocks(
     }
 
     invariant keeps_copies(earlier.copies, piece.copies)
+    invariant keeps_present_copies(earlier, piece, volunteer, may_correct)
     invariant if earlier.is_verified() { piece.progress == earlier.progress }
     invariant if (old self).has_every_block() {
       @has_blocks_of(number, piece) and @has_true_digests()
@@ -323,6 +329,17 @@ spec fn adds_only(was: Piece, now: Piece, volunteer: Str, blocks: [SentBlock]) -
         or (sent.volunteer == volunteer and any block in blocks {
           block.position == position and sha256.sha256(block.bytes) == sent.digest
         })
+    }
+  }
+}
+
+spec fn keeps_present_copies(was: Piece, now: Piece, sender: Str, may_correct: Bool) -> Bool {
+  now.copies.size == was.copies.size and every position, copies in was.copies {
+    every name: Text {
+      present = latest_from(copies, name)
+      is_real = present is some(digest) and not was.blanks.has(digest)
+      is_open = name == sender and (may_correct or not is_real)
+      is_open or latest_from(now.copies[position], name) == present
     }
   }
 }

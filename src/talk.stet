@@ -34,6 +34,11 @@ pub fn handle_connection(edit connection: Connection, layout: Layout, tokens: co
   claim before State.add_blocks(_, _, volunteer, _, _) { has_signed_in(volunteer) }
   claim before reports.status(_, _, volunteer) { has_signed_in(volunteer) }
 
+  // A caller may only correct its copies once it has said AGAIN in this call.
+  claim before State.add_blocks(_, _, _, _, may_correct) {
+    if may_correct { protocol.parse_command returned some(:again) }
+  }
+
   converse(edit connection, layout, tokens) catch Refusal(refusal) {
     connection.send("ERR {refusal.name}\n")
   }
