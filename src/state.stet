@@ -260,6 +260,9 @@ pub fn State.add_blocks(
   // The volunteer now has a copy of each of these blocks on record, and a real one if this was.
   claim @pieces.row(number) is some(now) and has_all(now, volunteer, blocks)
 
+  // Each one is now its present copy, unless that's a real one that it may not correct.
+  claim @pieces.row(number) is some(now) and are_present(now, volunteer, blocks, may_correct)
+
   // If nothing was new, nothing has changed.
   claim if result.is_empty() { identical(@pieces, old @pieces) }
 
@@ -289,6 +292,7 @@ pub fn State.add_blocks(
       piece.copies != earlier.copies
     }
 
+    invariant are_present(piece, volunteer, blocks[..at], may_correct)
     invariant keeps_copies(earlier.copies, piece.copies)
     invariant keeps_present_copies(earlier, piece, volunteer, may_correct)
     invariant if earlier.is_verified() { piece.progress == earlier.progress }
@@ -318,6 +322,18 @@ spec fn has_all(piece: Piece, volunteer: Str, blocks: [SentBlock]) -> Bool {
     block.position < piece.copies.size and any sent in piece.copies[block.position] {
       sent.volunteer == volunteer
         and (piece.blanks.has(sha256.sha256(block.bytes)) or not piece.blanks.has(sent.digest))
+    }
+  }
+}
+
+// If two of the blocks have the same position, this goes by the later one.
+spec fn are_present(piece: Piece, volunteer: Str, blocks: [SentBlock], may_correct: Bool) -> Bool {
+  every at, block in blocks {
+    is_last = every later in at + 1..blocks.size { blocks[later].position != block.position }
+    if is_last {
+      piece.copies.get(block.position) is some(copies)
+        and latest_from(copies, volunteer) is some(digest)
+        and (digest == sha256.sha256(block.bytes) or not (may_correct or piece.blanks.has(digest)))
     }
   }
 }
