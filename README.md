@@ -49,9 +49,9 @@ That ends by printing:
   by default, and 1,000 at most. A restart with a higher number carries on the searches that had
   stopped.
 - **A volunteer** may offer a file that has zeros in its gaps, and call again once they're filled. A
-  copy of a block that's all zeros is a *blank*, and nobody is blamed for one. Any other copy is *real*
-  and final, even one that's partly zeros, so name the good parts if you know them, as in
-  `--bytes 0-999999`. Copy a slow disc to a file first, or the server may cut the call off.
+  copy of a block that's all zeros is a *blank*, and nobody is blamed for one. Any other copy is *real*,
+  even one that's partly zeros, so name the good parts if you know them, as in `--bytes 0-999999`.
+  Copy a slow disc to a file first, or the server may cut the call off.
 
 The results are in `out/` inside the data folder, and are updated every few seconds and at shutdown.
 Pieces, blocks and bytes are numbered from 0 across the whole image, and a range includes both ends.
@@ -62,8 +62,25 @@ Pieces, blocks and bytes are numbered from 0 across the whole image, and a range
 | holes.txt | A line for each other piece. `piece 2 bytes 16-23 missing 8-9` names the blocks that nobody has sent, and `piece 0 bytes 0-7 failed 2 blank 3 disputed 1` counts the combinations tried, and then names any blocks that have only blanks, and any whose real copies differ. It's empty when the image is whole |
 | volunteers.txt | How many of each volunteer's blocks are good, bad, not judged yet or gaps, and which they are. A gap is a blank that differs from the verified piece |
 
+## Volunteers: when to use `--again`
+The server doesn't ask you twice for a block that you've sent real bytes for. So if you picked the
+wrong file, or your disc reads better now that it's clean, call with the better copy and add `--again`:
+
+```sh
+TOKEN=token-for-ann-0123 volunteer --server 127.0.0.1:7400 --image cleaned.iso --again
+```
+
+- You're then also asked for the blocks that you sent before, but only in pieces that are failing. A
+  piece that still lacks some block hasn't failed yet, so call this way again later if any remain. A
+  verified piece is never asked for, so its bad blocks stay on your record.
+- Whatever differs replaces what you sent, even if it's zeros. If the new file is worse in places, name
+  its good parts with `--bytes`. A block that can't be read replaces nothing.
+- The last copy of a block that was saved from you is your *present* copy. Only that one has a vote, and
+  only that one is in the reports and your status.
+- You don't need `--again` to fill in gaps, or to send blocks that you haven't sent before.
+
 ## What it can recover
-With the default tries, a piece is verified in either of these cases:
+With the default tries, a piece is verified in either of these cases, going by present copies:
 - Blanks are the only damage, every block is right somewhere, and there are at most 30 volunteers.
 - Two volunteers sent the whole piece, their copies differ in at most five runs, and each run is right
   in one copy. A run is a stretch of neighboring blocks, of any length. Up to 14 others may have sent
@@ -72,7 +89,12 @@ With the default tries, a piece is verified in either of these cases:
 Beyond that it's a guess. Runs get at most half of `--tries`, so each further run of two copies needs
 twice as many. A data folder from before blanks still works, and its zeros count as blanks, but a
 piece that had used its tries waits for a new copy or a higher `--tries`. The earlier program can't
-open the folder afterward.
+open the folder afterward. A folder from before `--again` works too, and so does a volunteer's earlier
+program, but again the earlier server can't open the folder afterward.
+
+A new or corrected copy renews a piece's tries. But if corrections only bring back the present copies
+that the piece had before, they get just the tries that they had left. A real copy that was replaced is
+kept, and is tried once everything else has failed.
 
 ## The protocol
 The volunteer sends a line, and the server answers with one.
@@ -81,8 +103,9 @@ The volunteer sends a line, and the server answers with one.
 |-|-|
 | `HELLO token`, which comes first | `RELEASE size piece-size block-size` |
 | `HAVE first last`, for each range of blocks that it holds | `OK` |
+| `AGAIN`, wherever `HAVE` is allowed. For the rest of the call, failing pieces may also want blocks that it sent real bytes for in earlier calls, once each, and an answer that differs replaces its present copy | `OK` |
 | `NEXT` | `WANT block block …`, or `LATER` (ask again in a second), `NONE` (nothing of yours is needed now) or `DONE` (every piece is verified) |
-| After `WANT`, for each block in order: `BLOCK block`, a newline and exactly its bytes, or else the line `BLANK block` if it's all zeros, or `LACK block` | After the last one, `SAVED count`, once they're on disk. A repeated blank isn't counted |
+| After `WANT`, for each block in order: `BLOCK block`, a newline and exactly its bytes, or else the line `BLANK block` if it's all zeros, or `LACK block` | After the last one, `SAVED count`, once they're on disk. An answer that's the same as its present copy isn't counted |
 | `STATUS` | `STATUS verified-pieces all-pieces good bad unjudged`, with the caller's own counts, which leave out gaps |
 
 The server closes the connection after `ERR bad` (the line isn't allowed there), `ERR denied` (a wrong
@@ -98,12 +121,13 @@ see a collision.
 |-|-|-|
 | Verifying | Blocks pass exactly when their bytes have the checksum. Each piece starts with the manifest's checksum, keeps it, and can be verified by no other | Reading the manifest, and refusing another release's |
 | Saved data | No change alters or undoes a verified piece, changes or removes a block's bytes, drops a copy or changes its sender or digest, or forgets a failure. From an empty data folder on, every copy on record has its bytes saved | That the disk keeps it through a crash or a power cut |
-| Taking blocks | Blocks are saved only under the name whose token the caller gave. Each is filed at the position that it's passed with, unless that volunteer has already sent one, though real bytes may follow a blank. Blocks are only counted as saved once their change is on disk | Which bytes of the call are taken for which block, and the `SAVED` line and its count |
-| Blanks | A piece that has been told the image's blanks never judges zeros bad, and never forgets them. A repeated blank leaves its piece as it was. Of the blocks that a volunteer is taken to hold in a failing piece, some are wanted until it has sent real bytes for them all | That every piece is told at startup, that `BLANK` stands for zeros, and that a blank is asked for once in each later call |
-| Blame | The text of volunteers.txt lists a block as bad exactly when that volunteer's copy is real and differs from the same block of a verified piece. Its other lists are right too, and so are the caller's three counts in `STATUS`. A copy with the very bytes that passed is never judged bad | That the text reaches the right file or caller, that a name is one word, and the count of verified pieces |
+| Taking blocks | Blocks are saved only under the name whose token the caller gave. Each is filed at the position that it's passed with, unless it's the same as that volunteer's present copy, or would replace a real one without leave to correct it. Blocks are only counted as saved once their change is on disk | Which bytes of the call are taken for which block, and the `SAVED` line and its count |
+| Corrections | A present copy is only replaced by its own sender, and a real one only after a line of the same call was read as `AGAIN`. Of the blocks that a caller with leave to correct is taken to hold in a failing piece, some are always wanted | Which line is read as `AGAIN`, that it gives that leave, and that no block is asked for twice in a call. That votes, whole pieces, runs and the order of requests go by present copies |
+| Blanks | A piece that has been told the image's blanks never judges zeros bad, and never forgets them. A repeated blank leaves its piece as it was. Of the blocks that a volunteer is taken to hold in a failing piece, some are wanted until its present copies of them are all real | That every piece is told at startup, that `BLANK` stands for zeros, and that a blank is asked for once in each later call |
+| Blame | The text of volunteers.txt lists a block as bad exactly when that volunteer's present copy is real and differs from the same block of a verified piece. Its other lists are right too, and so are the caller's three counts in `STATUS`. A copy with the very bytes that passed is never judged bad | That the text reaches the right file or caller, that a name is one word, and the count of verified pieces |
 | Repeats | The checker never tries a combination that's saved as failed. Once it hears that a try has failed, it saves that before it goes on. A failure rules out only its own combination | That there's only one checker. A crash between a try and its save repeats that one try, and so does a shutdown during the try, or while the disk can't save it |
-| The limit | A piece is tried only while its count of failures is under the limit. Each new failure on the same copies adds one, and only a new copy resets the count. A try that's counted as a guess at runs is only made if that keeps them within half of the limit | That the limit is the one in `--tries`, and its default. That each guess at runs is counted as one |
-| The search | It chooses only among the copies that were sent, and gives up only when every combination of them has failed, blanks included. If any piece has tries left, the one that has used the fewest is due | The order of the combinations, the two cases under "What it can recover", and that the checker wakes up when a piece is due |
+| The limit | A piece is tried only while its count of failures is under the limit. Each new failure on the same copies adds one, and only a new copy resets the count. A try that's counted as a guess at runs is only made if that keeps them within half of the limit | That the limit is the one in `--tries`, and its default. That each guess at runs is counted as one. That going back to earlier copies earns no more tries |
+| The search | It chooses only among the copies that were sent, and gives up only when every combination of them has failed, blanks and replaced copies included. If any piece has tries left, the one that has used the fewest is due | The order of the combinations, the two cases under "What it can recover", that the checker wakes up when a piece is due, and that going back to earlier copies doesn't end a search too soon |
 | The output | The text of holes.txt has a line for each piece that isn't verified, with the right blank and disputed blocks, and the rest are the pieces listed for the image. A report is only saved after the image's update from the same state has ended and been synced. Of an old image, only a piece with the right checksum is kept | That each listed piece is written at its place in the image, and how soon. That an old image's right pieces are all kept, and that a file which was tampered with is written again |
 
 Checked at run time:
@@ -112,8 +136,8 @@ Checked at run time:
 - The rules on what a change to the saved data may alter are checked as well as proved.
 
 Only tested:
-- Which blocks are asked for, beyond the rule on blanks above, the protocol, and its limits on size
-  and time.
+- Which blocks are asked for, beyond the rules on blanks and corrections above, the protocol, and its
+  limits on size and time.
 - The volunteers' program, including that it sends `BLANK` for zeros, and `LACK` for a block that it
   can't read.
 - That no reply depends on another volunteer's token, and that no token is logged or saved.
@@ -121,4 +145,5 @@ Only tested:
   out no hole.
 
 With three volunteers on the same four-core machine, a 4.7 GB image took about two minutes, and the
-server used about 200 MB of memory. Allow disk for three times the image, and for each bad copy.
+server used about 200 MB of memory. Allow disk for three times the image, and for each bad or replaced
+copy.
