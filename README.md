@@ -112,23 +112,29 @@ The server closes the connection after `ERR bad` (the line isn't allowed there),
 token), `ERR busy` (call again later) or `ERR down` (it can't use its disk).
 
 ## What's proved, and what isn't
-`stet prove --list-claims` lists the claims. The proofs take Stet's libraries on trust, including its
-store, and they're about a server that keeps running, so crashes and shutdowns are only tested. They
-know a block by its SHA-256, and a combination by the SHA-256 of its blocks' digests, so they can't
-see a collision.
+`stet prove --list-claims` lists the claims. These limits apply to all of them:
+- They take Stet's libraries on trust, including its store.
+- They're about a server that keeps running, so crashes and shutdowns are only tested.
+- They know a block by its SHA-256, and a combination by the SHA-256 of its blocks' digests, so they
+  can't see a collision.
+- They tell a blank from a real copy by a list that each piece is given at startup. The list is proved
+  right, but that every piece gets it is only tested.
+- They cover the text of the reports and of `STATUS`. That it reaches the right file or caller is only
+  tested.
 
-| About | Proved | Where the proof stops, and tests take over |
+| About | Proved | Not proved |
 |-|-|-|
 | Verifying | Blocks pass exactly when their bytes have the checksum. Each piece starts with the manifest's checksum, keeps it, and can be verified by no other | Reading the manifest, and refusing another release's |
-| Saved data | No change alters or undoes a verified piece, changes or removes a block's bytes, drops a copy or changes its sender or digest, or forgets a failure. From an empty data folder on, every copy on record has its bytes saved | That the disk keeps it through a crash or a power cut |
-| Taking blocks | Blocks are saved only under the name whose token the caller gave. Each is filed at the position that it's passed with, unless it's the same as that volunteer's present copy, or would replace a real one without leave to correct it. Blocks are only counted as saved once their change is on disk | Which bytes of the call are taken for which block, and the `SAVED` line and its count |
-| Corrections | A present copy is only replaced by its own sender, and a real one only after a line of the same call was read as `AGAIN`. Of the blocks that a caller with leave to correct is taken to hold in a failing piece, some are always wanted | Which line is read as `AGAIN`, that it gives that leave, and that no block is asked for twice in a call. That votes, whole pieces, runs and the order of requests go by present copies |
-| Blanks | A piece that has been told the image's blanks never judges zeros bad, and never forgets them. A repeated blank leaves its piece as it was. Of the blocks that a volunteer is taken to hold in a failing piece, some are wanted until its present copies of them are all real | That every piece is told at startup, that `BLANK` stands for zeros, and that a blank is asked for once in each later call |
-| Blame | The text of volunteers.txt lists a block as bad exactly when that volunteer's present copy is real and differs from the same block of a verified piece. Its other lists are right too, and so are the caller's three counts in `STATUS`. A copy with the very bytes that passed is never judged bad | That the text reaches the right file or caller, that a name is one word, and the count of verified pieces |
-| Repeats | The checker never tries a combination that's saved as failed. Once it hears that a try has failed, it saves that before it goes on. A failure rules out only its own combination | That there's only one checker. A crash between a try and its save repeats that one try, and so does a shutdown during the try, or while the disk can't save it |
-| The limit | A piece is tried only while its count of failures is under the limit. Each new failure on the same copies adds one, and only a new copy resets the count. A try that's counted as a guess at runs is only made if that keeps them within half of the limit | That the limit is the one in `--tries`, and its default. That each guess at runs is counted as one. That going back to earlier copies earns no more tries |
-| The search | It chooses only among the copies that were sent, and gives up only when every combination of them has failed, blanks and replaced copies included. If any piece has tries left, the one that has used the fewest is due | The order of the combinations, the two cases under "What it can recover", that the checker wakes up when a piece is due, and that going back to earlier copies doesn't end a search too soon |
-| The output | The text of holes.txt has a line for each piece that isn't verified, with the right blank and disputed blocks, and the rest are the pieces listed for the image. A report is only saved after the image's update from the same state has ended and been synced. Of an old image, only a piece with the right checksum is kept | That each listed piece is written at its place in the image, and how soon. That an old image's right pieces are all kept, and that a file which was tampered with is written again |
+| Saved data | No change alters or undoes a verified piece, changes or removes a saved copy or who sent it, or forgets a failure. From an empty data folder on, every copy on record has its bytes saved | That the disk keeps it through a crash or a power cut |
+| Taking blocks | Blocks are saved only under the name whose token the caller gave. Each becomes that volunteer's present copy, unless it would replace a real one in a call that may not correct. Blocks are only counted as saved once they're on disk | Which bytes of the call are taken for which block, and the `SAVED` line and its count |
+| Corrections | A present copy is only replaced by its own sender, and a real one only after a line of the same call was read as `AGAIN` | Which line is read as `AGAIN`, and that it does let the caller correct. That votes, whole pieces, runs and the order of requests go by present copies |
+| Blanks | Zeros are never judged bad. A repeated blank leaves its piece as it was | That `BLANK` stands for zeros |
+| Asking | A failing piece always wants something from a caller who offers a block of it, unless that caller's present copy is real and it may not correct it | Which blocks count as still on offer, which are wanted, and that they're then asked for. That a blank is asked for again in each later call, and no block twice in one call |
+| Blame | volunteers.txt lists a block as bad exactly when that volunteer's present copy is real and differs from the same block of a verified piece. Its other lists are right too, and so are the caller's three counts in `STATUS`. A copy with the very bytes that passed is never judged bad | That a name is one word, and the count of verified pieces |
+| Repeats | The server never tries a combination that's saved as failed. It saves each failure before it goes on. A failure rules out only its own combination | That only one task makes tries. A try is repeated if a crash or a shutdown keeps its failure from being saved |
+| The limit | A piece is tried only while its count of tries is under the limit. Each failure adds one, unless a copy arrived during that try. Only a new or corrected copy can lower the count. Tries that are counted as guesses at runs stay within half of the limit | That the limit is the one in `--tries`, and its default. That each guess at runs is counted as one. That going back to earlier copies earns no more tries, which fails today if it's done quickly (REVIEWS.md, bug 2) |
+| The search | It chooses only among the copies that were sent. Short of the limit, it only runs out of guesses when every combination has failed, blanks and replaced copies included. Of the pieces with tries left, the one that has used the fewest is next | The order of the combinations, and that the search starts when a piece is ready. That a copy which replaces another gets its tries. The two cases under "What it can recover", of which the second can fail today when many others have sent damaged parts (REVIEWS.md, bug 1) |
+| The output | holes.txt has a line for each piece that isn't verified, with the right blank and disputed blocks. Just the other pieces are picked for the image. A report is only saved once the image has been updated from the same data, and synced. Of an old image, only a piece with the right checksum is kept | That each verified piece is written at its place in the image, and how soon. That an old image's right pieces are all kept, and that a file which was tampered with is written again |
 
 Checked at run time:
 - A piece still has its checksum just before it's written to the image.
@@ -136,8 +142,8 @@ Checked at run time:
 - The rules on what a change to the saved data may alter are checked as well as proved.
 
 Only tested:
-- Which blocks are asked for, beyond the rules on blanks and corrections above, the protocol, and its
-  limits on size and time.
+- All that the table lists as not proved.
+- The protocol, and its limits on size and time.
 - The volunteers' program, including that it sends `BLANK` for zeros, and `LACK` for a block that it
   can't read.
 - That no reply depends on another volunteer's token, and that no token is logged or saved.
