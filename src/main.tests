@@ -1168,6 +1168,45 @@ test "a copy that an earlier release saved counts as it did, and can be correcte
   })
 }
 
+// ## Two copies that can mend a piece
+
+// A piece of 64 blocks.
+const wide_piece: Text = "ab".repeat(64)
+
+// Returns `contents` with `block` in place of each block of these runs, which include both ends.
+fn with_runs(contents: Str, runs: [(Size, Size)], block: Str) -> Text {
+  blocks = List.filled_by(contents.size / 2, at => {
+    if runs.any(((first, last)) => first <= at <= last) { block } else { contents[2 * at..][..2] }
+  })
+
+  blocks.join("")
+}
+
+const disc_a: Text = with_runs(wide_piece, [(2, 9), (30, 37), (56, 60)], "XX")
+const disc_b: Text = with_runs(wide_piece, [(14, 25), (42, 50)], "YY")
+const disc_a_record = "good 43 0-1,10-29,38-55,61-63; bad 21 2-9,30-37,56-60; unjudged 0; gaps 0"
+const disc_b_record = "good 43 0-13,26-41,51-63; bad 21 14-25,42-50; unjudged 0; gaps 0"
+
+test "a useless third copy doesn't cost the piece" {
+  zeros = "..".repeat(64)
+  (useless, record) = each(
+    (zeros, "good 0; bad 0; unjudged 0; gaps 64 0-63"),
+    (
+      with_runs(zeros, [(4, 4), (16, 16), (33, 33), (45, 45), (58, 58)], "ab"),
+      "good 5 4,16,33,45,58; bad 0; unjudged 0; gaps 59 0-3,5-15,17-32,34-44,46-57,59-63",
+    ),
+    ("ZZ".repeat(64), "good 0; bad 64 0-63; unjudged 0; gaps 0"),
+  )
+  with_piece(wide_piece, () => {
+    _ = give("cy", useless)
+    _ = give("ann", disc_a)
+    _ = give("bob", disc_b)
+    expect output_file("holes.txt") == "" and output_file("image") == wide_piece
+    expect record_of("ann") == disc_a_record and record_of("bob") == disc_b_record
+    expect record_of("cy") == record
+  })
+}
+
 // ## The volunteer's program
 
 fn client_arguments(volunteer: Str) -> Text {
