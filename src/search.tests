@@ -258,3 +258,50 @@ test "they're still recovered when both have replaced copies that were quite dif
 
   expect is_recovered(truth, sent, Map.of(pair, ((name, _)) => (name, rng.below(2))))
 }
+
+fn same_real_blocks(one: Str, other: Str) -> Size {
+  List.filled_by(one.size, at => one[at] == other[at] and one[at] != '.').count(is_same => is_same)
+}
+
+// Returns a copy that's zeros, junk, partly downloaded, or like `model` but for some damage.
+fn poor_copy(edit rng: random.Rng, model: Str) -> Text {
+  fillers = [".", "XYZ", "....=", "XYZ.====", "Z====="][rng.below(5)]
+  letters = model.bytes.map(letter => {
+    filler = fillers[rng.below(fillers.size)]
+    "{Char(if filler == '=' { letter } else { filler })}"
+  })
+
+  letters.join("")
+}
+
+// Returns most of a copy, with damage that's all its own or shared with a few others.
+fn damaged_part(edit rng: random.Rng, size: Size) -> Text {
+  List.filled_by(size - 1, _ => "{Char("______adefXYZ."[rng.below(14)])}").join("")
+}
+
+// Adds as many others as the promise allows, and shuffles them all. A further whole copy counts as
+// two, and is never as close to another as the pair are.
+fn among_others(edit rng: random.Rng, truth: Str, pair: [(Text, Text)]) -> List<(Text, Text)> {
+  var sent = copy pair
+  for other in 0..rng.below(8) {
+    letters = poor_copy(edit rng, [truth, pair[0].1[..], pair[1].1[..]][rng.below(3)])
+    closest = same_real_blocks(pair[0].1, pair[1].1)
+    if sent.all(((_, whole)) => same_real_blocks(whole, letters) < closest) {
+      sent.push(("{Char("az"[rng.below(2)])}-whole-{other}", letters))
+    }
+  }
+
+  for other in 0..14 - 2 * (sent.size - 2) {
+    sent.push(("part-{other}", damaged_part(edit rng, truth.size)))
+  }
+
+  rng.shuffle(edit sent)
+  sent
+}
+
+test "the two closest whole copies are recovered, whatever else has been offered" (seed: u64) {
+  var rng = random.new(seed)
+  (truth, pair) = scratched_pair(edit rng)
+  sent = among_others(edit rng, truth, pair)
+  expect is_recovered(truth, sent, Map.of(sent, ((name, _)) => (name, rng.below(2))))
+}
