@@ -52,9 +52,9 @@
 - A run is a longest stretch of neighboring blocks whose senders disagree, and divide in the same way.
   A blank counts as its sender's side there, while it's the present copy. Runs get at most half of
   `--tries`, rounded down, and a new copy renews that share too.
-- If just two volunteers sent the whole piece, and that share covers every mix of their two copies,
-  those mixes are the first guesses at runs. The promise about two whole copies allows for at most 14
-  others who sent parts.
+- A piece's *pair* is the two whole copies that README.md's promise is about, and a *mix* takes each of
+  their runs from one of them. If pairs tie, their names decide. If that share covers every mix, the
+  mixes are the first guesses at runs.
 - Blame only affects those two orders, and a gap affects neither. Nobody is turned away for blame.
 - A block that was asked of one caller isn't asked of another for 30 seconds. Once those are up, or
   the caller lacks it, repeats a blank or has sent real bytes for it before, any number of callers may

@@ -83,8 +83,12 @@ TOKEN=token-for-ann-0123 volunteer --server 127.0.0.1:7400 --image cleaned.iso -
 With the default tries, a piece is verified in either of these cases, going by present copies:
 - Blanks are the only damage, every block is right somewhere, and there are at most 30 volunteers.
 - Two volunteers sent the whole piece, their copies differ in at most five runs, and each run is right
-  in one copy. A run is a stretch of neighboring blocks, of any length. Up to 14 others may have sent
-  parts of the piece, but a third whole copy can split the runs into too many.
+  in one copy. A run is a longest stretch of neighboring blocks in which the two differ, so scratches
+  that touch make one run. Up to 14 others may have sent parts of the piece.
+
+Where more than two volunteers sent the whole piece, the second promise holds for the two whose present
+copies have the same real bytes in the most blocks. Each further whole copy counts as two of the 14
+others. If pairs tie for the most, nothing is promised.
 
 Beyond that it's a guess. Runs get at most half of `--tries`, so each further run of two copies needs
 twice as many. A data folder from before blanks still works, and its zeros count as blanks, but a

@@ -148,7 +148,7 @@ pub fn Piece.is_present(self, position: Size, at: Size) -> Bool {
 }
 
 // Returns the digest of the volunteer's present copy.
-fn Piece.present_from(self, volunteer: Str, position: Size) -> Digest? {
+pub fn Piece.present_from(self, volunteer: Str, position: Size) -> Digest? {
   @copies[position].last_where(held => held.volunteer == volunteer)?.digest
 }
 

@@ -1,6 +1,7 @@
 // Chooses which combination of a piece's copies to try next. Tries are limited, so the likeliest
 // come first.
 import ./manifest { Digest }
+import ./pair
 import ./piece { Combination, Piece }
 import ./runs
 
@@ -83,7 +84,7 @@ fn Theory.choose(self, versions: [Version]) -> Digest {
   versions[preferred else 0].digest
 }
 
-fn blocks_sent(piece: Piece) -> Map<Text, Int> {
+pub fn blocks_sent(piece: Piece) -> Map<Text, Int> {
   var counts = Map<Text, Int>()
   for position, block in piece.copies {
     for at, sent in block {
@@ -119,7 +120,7 @@ pub spec fn is_combination_of(piece: Piece, combination: [Digest]) -> Bool {
 }
 
 // Whether each of the piece's blocks has a list of versions, all of which were sent for it.
-spec fn were_sent(piece: Piece, blocks: [List<Version>]) -> Bool {
+pub spec fn were_sent(piece: Piece, blocks: [List<Version>]) -> Bool {
   blocks.size == piece.copies.size and every position, versions in blocks {
     every version in versions {
       any sent in piece.copies[position] { sent.digest == version.digest }
@@ -232,15 +233,10 @@ fn guess_at_runs(piece: Piece, reputations: Reputations, share: Size) -> Combina
     not piece.has_failed(combination) and is_combination_of(piece, combination)
   }
 
-  // Other volunteers' fragments split the runs of two whole copies. So those two are first mixed by
-  // themselves, if there are enough tries for every mix.
-  counts = blocks_sent(piece)
-  whole = counts.keys().filter(name => counts.get(name) == piece.copies.size)
-  if whole.size == 2 {
-    pair = present_versions(piece, reputations, name => whole.has(name))
-    pair_runs = runs.runs_in(pair)
-    is_affordable = 2.checked_pow(pair_runs.size) is some(mixes) and mixes <= share
-    if is_affordable and runs.first_untried(piece, pair, pair_runs) is some(mix) { return mix }
+  // The pair's mixes come first, if there are enough tries for them all.
+  if pair.find(piece, reputations) is some(two) {
+    is_affordable = two.mix_count() is some(mixes) and mixes <= share
+    if is_affordable and two.first_untried(piece) is some(mix) { return mix }
   }
 
   blocks = present_versions(piece, reputations, _ => true)
@@ -248,7 +244,7 @@ fn guess_at_runs(piece: Piece, reputations: Reputations, share: Size) -> Combina
 }
 
 // Returns each block's versions, among the present copies of the volunteers who are included.
-fn present_versions(
+pub fn present_versions(
   piece: Piece,
   reputations: Reputations,
   is_included: fn(Str) -> Bool,

@@ -259,6 +259,22 @@ test "they're still recovered when both have replaced copies that were quite dif
   expect is_recovered(truth, sent, Map.of(pair, ((name, _)) => (name, rng.below(2))))
 }
 
+test "copies that share their gaps, or that were replaced, aren't taken for the closest" {
+  others: List<(Str, Str)> = each(
+    [("cy", "Z.Z....Z.Z"), ("dee", "..d....d..")],
+    [("cy", "XXXXcYYYYc"), ("cy again", "Z.Z.Z.Z.Z.")],
+  )
+  var piece = piece_of("aaaacbbbbc", others + [("ann", "XXXXcbbbbc"), ("bob", "aaaacYYYYc")])
+  two = pair.find(piece, Reputations {}) else panic("there are whole copies")
+  var mixes = List<Text>()
+  while two.first_untried(piece) is some(mix) {
+    piece.record_failure(mix, piece.copy_count())
+    mixes.push(letters_of(mix))
+  }
+
+  expect mixes.sorted() == ["XXXXcYYYYc", "XXXXcbbbbc", "aaaacYYYYc", "aaaacbbbbc"]
+}
+
 fn same_real_blocks(one: Str, other: Str) -> Size {
   List.filled_by(one.size, at => one[at] == other[at] and one[at] != '.').count(is_same => is_same)
 }

@@ -1,0 +1,58 @@
+// README.md promises to recover a piece from two whole copies, if each run is right in one of them.
+// This finds those two and mixes them by themselves, since other copies would split their runs.
+import ./manifest { Digest }
+import ./piece { Combination, Piece }
+import ./runs { Run }
+import ./search { Reputations, Version }
+
+pub type Pair { pub readonly blocks: List<List<Version>>, runs: List<Run> }
+
+pub fn find(piece: Piece, reputations: Reputations) -> Pair? {
+  claim terminates
+  claim if result is some(pair) { search.were_sent(piece, pair.blocks) }
+
+  names = whole_senders(piece)
+  (one, other) = try closest_two(piece, names.map(name => present_copy(piece, name)))
+  blocks =
+    search.present_versions(piece, reputations, name => name == names[one] or name == names[other])
+  Pair { blocks, runs: runs.runs_in(blocks) }
+}
+
+// They're sorted, so that the same present copies always have the same pair, even in a tie.
+fn whole_senders(piece: Piece) -> List<Text> {
+  counts = search.blocks_sent(piece)
+  counts.keys().filter(name => counts.get(name) == piece.copies.size).sorted()
+}
+
+fn present_copy(piece: Piece, volunteer: Str) -> Combination {
+  List.filled_by(piece.copies.size, position => {
+    piece.present_from(volunteer, position) else panic("it sent the whole piece")
+  })
+}
+
+// Returns the places of the two copies that have the same real bytes in the most blocks.
+fn closest_two(piece: Piece, copies: [Combination]) -> (Size, Size)? {
+  var places = List<(Size, Size)>()
+  for one in 0..copies.size {
+    for other in 0..one { places.push((one, other)) }
+  }
+
+  places.max_by(((one, other)) => agreement(piece, copies[one], copies[other]))
+}
+
+// Blanks don't count, or two unfinished downloads would agree best of all.
+fn agreement(piece: Piece, one: [Digest], other: [Digest]) -> Size {
+  var count: Size = 0
+  for position, digest in one {
+    if digest == other[position] and not piece.is_blank(digest) { count += 1 }
+  }
+
+  count
+}
+
+// How many ways there are to take each run from one of the two. It's none if that overflows.
+pub fn Pair.mix_count(self) -> Int? { 2.checked_pow(@runs.size) }
+
+pub fn Pair.first_untried(self, piece: Piece) -> Combination? {
+  runs.first_untried(piece, @blocks, @runs)
+}
