@@ -1207,6 +1207,46 @@ test "a useless third copy doesn't cost the piece" {
   })
 }
 
+// Has ann send a second reading with AGAIN, which differs from her first in some blocks.
+fn give_second_reading(first: Str, second: Str) {
+  blocks = List.filled_by(first.size / 2, block => Int(block))
+  changed = blocks.filter(block => first[2 * block..][..2] != second[2 * block..][..2])
+  _ = give_again("ann", second, changed)
+}
+
+test "two readings with zeros in different places make a good piece" {
+  // Each stretch of zeros begins and ends in the middle of a block.
+  first = "{wide_piece[..5]}{".".repeat(10)}{wide_piece[15..]}"
+  second = "{wide_piece[..61]}{".".repeat(10)}{wide_piece[71..]}"
+  with_piece(wide_piece, () => {
+    _ = give("ann", first)
+    give_second_reading(first, second)
+    expect output_file("holes.txt") == "" and output_file("image") == wide_piece
+    expect record_of("ann") == "good 58 0-29,36-63; bad 2 30,35; unjudged 0; gaps 4 31-34"
+  })
+}
+
+test "two readings with different scratches make a good piece, and only the second is judged" {
+  has_third_part = each(false, true)
+  with_piece(wide_piece, () => {
+    if has_third_part { _ = give("cy", "________ab") }
+    _ = give("ann", disc_a)
+    give_second_reading(disc_a, disc_b)
+    expect output_file("holes.txt") == "" and output_file("image") == wide_piece
+    expect record_of("ann") == disc_b_record
+  })
+}
+
+test "a volunteer's two readings don't get in the way of another's whole copy" {
+  with_piece(wide_piece, () => {
+    first = with_runs(disc_a, [(0, 0)], "ZZ")
+    _ = give("ann", first)
+    give_second_reading(first, disc_a)
+    _ = give("bob", disc_b)
+    expect output_file("image") == wide_piece and record_of("ann") == disc_a_record
+  })
+}
+
 // ## The volunteer's program
 
 fn client_arguments(volunteer: Str) -> Text {
