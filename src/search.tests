@@ -321,3 +321,21 @@ test "the two closest whole copies are recovered, whatever else has been offered
   sent = among_others(edit rng, truth, pair)
   expect is_recovered(truth, sent, Map.of(sent, ((name, _)) => (name, rng.below(2))))
 }
+
+// Makes the pair into one volunteer's two readings, with up to 14 others' parts around them.
+fn as_readings(edit rng: random.Rng, truth: Str, pair: [(Text, Text)]) -> List<(Text, Text)> {
+  var sent: List<(Text, Text)> = [("ann", pair[0].1), ("ann again", pair[1].1)]
+  for other in 0..[0, 1, 14][rng.below(3)] {
+    part = damaged_part(edit rng, truth.size)
+    sent.insert(rng.below(sent.size + 1), ("part-{other}", part))
+  }
+
+  sent
+}
+
+test "the only whole sender's two readings are recovered as two whole copies are" (seed: u64) {
+  var rng = random.new(seed)
+  (truth, pair) = scratched_pair(edit rng)
+  sent = as_readings(edit rng, truth, pair)
+  expect is_recovered(truth, sent, Map.of(sent, ((name, _)) => (name, rng.below(2))))
+}
