@@ -23,12 +23,14 @@
 
 ## Other rules
 - A volunteer's *present* copy of a block is the last one that was saved from it. Votes, whole pieces,
-  runs, the order of requests, blame, `STATUS` and both reports go by present copies alone.
+  runs, the order of requests, blame, `STATUS` and both reports go by present copies alone, but for
+  the runs of two readings.
 - A volunteer whose present copy is real is only asked for that block after `AGAIN`, while the piece
   is failing, and never twice in one call. The block takes its usual place in the order.
 - After `AGAIN`, an answer that differs from the present copy replaces it and is counted in `SAVED`,
   even if it's a blank, or the piece was verified meanwhile. The same bytes, or `LACK`, change nothing.
-- A replaced real copy stays on record. The search only uses it once all else has failed.
+- A replaced real copy stays on record. Unless it's in the piece's pair, the search only uses it once
+  all else has failed.
 - A first blank is saved and counted like any copy, whether it came as `BLANK`, as a `BLOCK` of zeros
   or before the server knew of blanks. While the piece is failing, its sender is asked for that block
   again in later calls, never twice in one call.
@@ -55,6 +57,8 @@
 - A piece's *pair* is the two whole copies that README.md's promise is about, and a *mix* takes each of
   their runs from one of them. If pairs tie, their names decide. If that share covers every mix, the
   mixes are the first guesses at runs.
+- If just one volunteer sent the whole piece, the pair is its first copy of each block and its present
+  one, however many came between, and whether or not it said `AGAIN`.
 - Blame only affects those two orders, and a gap affects neither. Nobody is turned away for blame.
 - A block that was asked of one caller isn't asked of another for 30 seconds. Once those are up, or
   the caller lacks it, repeats a blank or has sent real bytes for it before, any number of callers may

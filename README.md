@@ -77,6 +77,7 @@ TOKEN=token-for-ann-0123 volunteer --server 127.0.0.1:7400 --image cleaned.iso -
   its good parts with `--bytes`. A block that can't be read replaces nothing.
 - The last copy of a block that was saved from you is your *present* copy. Only that one has a vote, and
   only that one is in the reports and your status.
+- If the damage has only moved, your two readings can mend each other. See "What it can recover".
 - You don't need `--again` to fill in gaps, or to send blocks that you haven't sent before.
 
 ## What it can recover
@@ -90,6 +91,10 @@ Where more than two volunteers sent the whole piece, the second promise holds fo
 copies have the same real bytes in the most blocks. Each further whole copy counts as two of the 14
 others. If pairs tie for the most, nothing is promised.
 
+Where just one volunteer sent the whole piece, and did so in two readings, those count as the two
+copies, though the first was replaced. Nothing is promised for three readings, and a call that fills in
+gaps is a reading too.
+
 Beyond that it's a guess. Runs get at most half of `--tries`, so each further run of two copies needs
 twice as many. A data folder from before blanks still works, and its zeros count as blanks, but a
 piece that had used its tries waits for a new copy or a higher `--tries`. The earlier program can't
@@ -98,7 +103,7 @@ program, but again the earlier server can't open the folder afterward.
 
 A new or corrected copy renews a piece's tries. But if corrections only bring back the present copies
 that the piece had before, they get just the tries that they had left. A real copy that was replaced is
-kept, and is tried once everything else has failed.
+kept. Unless it's in one of those two readings, it's tried once everything else has failed.
 
 ## The protocol
 The volunteer sends a line, and the server answers with one.

@@ -12,10 +12,29 @@ pub fn find(piece: Piece, reputations: Reputations) -> Pair? {
   claim if result is some(pair) { search.were_sent(piece, pair.blocks) }
 
   names = whole_senders(piece)
-  (one, other) = try closest_two(piece, names.map(name => present_copy(piece, name)))
-  blocks =
+  blocks = if names is [only] {
+    both_readings(piece, reputations, only)
+  } else {
+    (one, other) = try closest_two(piece, names.map(name => present_copy(piece, name)))
     search.present_versions(piece, reputations, name => name == names[one] or name == names[other])
+  }
+
   Pair { blocks, runs: runs.runs_in(blocks) }
+}
+
+// Returns the volunteer's present copy of each block, and its first one if that differs.
+fn both_readings(piece: Piece, reputations: Reputations, volunteer: Str) -> List<List<Version>> {
+  claim search.were_sent(piece, result)
+
+  var blocks = search.present_versions(piece, reputations, name => name == volunteer)
+  for position, copies in piece.copies {
+    first =
+      copies.first_where(sent => sent.volunteer == volunteer) else panic("it sent the whole piece")
+    if blocks[position].any(version => version.digest == first.digest) { continue }
+    blocks[position].push(search.replaced_version(piece, first.digest))
+  }
+
+  blocks
 }
 
 // They're sorted, so that the same present copies always have the same pair, even in a tie.

@@ -141,7 +141,7 @@ pub fn Piece.has_copy_from(self, volunteer: Str, position: Size) -> Bool {
 }
 
 // A volunteer's present copy of a block is the last that it sent. Those that it has replaced are
-// only kept as a record, and for the search's last resort.
+// only kept as a record, and for the search.
 pub fn Piece.is_present(self, position: Size, at: Size) -> Bool {
   copies = @copies[position]
   not copies[at + 1..].any(later => later.volunteer == copies[at].volunteer)

@@ -13,7 +13,8 @@ pub type Run { start: Size, sides: List<Side> }
 // By how many votes the first side wins an average block.
 fn Run.lead(self) -> Int { (@sides[0].votes - @sides[1].votes) / @sides[0].ranks.size }
 
-// Each sender may have only one of a block's versions. The closest votes come first.
+// Each sender may have only one of a block's versions, and only one version may have no senders.
+// The closest votes come first.
 pub fn runs_in(blocks: [List<Version>]) -> List<Run> {
   claim terminates
 
@@ -36,9 +37,10 @@ fn division_of(versions: [Version]) -> List<List<Text>> {
 }
 
 fn side_of(first: Version, stretch: [List<Version>]) -> Side {
+  sender = first.senders.min()
   var ranks = List<Size>(), votes: Size = 0
   for versions in stretch {
-    rank = versions.find_where(version => version.senders.has(first.senders[0]))
+    rank = versions.find_where(version => version.senders.min() == sender)
       else panic("a run's blocks have the same senders")
     ranks.push(rank)
     votes += versions[rank].votes()

@@ -17,6 +17,11 @@ pub fn Version.votes(self) -> Size {
   if @is_real { @senders.size } else { 0 }
 }
 
+// A replaced copy has no senders, and so no votes.
+pub fn replaced_version(piece: Piece, digest: Digest) -> Version {
+  Version { digest, senders: [], spoiled: 0, is_real: not piece.is_blank(digest) }
+}
+
 // Returns a block's present versions, with the most votes first. The cleanest sender breaks a tie.
 fn ranked_versions(
   piece: Piece,
@@ -162,14 +167,14 @@ pub fn next_guess(piece: Piece, reputations: Reputations, max_tries: Size) -> Gu
     return Guess { combination, is_of_runs: true }
   }
 
-  // A replaced copy may still be the truth. But a real one was taken back by its sender, so it
-  // doesn't get any of the tries that the others could use.
+  // A replaced copy may still be the truth. But a real one was taken back by its sender, so
+  // unless it's in the pair, it doesn't get any of the tries that the others could use.
   combination = try (change_majority(piece, with_replaced(piece, blocks, only_blanks: true))
     else change_majority(piece, with_replaced(piece, blocks, only_blanks: false)))
   Guess { combination }
 }
 
-// Adds the versions that are nobody's present copy. They come last, and have no votes.
+// Adds the versions that are nobody's present copy. They come last.
 fn with_replaced(
   piece: Piece,
   take blocks: List<List<Version>>,
@@ -188,10 +193,9 @@ fn with_replaced(
 
   for position, copies in piece.copies {
     for sent in copies {
-      is_real = not piece.is_blank(sent.digest)
-      if only_blanks and is_real { continue }
+      if only_blanks and not piece.is_blank(sent.digest) { continue }
       if blocks[position].any(version => version.digest == sent.digest) { continue }
-      blocks[position].push(Version { digest: sent.digest, senders: [], spoiled: 0, is_real })
+      blocks[position].push(replaced_version(piece, sent.digest))
     }
   }
 

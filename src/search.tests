@@ -85,9 +85,9 @@ test "no other theory takes a blank over a real copy" {
   expect first_tries(9, sent, spoiled: [("ann", 1)]) == ["aX", "ab", ".X", ".b"]
 }
 
-test "a volunteer's whole piece has the real bytes that followed its blank, which is tried last" {
+test "a volunteer's whole piece has the real bytes that followed its blank, which is tried later" {
   sent: [(Str, Str)] = [("bob", "X_"), ("cy", "X_"), ("ann", "a."), ("ann", "_b")]
-  expect first_tries(9, sent) == ["ab", "Xb", "X.", "a."]
+  expect first_tries(9, sent) == ["ab", "Xb", "a.", "X."]
 }
 
 test "whole runs are tried before single blocks" {
@@ -119,9 +119,22 @@ test "runs get half of the tries, and a new copy renews their share" {
   }
 }
 
-test "a volunteer's whole piece has its corrections, even a blank, and what they replaced is last" {
+test "a volunteer's whole piece has its corrections, even a blank, and its first reading is a run" {
   sent: [(Str, Str)] = [("bob", "Y_"), ("ann", "XX"), ("ann again", "a.")]
-  expect first_tries(9, sent) == ["a.", "Y.", "X.", "YX", "aX", "XX"]
+  expect first_tries(9, sent) == ["a.", "Y.", "XX", "X.", "YX", "aX"]
+}
+
+test "a replaced copy that isn't in the only whole sender's first reading is tried last" {
+  (sent, expected): (List<(Str, Str)>, List<Text>) = each(
+    ([("bob", "X_c"), ("cy", "X__"), ("ann", "a._"), ("ann", "_b_")], ["Xbc", "abc", "X.c", "a.c"]),
+    (
+      [("bob", "Y_c"), ("ann", "XX_"), ("ann again", "a._")],
+      ["Y.c", "a.c", "X.c", "YXc", "aXc", "XXc"],
+    ),
+    ([("bob", "Y."), ("ann", "XX"), ("ann again", "a.")], ["Y.", "a.", "X.", "YX", "aX", "XX"]),
+    ([("ann", "X"), ("ann again", "Y"), ("ann again", "Z")], ["Z", "X", "Y"]),
+  )
+  expect first_tries(9, sent) == expected
 }
 
 test "a replaced copy has no vote" {
