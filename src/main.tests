@@ -1247,6 +1247,36 @@ test "a volunteer's two readings don't get in the way of another's whole copy" {
   })
 }
 
+test "14 damaged parts don't cost the piece, though another is verified during its search" {
+  truth = wide_piece + wide_piece
+  absent = "__".repeat(128)
+  others = List.filled_by(14, other => "part-{other}")
+  firsts: [Size] = [0, 1, 2, 3, 4, 5, 14, 15, 16, 17, 18, 19, 28, 29]
+  with_server(manifest_text: manifest_of(truth, piece_size: 128), () => {
+    start([volunteers(others.map(name => name[..]) + ["ann", "bob", "cy"])])
+    for at, name in others {
+      var damaged: List<(Size, Size)> = [(firsts[at], firsts[at]), (40 + at, 40 + at)]
+      if at == 0 { damaged.push((64, 64)) }
+      _ = give(name, with_runs(absent, damaged, at.zero_pad(2)))
+    }
+
+    _ = give("cy", with_runs(absent, [(65, 126)], "ab"))
+    _ = give("ann", with_runs(wide_piece, [(0, 5), (14, 19), (28, 33)], "XX"))
+    wait(1m)
+
+    // Each try now takes a while to save.
+    set_disk_fault(:slow(200ms))
+    _ = give("bob", with_runs(wide_piece, [(7, 12), (21, 26)], "YY"))
+    since = checkpoint()
+    while tries(since).size < 15 { wait(100ms) }
+    _ = give("cy", with_runs(absent, [(64, 127)], "ab"))
+    expect not tries(since).any(line => line.starts_with("piece 0") and line.ends_with("passed"))
+
+    set_disk_fault(:ok)
+    expect output_file("holes.txt") == "" and output_file("image") == truth
+  })
+}
+
 // ## The volunteer's program
 
 fn client_arguments(volunteer: Str) -> Text {
