@@ -352,3 +352,36 @@ test "the only whole sender's two readings are recovered as two whole copies are
   sent = as_readings(edit rng, truth, pair)
   expect is_recovered(truth, sent, Map.of(sent, ((name, _)) => (name, rng.below(2))))
 }
+
+// Returns a piece that meets the promise, by two volunteers' copies or by one's two readings.
+fn promised_piece(edit rng: random.Rng) -> (Text, Piece) {
+  (truth, pair) = scratched_pair(edit rng)
+  sent = match rng.below(3) {
+    0 => among_others(edit rng, truth, pair)
+    1 => as_readings(edit rng, truth, pair)
+    else => pair + [("cy", "_{truth[1..2]}")]
+  }
+
+  piece = piece_of(truth, sent.map(((name, letters)) => (name[..], letters[..])))
+  (truth, piece)
+}
+
+// Fails tries up to the limit, and returns them. Other pieces may be verified between any two, so
+// everyone's reputation is drawn afresh for each.
+fn search_among_others(edit rng: random.Rng, edit piece: Piece, max_tries: Size) -> List<Text> {
+  names = Set.of(piece.copies.flat_map(block => block.map(sent => sent.volunteer))).keys()
+  var tried = List<Text>()
+  while piece.progress is :searching(used) and used < max_tries {
+    spoiled: Map<Text, Size> = Map.of(names, name => (name, rng.below(9)))
+    [letters] = fail_tries(edit piece, 1, Reputations { spoiled }, max_tries) else break
+    tried.push(letters)
+  }
+
+  tried
+}
+
+test "a promised piece is recovered, whatever happens to other pieces meanwhile" (seed: u64) {
+  var rng = random.new(seed)
+  var (truth, piece) = promised_piece(edit rng)
+  expect search_among_others(edit rng, edit piece, 64).has(truth)
+}
