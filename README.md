@@ -142,7 +142,7 @@ token), `ERR busy` (call again later) or `ERR down` (it can't use its disk).
 | Blame | volunteers.txt lists a block as bad exactly when that volunteer's present copy is real and differs from the same block of a verified piece. Its other lists are right too, and so are the caller's three counts in `STATUS`. A copy with the very bytes that passed is never judged bad | That a name is one word, and the count of verified pieces |
 | Repeats | The server never tries a combination that's saved as failed. It saves each failure before it goes on. A failure rules out only its own combination | That only one task makes tries. A try is repeated if a crash or a shutdown keeps its failure from being saved |
 | The limit | A piece is tried only while its count of tries is under the limit. Each failure adds one, unless a copy arrived during that try. Only a new or corrected copy can lower the count. Tries that are counted as guesses at runs stay within half of the limit | That the limit is the one in `--tries`, and its default. That each guess at runs is counted as one. That going back to earlier copies earns no more tries, which fails today if it's done quickly (REVIEWS.md, bug 2) |
-| The search | It chooses only among the copies that were sent. Short of the limit, it only runs out of guesses when every combination has failed, blanks and replaced copies included. Of the pieces with tries left, the one that has used the fewest is next | The order of the combinations, and that the search starts when a piece is ready. That a copy which replaces another gets its tries. The two cases under "What it can recover", of which the second can fail today when many others have sent damaged parts (REVIEWS.md, bug 1) |
+| The search | It chooses only among the copies that were sent. Short of the limit, it only runs out of guesses when every combination has failed, blanks and replaced copies included. Of the pieces with tries left, the one that has used the fewest is next | The order of the combinations, and that the search starts when a piece is ready. That a copy which replaces another gets its tries. The two cases under "What it can recover" |
 | The output | holes.txt has a line for each piece that isn't verified, with the right blank and disputed blocks. Just the other pieces are picked for the image. A report is only saved once the image has been updated from the same data, and synced. Of an old image, only a piece with the right checksum is kept | That each verified piece is written at its place in the image, and how soon. That an old image's right pieces are all kept, and that a file which was tampered with is written again |
 
 Checked at run time:

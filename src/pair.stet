@@ -75,3 +75,23 @@ pub fn Pair.mix_count(self) -> Int? { 2.checked_pow(@runs.size) }
 pub fn Pair.first_untried(self, piece: Piece) -> Combination? {
   runs.first_untried(piece, @blocks, @runs)
 }
+
+// The promise allows twice as many tries as there are mixes. Other guesses could use them all up,
+// since they change with reputations. So this returns a mix once those that are untried need all
+// the rest.
+pub fn overdue_mix(piece: Piece) -> Combination? {
+  claim terminates
+  claim if result is some(mix) {
+    not piece.has_failed(mix) and search.is_combination_of(piece, mix)
+  }
+
+  :searching(used) = piece.progress else return none
+  if used == 0 { return none }  // Most pieces pass at once, and needn't pay for finding a pair.
+  pair = try find(piece, Reputations {})
+  mixes = try pair.mix_count()
+
+  // Testing `used` first saves counting a vast number of mixes.
+  is_overdue =
+    used >= mixes and used + runs.untried_count(piece, pair.blocks, pair.runs) >= 2 * mixes
+  if is_overdue { pair.first_untried(piece) } else { none }
+}

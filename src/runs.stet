@@ -85,7 +85,7 @@ fn with_changes(
   }
 
   if changes == 0 {
-    combination = List.filled_by(blocks.size, position => blocks[position][ranks[position]].digest)
+    combination = combination_at(blocks, ranks)
     return if piece.has_failed(combination) { none } else { combination }
   }
 
@@ -101,6 +101,29 @@ fn with_changes(
   }
 
   none
+}
+
+// How many ways of taking a side in each run haven't failed yet.
+pub fn untried_count(piece: Piece, blocks: [List<Version>], runs: [Run]) -> Size {
+  untried_from(piece, blocks, List.filled(blocks.size, 0), runs)
+}
+
+// `ranks` has the sides that were taken in the runs before these.
+fn untried_from(piece: Piece, blocks: [List<Version>], ranks: [Size], runs: [Run]) -> Size {
+  claim terminates
+
+  run = runs.first() else return if piece.has_failed(combination_at(blocks, ranks)) { 0 } else { 1 }
+  var changed = copy ranks, count: Size = 0
+  for side in run.sides {
+    take_side(edit changed, run.start, side)
+    count += untried_from(piece, blocks, changed, runs[1..])
+  }
+
+  count
+}
+
+fn combination_at(blocks: [List<Version>], ranks: [Size]) -> Combination {
+  List.filled_by(blocks.size, position => blocks[position][ranks[position]].digest)
 }
 
 fn take_side(edit ranks: List<Size>, start: Size, side: Side) {

@@ -156,13 +156,17 @@ pub fn next_guess(piece: Piece, reputations: Reputations, max_tries: Size) -> Gu
   claim if result is none { has_all_failed(piece) }
   claim terminates
 
+  share = max_tries / 2
+  if piece.run_failures < share and pair.overdue_mix(piece) is some(combination) {
+    return Guess { combination, is_of_runs: true }
+  }
+
   blocks = present_versions(piece, reputations, _ => true)
   for theory in theories(piece, reputations) {
     combination = blocks.map(versions => theory.choose(versions))
     if not piece.has_failed(combination) { return Guess { combination } }
   }
 
-  share = max_tries / 2
   if piece.run_failures < share and guess_at_runs(piece, reputations, share) is some(combination) {
     return Guess { combination, is_of_runs: true }
   }
