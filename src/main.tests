@@ -1277,6 +1277,21 @@ test "14 damaged parts don't cost the piece, though another is verified during i
   })
 }
 
+test "a restart with more tries recovers what that number would have from the start" {
+  six_runs = with_runs(disc_b, [(52, 54)], "YY")
+  (first_limit, bobs, last_limit) = each((32, disc_b, 64), (63, disc_b, 64), (64, six_runs, 128))
+  with_piece(wide_piece, max_tries: first_limit, () => {
+    since = checkpoint()
+    _ = give("cy", "________ab")
+    _ = give("ann", disc_a)
+    _ = give("bob", bobs)
+    wait(1m)
+    start(arguments(last_limit))
+    expect output_file("holes.txt") == "" and output_file("image") == wide_piece
+    expect_no_repeats(since)
+  })
+}
+
 // ## The volunteer's program
 
 fn client_arguments(volunteer: Str) -> Text {
