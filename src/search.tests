@@ -220,10 +220,10 @@ test "a piece whose only damage is blanks is recovered from 30 volunteers" (seed
   expect is_recovered(truth, sent, spoiled)
 }
 
-// Returns a piece, and two copies that differ in five runs. Any of the three may have zeros.
-fn scratched_pair(edit rng: random.Rng) -> (Text, List<(Text, Text)>) {
+// Returns a piece, and two copies that differ in so many runs. Any of the three may have zeros.
+fn scratched_pair(edit rng: random.Rng, run_count: Size = 5) -> (Text, List<(Text, Text)>) {
   var truth = "", copies: List<(Text, Text)> = [("ann", ""), ("bob", "")]
-  for _run in 0..5 {
+  for _run in 0..run_count {
     scratched = rng.below(2)
     for _ in 0..=rng.below(4) {
       (right, wrong) = [('a', 'X'), ('a', 'X'), ('a', '.'), ('.', 'X')][rng.below(4)]
@@ -354,8 +354,8 @@ test "the only whole sender's two readings are recovered as two whole copies are
 }
 
 // Returns a piece that meets the promise, by two volunteers' copies or by one's two readings.
-fn promised_piece(edit rng: random.Rng) -> (Text, Piece) {
-  (truth, pair) = scratched_pair(edit rng)
+fn promised_piece(edit rng: random.Rng, run_count: Size = 5) -> (Text, Piece) {
+  (truth, pair) = scratched_pair(edit rng, run_count)
   sent = match rng.below(3) {
     0 => among_others(edit rng, truth, pair)
     1 => as_readings(edit rng, truth, pair)
@@ -384,4 +384,40 @@ test "a promised piece is recovered, whatever happens to other pieces meanwhile"
   var rng = random.new(seed)
   var (truth, piece) = promised_piece(edit rng)
   expect search_among_others(edit rng, edit piece, 64).has(truth)
+}
+
+// Searches a promised piece under some lower limits, and then under the one that it needs.
+fn expect_recovery_after_restarts(seed: u64, run_count: Size, last_limit: Size) {
+  var rng = random.new(seed)
+  var (truth, piece) = promised_piece(edit rng, run_count)
+  var limits = List.filled_by(rng.below(3), _ => 1 + rng.below(last_limit))
+  for limit in [last_limit / 2, last_limit - 1] {
+    if rng.below(2) == 0 { limits.push(limit) }
+  }
+
+  var tried = List<Text>()
+  for limit in limits.sorted() + [last_limit] {
+    tried += search_among_others(edit rng, edit piece, limit)
+  }
+
+  expect tried.has(truth)
+}
+
+test "a promised piece is recovered at its limit, whatever lower ones came before" (seed: u64) {
+  (run_count, limit) = each((4, 64), (5, 64), (6, 128))
+  expect_recovery_after_restarts(seed, run_count, limit)
+}
+
+test "so is one with seven or eight runs, which are the most that any limit covers" {
+  set_time_limit(120s)
+  (run_count, limit) = each((7, 256), (8, 512))
+  expect_recovery_after_restarts(u64(each(0..4)), run_count, limit)
+}
+
+test "while the limit stays the same, runs get at most half, whatever the pair needs" (seed: u64) {
+  var rng = random.new(seed)
+  var (_, piece) = promised_piece(edit rng, run_count: 1 + rng.below(6))
+  limit = 1 + rng.below(130)
+  _ = search_among_others(edit rng, edit piece, limit)
+  expect 2 * piece.run_failures <= limit
 }
