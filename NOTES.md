@@ -21,7 +21,7 @@
 10. A real copy is only replaced by its own sender, in a call that said `AGAIN`.
 11. Data folders and volunteers' programs from before `AGAIN` work as they did.
 12. A piece that meets README.md's promise about two whole copies is verified, whatever happens to
-    other pieces meanwhile.
+    other pieces meanwhile, and whatever lower `--tries` it was searched under before.
 
 ## Other rules
 - A volunteer's *present* copy of a block is the last one that was saved from it. Votes, whole pieces,
@@ -57,10 +57,11 @@
   A blank counts as its sender's side there, while it's the present copy. Runs get at most half of
   `--tries`, rounded down, and a new copy renews that share too.
 - A piece's *pair* is the two whole copies that README.md's promise is about, and a *mix* takes each of
-  their runs from one of them. If pairs tie, their names decide. If that share covers every mix, the
-  mixes are the first guesses at runs.
+  their runs from one of them. If pairs tie, their names decide. If `--tries` is more than the
+  number of mixes, they're the first guesses at runs.
 - The promise allows twice as many tries as there are mixes. Once the untried mixes need all that are
-  left of those, they're *overdue*, and go ahead of every other guess.
+  left of those, they're *overdue*, and go ahead of every other guess. After a restart with more
+  tries, that can take runs past their half.
 - If just one volunteer sent the whole piece, the pair is its first copy of each block and its present
   one, however many came between, and whether or not it said `AGAIN`.
 - Blame only affects those two orders, and a gap affects neither. Nobody is turned away for blame.

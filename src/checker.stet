@@ -71,10 +71,8 @@ fn try_next(number: Size, current: Piece, max_tries: TryLimit) -> Outcome? {
     search.has_all_failed(current) and copy_count == current.copy_count()
   }
 
-  // Runs get at most half of the tries.
-  claim before try_combination(_, _, guess) {
-    if guess.is_of_runs { 2 * (current.run_failures + 1) <= max_tries }
-  }
+  // Runs get at most half of the tries, but for a mix that's overdue.
+  claim before try_combination(_, _, guess) { search.keeps_to_share(current, guess, max_tries) }
 
   reputations = database.state().reputations(current)
   chosen = try cores.compute(() => search.next_guess(current, reputations, max_tries))

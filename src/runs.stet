@@ -116,6 +116,8 @@ fn untried_from(piece: Piece, blocks: [List<Version>], ranks: [Size], runs: [Run
   var changed = copy ranks, count: Size = 0
   for side in run.sides {
     take_side(edit changed, run.start, side)
+
+    // allow(deep-input): runs are only counted once 2^n tries have failed, for n runs.
     count += untried_from(piece, blocks, changed, runs[1..])
   }
 

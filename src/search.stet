@@ -141,6 +141,13 @@ pub spec fn has_all_failed(piece: Piece) -> Bool {
 
 pub data Guess { combination: Combination, is_of_runs: Bool = false }
 
+// Even with this try, runs have had no more than half, unless the promise can't wait for it.
+pub spec fn keeps_to_share(piece: Piece, guess: Guess, max_tries: Int) -> Bool {
+  not guess.is_of_runs
+    or 2 * (piece.run_failures + 1) <= max_tries
+    or pair.overdue_mix(piece) == guess.combination
+}
+
 // Returns none if every combination has failed.
 pub fn next_guess(piece: Piece, reputations: Reputations, max_tries: Size) -> Guess? {
   require piece.copies.all(block => not block.is_empty())
@@ -148,18 +155,14 @@ pub fn next_guess(piece: Piece, reputations: Reputations, max_tries: Size) -> Gu
   // A combination that has already failed is never chosen again.
   claim if result is some(guess) { not piece.has_failed(guess.combination) }
   claim if result is some(guess) { is_combination_of(piece, guess.combination) }
-
-  // Even with this try, runs have had no more than half.
-  claim if result is some(guess) and guess.is_of_runs { 2 * (piece.run_failures + 1) <= max_tries }
+  claim if result is some(guess) { keeps_to_share(piece, guess, max_tries) }
 
   // It only gives up when there's nothing left to try.
   claim if result is none { has_all_failed(piece) }
   claim terminates
 
-  share = max_tries / 2
-  if piece.run_failures < share and pair.overdue_mix(piece) is some(combination) {
-    return Guess { combination, is_of_runs: true }
-  }
+  // This ignores the share for runs, which other guesses may have spent under a lower limit.
+  if pair.overdue_mix(piece) is some(combination) { return Guess { combination, is_of_runs: true } }
 
   blocks = present_versions(piece, reputations, _ => true)
   for theory in theories(piece, reputations) {
@@ -167,7 +170,8 @@ pub fn next_guess(piece: Piece, reputations: Reputations, max_tries: Size) -> Gu
     if not piece.has_failed(combination) { return Guess { combination } }
   }
 
-  if piece.run_failures < share and guess_at_runs(piece, reputations, share) is some(combination) {
+  has_share = piece.run_failures < max_tries / 2
+  if has_share and guess_at_runs(piece, reputations, max_tries) is some(combination) {
     return Guess { combination, is_of_runs: true }
   }
 
@@ -234,17 +238,17 @@ fn change_majority(piece: Piece, blocks: [List<Version>]) -> Combination? {
   none
 }
 
-// `share` is how many tries the runs may have.
-fn guess_at_runs(piece: Piece, reputations: Reputations, share: Size) -> Combination? {
+fn guess_at_runs(piece: Piece, reputations: Reputations, max_tries: Size) -> Combination? {
   claim terminates
   claim if result is some(combination) {
     not piece.has_failed(combination) and is_combination_of(piece, combination)
   }
 
-  // The pair's mixes come first, if there are enough tries for them all.
+  // Mixes that could become overdue under this limit come first, so that they stay within the
+  // share. Otherwise everyone's runs are the better guess.
   if pair.find(piece, reputations) is some(two) {
-    is_affordable = two.mix_count() is some(mixes) and mixes <= share
-    if is_affordable and two.first_untried(piece) is some(mix) { return mix }
+    is_in_reach = two.mix_count() is some(mixes) and mixes < max_tries
+    if is_in_reach and two.first_untried(piece) is some(mix) { return mix }
   }
 
   blocks = present_versions(piece, reputations, _ => true)
