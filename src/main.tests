@@ -1144,6 +1144,43 @@ test "switching between two files earns no more tries, even after a restart" {
   })
 }
 
+// Has ann send these files in turn with AGAIN, many times over. She doesn't wait for the search,
+// whose tries take a while to save.
+fn switch_quickly(files: [Str]) {
+  set_disk_fault(:slow(1s))
+  for round in 0..30 {
+    file = files[round % files.size]
+    call_in_again("ann", file)
+    loop {
+      reply = send("ann", "NEXT")
+      if reply == "NONE" { break }
+      if reply == "LATER" { wait(3ms) } else { _ = answer("ann", reply, file) }
+    }
+
+    close("ann")
+  }
+
+  set_disk_fault(:ok)
+}
+
+test "switching between two files earns no more tries, however quickly it's done" {
+  with_piece(wide_piece, max_tries: 4, () => {
+    _ = give("ann", with_runs(wide_piece, [(0, 39)], "XX"))
+    _ = give("bob", "YY".repeat(40))
+    expect output_file("holes.txt") == "piece 0 bytes 0-127 failed 5 disputed 0-39\n"
+    switch_quickly(["VV", "WW"])
+    expect output_file("holes.txt") == "piece 0 bytes 0-127 failed 13 disputed 0-39\n"
+  })
+}
+
+test "nor does switching quickly back to a file that had run out of combinations" {
+  with_piece(max_tries: 6, () => {
+    _ = give("ann", "XXXXXXXX")
+    switch_quickly(["YYYYYYYY", "XXXXXXXX"])
+    expect output_file("holes.txt") == "piece 0 bytes 0-7 failed {1 + 6}\n"
+  })
+}
+
 test "a right copy is tried even if its sender has sent each of its blocks before" {
   with_piece(max_tries: 1, () => {
     _ = give("ann", "XXXXccdd")
