@@ -1,3 +1,4 @@
+import random
 import ./manifest
 import ./samples { blocks_of, combination_of, manifest_of, mark_verified, piece_of }
 
@@ -96,6 +97,61 @@ test "going back to copies that were exhausted leaves the search as it is" {
     state.record(0, :exhausted(state.piece(0).copy_count()))
     expect state.used_after("aXcd") is none and state.piece(0).progress == :exhausted
   }
+}
+
+// Plays the checker up to the point where it would save how a try ended.
+fn State.begin_try(self, max_tries: Size) -> Outcome? {
+  piece = @piece(try @next_to_try(max_tries))
+  guess =
+    search.next_guess(piece, Reputations {}, max_tries) else return :exhausted(piece.copy_count())
+  :failed(guess, piece.copy_count())
+}
+
+fn State.finish_search(edit self, max_tries: Size) {
+  while @begin_try(max_tries) is some(outcome) { @record(0, outcome) }
+}
+
+// One piece, of which nothing has been sent.
+fn state_of(truth: Str) -> State {
+  var state = State {}
+  sizes = manifest_of(truth, piece_size: truth.size, block_size: 1)
+  expect state.adopt(manifest.parse(sizes)) and state.set_blanks(0, 1, combination_of(".")) == 1
+  state
+}
+
+test "however corrections and tries interleave, each new file earns just one set of tries" (
+  seed: u64,
+  is_alone: Bool,
+) {
+  var rng = random.new(seed), state = state_of("abcdefgh")
+  files = ["XXXXXXXX", "VVVVVVVV", "........", "WWWWWWWW"][..2 + rng.below(3)]
+  limit = 1 + rng.below(8)
+
+  // By itself, the first file runs out of combinations after one try.
+  if not is_alone { _ = state.add_letters("bob", "YYYYYYY") }
+  _ = state.add_letters("ann", files[0])
+  state.finish_search(limit)
+  first_tries = state.piece(0).failed.size
+
+  var under_way: Outcome? = none
+  for _ in 0..60 {
+    if rng.below(3) > 0 {
+      _ = state.add_letters("ann", files[rng.below(files.size)], may_correct: true)
+    } else if under_way.take() is some(outcome) {
+      // A save that seems to have failed is repeated.
+      for _ in 0..=rng.below(2) { state.record(0, outcome) }
+    } else {
+      under_way = state.begin_try(limit)
+    }
+  }
+
+  if under_way is some(outcome) { state.record(0, outcome) }
+  for file in files {
+    _ = state.add_letters("ann", file, may_correct: true)
+    state.finish_search(limit)
+  }
+
+  expect state.piece(0).failed.size == first_tries + limit * (files.size - 1)
 }
 
 test "a piece is due until it has used up its tries" {
