@@ -12,7 +12,8 @@
 4. A combination that has already failed is never tried again, however its zeros arrived. The one
    exception is a try whose failure a crash or a shutdown kept from being saved, which is repeated.
 5. Only a limited number of combinations are tried on the same copies, and repeating a blank (a copy
-   of a block that's all zeros) earns no tries.
+   of a block that's all zeros) earns no tries. Nor does going back to earlier copies, however
+   quickly it's done.
 6. A block that the server has said it saved is never lost, and nor is the record of who sent it.
 7. Whatever the list of holes leaves out is in the image, and is right.
 8. Nobody is ever blamed for a blank, and a blank never stops its sender from giving the real block
@@ -39,10 +40,10 @@
 - Another blank from that sender changes nothing, and isn't counted in `SAVED`. Real bytes become its
   copy, and only they are judged, though the search may still use the blank.
 - Each new copy renews a piece's tries, even if they come one block at a time. A try that's under way
-  at that moment isn't counted.
+  at that moment counts against the copies that it was chosen for.
 - But if a request's answers bring back just the present copies that the piece had before, rule 5
   comes first, and they only get the tries that they had left. If they had run out of combinations,
-  the count stays as it is.
+  they use the tries of the copies that were just replaced, whose overdue mixes still come first.
 - Until a piece has failed, only its missing blocks are asked for. So a volunteer who was told `NONE`
   may be needed later, and has to call again to find out.
 - In a failed piece, a volunteer is asked first for blocks that have only blanks. Then, counting only

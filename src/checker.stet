@@ -91,8 +91,8 @@ fn try_combination(number: Size, current: Piece, guess: Guess) -> Outcome? {
   claim if succeeds and result is some(outcome) {
     match outcome {
       :passed(verified) => trial.verify returned some(verified)
-      :failed(tried, copy_count) =>
-        trial.verify returned none and tried == guess and copy_count == current.copy_count()
+      :failed(tried, stamp) =>
+        trial.verify returned none and tried == guess and stamp == current.stamp()
       :exhausted(_) => false
     }
   }
@@ -109,7 +109,7 @@ fn try_combination(number: Size, current: Piece, guess: Guess) -> Outcome? {
   }
 
   Log.line("piece {number}: combination {label} failed")
-  :failed(guess, current.copy_count())
+  :failed(guess, current.stamp())
 }
 
 // Returns none if it's canceled before the helper thread's verdict has come back.

@@ -87,7 +87,14 @@ pub fn overdue_mix(piece: Piece) -> Combination? {
 
   :searching(used) = piece.progress else return none
   if used == 0 { return none }  // Most pieces pass at once, and needn't pay for finding a pair.
-  pair = try find(piece, Reputations {})
+
+  // Earlier copies that have lent their tries may come back, and then the promise is about them.
+  pair = try if piece.lender() is some(lender) {
+    find(lender, Reputations {})
+  } else {
+    find(piece, Reputations {})
+  }
+
   mixes = try pair.mix_count()
 
   // Testing `used` first saves counting a vast number of mixes.

@@ -72,7 +72,10 @@ pub type Piece {
 
   // The digests of a block that's all zeros. The server fills these in before it takes any calls.
   pub readonly blanks: List<Digest> = [],
-  bookmarks: Map<Digest, Bookmark> = Map(),  // by the `lineup` that the search was left at
+  bookmarks: Map<Digest, Bookmark> = Map(),  // by the `account` that the search was left at
+
+  // If the search is using the tries of earlier copies, this is how many each block had then.
+  loan: List<Size>? = none,
 }
   // Only this piece's own checksum can verify it.
   claim if @progress is :verified(verified) {
@@ -250,6 +253,7 @@ pub fn Piece.add_copy(
   if not may_correct and @has_real_copy_from(sent.volunteer, position) { return false }
   @copies[position].push(sent)
   @run_failures = 0
+  @loan = none
   if not @is_verified() and @copies.all(block => not block.is_empty()) { @progress = :searching(0) }
   true
 }
@@ -280,6 +284,25 @@ fn Piece.lineup(self) -> Digest {
   hash.digest()
 }
 
+// If the search is using the tries of earlier copies, returns a piece with just those.
+pub fn Piece.lender(self) -> Piece? {
+  claim if result is some(lender) { keeps_copies(lender.copies, @copies) }
+
+  sizes = try @loan
+  copies = List.filled_by(@copies.size, position => copy @copies[position][..sizes[position]])
+  Piece { checksum: @checksum, copies, blanks: @blanks, loan: none }
+}
+
+// Stands for the copies whose tries the search is using.
+fn Piece.account(self) -> Digest {
+  if @lender() is some(lender) { lender.lineup() } else { @lineup() }
+}
+
+// How a piece stood when a combination was chosen, so that its failure counts in the right place.
+pub type Stamp { pub readonly copy_count: Size, account: Digest }
+
+pub fn Piece.stamp(self) -> Stamp { Stamp { copy_count: @copy_count(), account: @account() } }
+
 // Call this once copies of `earlier` have been replaced, which renewed the tries. If that only
 // brought back present copies that it has had before, they get just the tries that they had left.
 // Otherwise a volunteer could earn any number, by switching between two files.
@@ -291,10 +314,14 @@ pub fn Piece.resume_search(edit self, earlier: Piece) {
   if @progress is not :searching(0) or earlier.progress is :gathering { return }
   failures: Size? = if earlier.progress is :searching(used) { used } else { none }
   latest = Bookmark { failures, run_failures: earlier.run_failures }
-  @bookmarks[earlier.lineup()] = latest
+  @bookmarks[earlier.account()] = latest
   found = @bookmarks.get(@lineup()) else return
 
-  // Copies that were exhausted need no tries of their own, so the search goes on as it was.
+  // Copies that were exhausted have no tries of their own, so the search goes on as it was.
+  if found.failures is none {
+    @loan = earlier.loan else earlier.copies.map(block => block.size)
+  }
+
   resumed = if found.failures is none { latest } else { found }
   @progress = if resumed.failures is some(used) { :searching(used) } else { :exhausted }
   @run_failures = resumed.run_failures
@@ -315,12 +342,16 @@ pub fn Piece.has_failed(self, combination: [Digest]) -> Bool {
   @failed.has(fingerprint(combination))
 }
 
-// `copy_count` is from when the combination was chosen. If copies have come since, the failure
-// doesn't use up one of their tries.
+// Whether the search is still using the tries that it was then, or has come back to them.
+pub fn Piece.is_at(self, stamp: Stamp) -> Bool {
+  stamp.copy_count == @copy_count() or stamp.account == @account()
+}
+
+// The failure uses up a try of the copies that it was chosen for, even if they've been replaced.
 pub fn Piece.record_failure(
   edit self,
   combination: [Digest],
-  copy_count: Size,
+  stamp: Stamp,
   is_of_runs: Bool = false,
 ) {
   // This failure is remembered, and no other combination is ruled out.
@@ -331,16 +362,21 @@ pub fn Piece.record_failure(
 
   // Each new failure on the current copies uses up exactly one try.
   claim if old @progress is :searching(used) {
-    is_charged = not (old self).has_failed(combination) and copy_count == @copy_count()
+    is_charged = not (old self).has_failed(combination) and (old self).is_at(stamp)
     @progress is :searching(now)
       and now == (if is_charged { used + 1 } else { used })
       and @run_failures == old @run_failures + if is_charged and is_of_runs { 1 } else { 0 }
   }
 
-  is_new = @failed.add(fingerprint(combination))
-  if is_new and copy_count == @copy_count() and @progress is :searching(failures) {
+  is_current = @is_at(stamp)
+  if not @failed.add(fingerprint(combination)) { return }
+  if is_current {
+    :searching(failures) = @progress else return
     @progress = :searching(failures + 1)
     if is_of_runs { @run_failures += 1 }
+  } else if edit @bookmarks.get(stamp.account) is some(left) {
+    left.failures = left.failures.map(failures => failures + 1)
+    if is_of_runs { left.run_failures += 1 }
   }
 }
 

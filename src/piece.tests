@@ -28,7 +28,7 @@ test "without AGAIN, a volunteer can't replace a copy, or vote twice" {
 
 test "a new copy renews the tries, but failures are remembered" {
   var piece = piece_of("ab", [("ann", "aX")])
-  for _ in 0..2 { piece.record_failure(combination_of("aX"), 2) }
+  for _ in 0..2 { piece.record_failure(combination_of("aX"), piece.stamp()) }
   expect piece.progress == :searching(1)
   piece.record_exhaustion(2)
   expect piece.progress == :exhausted
@@ -46,16 +46,16 @@ test "a fingerprint is the same as in earlier releases" {
 
 test "a copy that comes during a try isn't overlooked" {
   var piece = piece_of("ab", [("ann", "aX")])
-  copy_count = piece.copy_count()
+  stamp = piece.stamp()
   add_copies(edit piece, "bob", "_b")
-  piece.record_failure(combination_of("aX"), copy_count)
-  piece.record_exhaustion(copy_count)
+  piece.record_failure(combination_of("aX"), stamp)
+  piece.record_exhaustion(stamp.copy_count)
   expect piece.progress == :searching(0) and piece.has_failed(combination_of("aX"))
 }
 
 test "nobody is blamed until the piece is verified, and then even a majority may be" {
   var piece = piece_of("ab", [("ann", "aX"), ("bob", "aX"), ("cy", "_b")])
-  piece.record_failure(combination_of("aX"), 5)
+  piece.record_failure(combination_of("aX"), piece.stamp())
   expect piece.verdicts(1) == [:unjudged, :unjudged, :unjudged]
 
   mark_verified(edit piece, "ab")
@@ -83,7 +83,7 @@ test "a blank is good if it matches, and is otherwise a gap that spoils nothing"
 test "without AGAIN, real bytes may follow a blank, and nothing else may follow a copy" {
   (first, second) = (each("a", "X", "."), each("a", "X", "."))
   var piece = piece_of("a", [("ann", first)])
-  piece.record_failure(combination_of(first), 1)
+  piece.record_failure(combination_of(first), piece.stamp())
   earlier = copy piece
   add_copies(edit piece, "ann", second)
   if first != "." or second == "." {
@@ -99,7 +99,7 @@ test "without AGAIN, real bytes may follow a blank, and nothing else may follow 
 test "a correction replaces its sender's copy and nobody else's, unless it's the same" {
   (first, second) = (each("a", "X", "."), each("a", "X", "."))
   var piece = piece_of("a", [("ann", first), ("bob", "Y")])
-  piece.record_failure(combination_of(first), 2)
+  piece.record_failure(combination_of(first), piece.stamp())
   earlier = copy piece
   add_copies(edit piece, "ann again", second)
   if first == second {

@@ -21,7 +21,7 @@ fn fail_tries(
 ) -> List<Text> {
   var tried = List<Text>()
   while tried.size < limit and next_guess(piece, reputations, max_tries) is some(guess) {
-    piece.record_failure(guess.combination, piece.copy_count(), guess.is_of_runs)
+    piece.record_failure(guess.combination, piece.stamp(), guess.is_of_runs)
     tried.push(letters_of(guess.combination))
   }
 
@@ -281,7 +281,7 @@ test "copies that share their gaps, or that were replaced, aren't taken for the 
   two = pair.find(piece, Reputations {}) else panic("there are whole copies")
   var mixes = List<Text>()
   while two.first_untried(piece) is some(mix) {
-    piece.record_failure(mix, piece.copy_count())
+    piece.record_failure(mix, piece.stamp())
     mixes.push(letters_of(mix))
   }
 

@@ -3,7 +3,7 @@ import sha256
 import server/saved_state
 import server/store
 import ./manifest { Digest, Manifest }
-import ./piece { BlockCopy, keeps_copies, latest_from, Piece }
+import ./piece { BlockCopy, keeps_copies, latest_from, Piece, Stamp }
 import ./search { Guess, Reputations }
 import ./trial { Verified }
 
@@ -399,17 +399,17 @@ pub fn State.next_to_try(self, max_tries: Size) -> Size? {
 }
 
 // `copy_count` is how many copies the piece had when the try began.
-pub type Outcome = passed(Verified) | failed(Guess, copy_count: Size) | exhausted(copy_count: Size)
+pub type Outcome = passed(Verified) | failed(Guess, Stamp) | exhausted(copy_count: Size)
 
 pub fn State.record(edit self, number: Size, outcome: Outcome) {
   // A failure is remembered, and if it's a new one on the same copies, it uses up a try.
-  claim if outcome is :failed(Guess { combination, is_of_runs }, copy_count) {
+  claim if outcome is :failed(Guess { combination, is_of_runs }, stamp) {
     (old @pieces).row(number) is some(was)
       and @pieces.row(number) is some(now)
       and now.has_failed(combination)
       and if was.progress is :searching(used)
           and not was.has_failed(combination)
-          and copy_count == was.copy_count() {
+          and was.is_at(stamp) {
             now.progress is :searching(now_used)
               and now_used == used + 1
               and now.run_failures == was.run_failures + if is_of_runs { 1 } else { 0 }
@@ -421,8 +421,7 @@ pub fn State.record(edit self, number: Size, outcome: Outcome) {
   var piece = @piece(number)
   match outcome {
     :passed(verified) => piece.record_success(verified)
-    :failed(guess, copy_count) =>
-      piece.record_failure(guess.combination, copy_count, guess.is_of_runs)
+    :failed(guess, stamp) => piece.record_failure(guess.combination, stamp, guess.is_of_runs)
     :exhausted(copy_count) => piece.record_exhaustion(copy_count)
   }
 

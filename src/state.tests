@@ -49,7 +49,7 @@ test "a correction counts the blocks that differ, and the bytes that it replaced
 fn State.fail_tries(edit self, tried: [Str]) {
   for letters in tried {
     guess = Guess { combination: combination_of(letters), is_of_runs: true }
-    @record(0, :failed(guess, @piece(0).copy_count()))
+    @record(0, :failed(guess, @piece(0).stamp()))
   }
 }
 
@@ -99,12 +99,12 @@ test "going back to copies that were exhausted leaves the search as it is" {
   }
 }
 
-// Plays the checker up to the point where it would save how a try ended.
+// Plays the checker up to the point where it would save how a try ended. Even the truth fails.
 fn State.begin_try(self, max_tries: Size) -> Outcome? {
   piece = @piece(try @next_to_try(max_tries))
   guess =
     search.next_guess(piece, Reputations {}, max_tries) else return :exhausted(piece.copy_count())
-  :failed(guess, piece.copy_count())
+  :failed(guess, piece.stamp())
 }
 
 fn State.finish_search(edit self, max_tries: Size) {
@@ -154,10 +154,27 @@ test "however corrections and tries interleave, each new file earns just one set
   expect state.piece(0).failed.size == first_tries + limit * (files.size - 1)
 }
 
+test "tries that a promised pair lends to exhausted copies still find the truth" {
+  truth = "aaabaaabaaabaaabaaa"
+  (anns, bobs) = ("XXXbXXXbXXXbaaabaaa", "aaabaaabaaabYYYbYYY")
+  var state = state_of(truth)
+  for name in ["ann", "bob"] { _ = state.add_letters(name, anns) }
+  state.finish_search(64)
+  expect state.piece(0).progress == :exhausted
+
+  for file in [bobs, anns, bobs] {
+    _ = state.add_letters("bob", file, may_correct: true)
+    if file == anns { state.finish_search(64) }
+  }
+
+  state.finish_search(64)
+  expect state.piece(0).failed.size == 1 + 64 and state.piece(0).has_failed(combination_of(truth))
+}
+
 test "a piece is due until it has used up its tries" {
   var state = disputed_state()
   expect state.next_to_try(1) == 0
-  state.record(0, :failed(Guess { combination: combination_of("aXcd") }, 8))
+  state.record(0, :failed(Guess { combination: combination_of("aXcd") }, state.piece(0).stamp()))
   expect state.next_to_try(1) is none and state.next_to_try(2) == 0
   state.record(0, :exhausted(8))
   expect state.next_to_try(2) is none
@@ -220,19 +237,22 @@ test "a verified piece can get more copies, but can't be undone" {
 test "a failure can't be forgotten" {
   var before = disputed_state()
   untried = before.piece(0)
-  expect before.pieces.update(0, piece => piece.record_failure(combination_of("aXcd"), 8))
+  expect before.pieces.update(
+    0,
+    piece => piece.record_failure(combination_of("aXcd"), piece.stamp()),
+  )
   expect broken_by_put(before, untried) == "a failed combination is never forgotten"
 }
 
 test "a piece can't get its tries back without a new copy" {
   var before = disputed_state()
-  before.record(0, :failed(Guess { combination: combination_of("aXcd") }, 8))
+  before.record(0, :failed(Guess { combination: combination_of("aXcd") }, before.piece(0).stamp()))
   if each(true, false) { before.record(0, :exhausted(8)) }
   expect broken_rule(before, state => { _ = state.add_letters("cy", "a") }) == ""
 
   // This failure is remembered but not counted, since it was tried on fewer copies.
   var renewed = disputed_state().piece(0)
-  renewed.record_failure(combination_of("aXcd"), 4)
+  renewed.record_failure(combination_of("aXcd"), piece_of("abcd", [("ann", "aXcd")]).stamp())
   expect broken_by_put(before, renewed) == "only a new copy renews a piece's tries"
 }
 

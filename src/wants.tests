@@ -12,9 +12,7 @@ fn wanted_from(
 // Block 0 is confirmed, 1 is unconfirmed, 2 is tainted and 3 is disputed.
 fn mixed_piece(failures: [Str]) -> Piece {
   var piece = piece_of("abcd", [("ann", "ab_X"), ("bob", "a__Y"), ("cy", "__Z_")])
-  for letters in failures {
-    piece.record_failure(combination_of(letters), piece.copy_count())
-  }
+  for letters in failures { piece.record_failure(combination_of(letters), piece.stamp()) }
 
   piece
 }
@@ -34,7 +32,7 @@ test "the most suspect blocks that a volunteer holds are asked for first" {
 
 test "confirmed blocks are doubted in the end, those with the fewest copies first" {
   var piece = piece_of("abcd", [("ann", "XXXX"), ("bob", "XXXX"), ("cy", "ab__")])
-  piece.record_failure(combination_of("XXXX"), piece.copy_count())
+  piece.record_failure(combination_of("XXXX"), piece.stamp())
   expect wanted_from("dee", piece) == [2, 3, 0, 1]
 }
 
@@ -42,14 +40,14 @@ test "blocks with only blanks come first, and a blank counts for nothing in the 
   // Block 0 is confirmed, 1 is unconfirmed, 2 is tainted, 3 is disputed and 4 is blank.
   var piece =
     piece_of("abcde", [("ann", "ab.X."), ("bob", "a..Y."), ("cy", "..Z.."), ("eve", ".....")])
-  piece.record_failure(combination_of("abZX."), piece.copy_count())
+  piece.record_failure(combination_of("abZX."), piece.stamp())
   last = each(0..5)
   expect wanted_from(each("dee", "eve"), piece, List.filled_by(last + 1, at => at)) == [last]
 }
 
 test "blanks don't put a block behind those with more real copies" {
   var piece = piece_of("ab", [("ann", "Xb"), ("bob", "Xb"), ("cy", "X."), ("eve", "_.")])
-  piece.record_failure(combination_of("Xb"), piece.copy_count())
+  piece.record_failure(combination_of("Xb"), piece.stamp())
   expect wanted_from("dee", piece, [0, 1]) == [1, 0]
 }
 
@@ -86,7 +84,7 @@ test "a replaced copy counts for nothing in the order" {
   // Block 0 is confirmed, 1 is unconfirmed, 2 is tainted, 3 is disputed and 4 is blank.
   var piece =
     piece_of("abcde", [("ann", "XXXXX"), ("bob", "a__X_"), ("cy", "__Z__"), ("ann again", "ab.Y.")])
-  piece.record_failure(combination_of("abZY."), piece.copy_count())
+  piece.record_failure(combination_of("abZY."), piece.stamp())
   last = each(0..5)
   expect wanted_from("dee", piece, List.filled_by(last + 1, at => at)) == [last]
 
@@ -97,6 +95,6 @@ test "a replaced copy counts for nothing in the order" {
 test "replaced copies don't put a block behind those with more real copies" {
   var piece = piece_of("ab", [("ann", "XY"), ("bob", "XY"), ("cy", "X_")])
   for name in ["ann again", "bob again"] { samples.add_copies(edit piece, name, "_Z") }
-  piece.record_failure(combination_of("XZ"), piece.copy_count())
+  piece.record_failure(combination_of("XZ"), piece.stamp())
   expect wanted_from("dee", piece, [0, 1]) == [1, 0]
 }
