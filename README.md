@@ -145,8 +145,8 @@ token), `ERR busy` (call again later) or `ERR down` (it can't use its disk).
 | Asking | A failing piece always wants something from a caller who offers a block of it, unless that caller's present copy is real and it may not correct it | Which blocks count as still on offer, which are wanted, and that they're then asked for. That a blank is asked for again in each later call, and no block twice in one call |
 | Blame | volunteers.txt lists a block as bad exactly when that volunteer's present copy is real and differs from the same block of a verified piece. Its other lists are right too, and so are the caller's three counts in `STATUS`. A copy with the very bytes that passed is never judged bad | That a name is one word, and the count of verified pieces |
 | Repeats | The server never tries a combination that's saved as failed. It saves each failure before it goes on. A failure rules out only its own combination | That only one task makes tries. A try is repeated if a crash or a shutdown keeps its failure from being saved |
-| The limit | A piece is tried only while its count of tries is under the limit. Each failure adds one, unless a copy arrived during that try. Only a new or corrected copy can lower the count. Tries that are counted as guesses at runs stay within half of the limit, but for a mix of the two copies that the promise can't wait for | That the limit is the one in `--tries`, and its default. That each guess at runs is counted as one, and that such a mix only goes past half after a restart. That going back to earlier copies earns no more tries |
-| The search | It chooses only among the copies that were sent. Short of the limit, it only runs out of guesses when every combination has failed, blanks and replaced copies included. Of the pieces with tries left, the one that has used the fewest is next | The order of the combinations, and that the search starts when a piece is ready. That a copy which replaces another gets its tries. The two cases under "What it can recover" |
+| The limit | A piece is tried only while its count of tries is under the limit. Each failure adds one. If a copy arrived during that try, it's added to the count of the copies that it was chosen for, if that was kept. Only a new or corrected copy can lower the count. When the search is resumed after a correction, the replaced copies' count is kept, and copies that have come back start from their own, or from that one if they had run out of combinations. Tries that are counted as guesses at runs stay within half of the limit, but for a mix of the two copies that the promise can't wait for | That the limit is the one in `--tries`, and its default. That each guess at runs is counted as one. Which mixes can't wait, and that they only go past half after a restart. That every correction resumes the search, and that copies are recognized when they come back, so that going back earns no tries |
+| The search | It chooses only among the copies that were sent. Short of the limit, it only runs out of guesses when every combination has failed, blanks and replaced copies included. Of the pieces with tries left, the one that has used the fewest is next. Of the whole copies that it compares, it picks two with the same real bytes in the most blocks | The order of the combinations, and that the search starts when a piece is ready. That a copy which replaces another gets its tries. That it compares every whole present copy. All that's promised under "What it can recover" |
 | The output | holes.txt has a line for each piece that isn't verified, with the right blank and disputed blocks. Just the other pieces are picked for the image. A report is only saved once the image has been updated from the same data, and synced. Of an old image, only a piece with the right checksum is kept | That each verified piece is written at its place in the image, and how soon. That an old image's right pieces are all kept, and that a file which was tampered with is written again |
 
 Checked at run time:

@@ -51,9 +51,33 @@ fn present_copy(piece: Piece, volunteer: Str) -> Combination {
 
 // Returns the places of the two copies that have the same real bytes in the most blocks.
 fn closest_two(piece: Piece, copies: [Combination]) -> (Size, Size)? {
+  claim (result is none) == (copies.size < 2)
+  claim if result is some((one, other)) {
+    other < one < copies.size and every a in 0..copies.size {
+      every b in 0..a {
+        same_real_blocks(piece, copies[a], copies[b])
+          <= same_real_blocks(piece, copies[one], copies[other])
+      }
+    }
+  }
+
   var places = List<(Size, Size)>()
   for one in 0..copies.size {
-    for other in 0..one { places.push((one, other)) }
+    invariant every place in places { place.1 < place.0 < one }
+    invariant every a in 0..one {
+      every b in 0..a { places.has((a, b)) }
+    }
+
+    for other in 0..one {
+      invariant every place in places { place.1 < place.0 <= one }
+      invariant every a in 0..one {
+        every b in 0..a { places.has((a, b)) }
+      }
+
+      invariant every b in 0..other { places.has((one, b)) }
+
+      places.push((one, other))
+    }
   }
 
   places.max_by(((one, other)) => agreement(piece, copies[one], copies[other]))
@@ -61,12 +85,18 @@ fn closest_two(piece: Piece, copies: [Combination]) -> (Size, Size)? {
 
 // Blanks don't count, or two unfinished downloads would agree best of all.
 fn agreement(piece: Piece, one: [Digest], other: [Digest]) -> Size {
+  claim result == same_real_blocks(piece, one, other)
+
   var count: Size = 0
   for position, digest in one {
     if digest == other[position] and not piece.is_blank(digest) { count += 1 }
   }
 
   count
+}
+
+spec fn same_real_blocks(piece: Piece, one: [Digest], other: [Digest]) -> Int {
+  range_list(0, one.size).count(at => other.get(at) == one[at] and not piece.blanks.has(one[at]))
 }
 
 // How many ways there are to take each run from one of the two. It's none if that overflows.

@@ -311,6 +311,15 @@ pub fn Piece.resume_search(edit self, earlier: Piece) {
 
   claim @copies == old @copies and @blanks == old @blanks
 
+  // The count of the copies that were replaced is kept. Copies that have come back start from their
+  // own count, or from that one if they have none.
+  claim if old @progress is :searching(0) and earlier.progress is :searching(used) {
+    @bookmarks.get(earlier.account())?.failures == used
+      and if @bookmarks.get((old self).lineup()) is some(found) {
+        @progress == :searching(found.failures else used)
+      }
+  }
+
   if @progress is not :searching(0) or earlier.progress is :gathering { return }
   failures: Size? = if earlier.progress is :searching(used) { used } else { none }
   latest = Bookmark { failures, run_failures: earlier.run_failures }
@@ -366,6 +375,13 @@ pub fn Piece.record_failure(
     @progress is :searching(now)
       and now == (if is_charged { used + 1 } else { used })
       and @run_failures == old @run_failures + if is_charged and is_of_runs { 1 } else { 0 }
+  }
+
+  // One on copies that have been replaced uses up one of those that they had left.
+  claim if (old @bookmarks).get(stamp.account)?.failures is some(used) {
+    is_charged = not (old self).has_failed(combination) and not (old self).is_at(stamp)
+    @bookmarks.get(stamp.account)?.failures is some(now)
+      and now == (if is_charged { used + 1 } else { used })
   }
 
   is_current = @is_at(stamp)
