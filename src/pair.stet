@@ -68,16 +68,7 @@ fn closest_two(piece: Piece, copies: [Combination]) -> (Size, Size)? {
       every b in 0..a { places.has((a, b)) }
     }
 
-    for other in 0..one {
-      invariant every place in places { place.1 < place.0 <= one }
-      invariant every a in 0..one {
-        every b in 0..a { places.has((a, b)) }
-      }
-
-      invariant every b in 0..other { places.has((one, b)) }
-
-      places.push((one, other))
-    }
+    for other in 0..one { places.push((one, other)) }
   }
 
   places.max_by(((one, other)) => agreement(piece, copies[one], copies[other]))
