@@ -8,6 +8,7 @@ scratches and gaps in the largest piece, and correct a copy of it, pass largest-
 import hashlib
 import os
 import random
+import socket
 import subprocess
 import sys
 import tempfile
@@ -24,10 +25,11 @@ def token(name):
     return f"token-of-sixteen-bytes-{name}"
 
 
-def start_server(folder, log):
+def start_server(folder, log, *flags):
     tokens = ",".join(f"{name}:{token(name)}" for name in NAMES + CROWD)
     server = subprocess.Popen(
-        [os.environ["PROGRAM"], "--listen", ADDRESS, "--manifest", "manifest", "--data", "data"],
+        [os.environ["PROGRAM"], "--listen", ADDRESS, "--manifest", "manifest", "--data", "data",
+         *flags],
         cwd=folder, env={**os.environ, "VOLUNTEERS": tokens}, stdout=subprocess.PIPE, stderr=log,
     )
     assert server.stdout.readline().startswith(b"listening"), "the server didn't start"
@@ -170,15 +172,22 @@ def recover(folder, log, image, piece_size, block_size, faults):
     return read_record(folder)
 
 
-def two_scratched_discs(folder, log, bobs_filler, piece_size=MIB, block_size=16_384):
-    """The piece is cut into 64 parts, and the copies differ in five runs of those."""
-    scale = piece_size // block_size // 64
+def scratches_in(block_count):
+    """Cuts a piece into 64 parts, and returns two discs' damaged blocks, in five runs of those."""
+    scale = block_count // 64
 
     def blocks_in(*runs):
         return {block for first, last in runs for block in range(first * scale, (last + 1) * scale)}
 
-    anns, bobs = blocks_in((2, 9), (30, 37), (56, 60)), blocks_in((14, 25), (42, 50))
-    faults = {"ann": (anns, random.randbytes), "bob": (bobs, bobs_filler)}
+    return blocks_in((2, 9), (30, 37), (56, 60)), blocks_in((14, 25), (42, 50))
+
+
+def two_scratched_discs(folder, log, bobs_filler, piece_size=MIB, block_size=16_384, junk=None):
+    """If there's a filler for junk, cy first offers a whole file of that."""
+    block_count = piece_size // block_size
+    anns, bobs = scratches_in(block_count)
+    faults = {"cy": (range(block_count), junk)} if junk else {}
+    faults |= {"ann": (anns, random.randbytes), "bob": (bobs, bobs_filler)}
     record = recover(folder, log, random.randbytes(piece_size), piece_size, block_size, faults)
     assert (record["ann", "bad"], record["ann", "gaps"]) == (anns, set())
     expected = (set(), bobs) if bobs_filler is bytes else (bobs, set())
@@ -225,6 +234,74 @@ def cleaned_disc(folder, log, image_size=8 * MIB, piece_size=MIB // 4, block_siz
     assert record["ann", "good"] == set(blocks) and not record["ann", "bad"]
 
 
+def two_readings(folder, log, piece_size=MIB, block_size=16_384):
+    """Ann's disc has other scratches when she sends it again."""
+    image = random.randbytes(piece_size)
+    write_manifest(folder, image, piece_size, block_size)
+    first, second = scratches_in(piece_size // block_size)
+
+    began = time.monotonic()
+    server = start_server(folder, log)
+    try:
+        for blocks, flags in [(first, []), (second, ["--again"])]:
+            (folder / "ann").write_bytes(spoil(image, block_size, blocks, random.randbytes))
+            give(folder, ["ann"], *flags)
+        finish(folder, server, image)
+    finally:
+        server.kill()
+
+    print(f"{piece_size} {piece_size} {block_size}: {time.monotonic() - began:.1f} s", flush=True)
+    assert read_record(folder)["ann", "bad"] == second
+
+
+def correct_first_block(block):
+    """Calls as ann, with hardly a pause after LATER."""
+    with socket.create_connection(("127.0.0.1", int(os.environ["PORT"])), timeout=60) as call:
+        call.setsockopt(socket.IPPROTO_TCP, socket.TCP_NODELAY, 1)
+        replies = call.makefile("rb")
+
+        def ask(message):
+            call.sendall(message)
+            return replies.readline()
+
+        assert ask(f"HELLO {token('ann')}\n".encode()).startswith(b"RELEASE")
+        assert ask(b"AGAIN\n") == ask(b"HAVE 0 0\n") == b"OK\n"
+        while (reply := ask(b"NEXT\n")) != b"NONE\n":
+            if reply == b"LATER\n":
+                time.sleep(0.001)
+            else:
+                assert reply == b"WANT 0\n" and ask(b"BLOCK 0\n" + block) == b"SAVED 1\n"
+
+
+def quick_switching(folder, log, block_size=16_384):
+    """Ann sends two wrong versions of a block in turn, and each earns just one set of tries."""
+    image = random.randbytes(MIB)
+    write_manifest(folder, image, MIB, block_size)
+    for name in ["ann", "bob"]:
+        (folder / name).write_bytes(spoil(image, block_size, range(40), random.randbytes))
+
+    holes = folder / "data/out/holes.txt"
+    server = start_server(folder, log, "--tries", "4")
+    try:
+        give(folder, ["ann"])
+        give(folder, ["bob"], "--bytes", f"0-{40 * block_size - 1}")
+        deadline = time.monotonic() + 60
+        while not holes.exists() or " failed 5 " not in holes.read_text():
+            assert time.monotonic() < deadline, "the search didn't stop at its limit"
+            time.sleep(0.1)
+
+        versions = [random.randbytes(block_size) for _ in range(2)]
+        for _ in range(200):
+            for block in versions:
+                correct_first_block(block)
+        server.terminate()
+        assert server.wait(60) == 0, "the server didn't stop cleanly"
+    finally:
+        server.kill()
+
+    assert holes.read_text() == f"piece 0 bytes 0-{MIB - 1} failed 13 disputed 0-39\n"
+
+
 def run(case, *arguments):
     with tempfile.TemporaryDirectory(dir=".") as folder, open("server.log", "w") as log:
         case(Path(folder), log, *arguments)
@@ -234,6 +311,8 @@ def main():
     random.seed(1)
     if sys.argv[1:] == ["largest-repairs"]:
         run(two_scratched_discs, random.randbytes, 64 * MIB, 65_536)
+        run(two_scratched_discs, random.randbytes, 64 * MIB, 65_536, random.randbytes)
+        run(two_readings, 64 * MIB, 65_536)
         run(cleaned_disc, 64 * MIB + 1_000, 64 * MIB, 65_536)
         return run(unfinished_downloads, 64 * MIB + 1_000, 64 * MIB, 65_536)
     if sys.argv[1:]:
@@ -242,8 +321,11 @@ def main():
     run(outvote_junk)
     run(two_scratched_discs, random.randbytes)
     run(two_scratched_discs, bytes)
+    run(two_scratched_discs, random.randbytes, MIB, 16_384, bytes)
     run(unfinished_downloads)
     run(cleaned_disc)
+    run(two_readings)
+    run(quick_switching)
 
 
 main()
