@@ -1205,6 +1205,20 @@ test "a copy that an earlier release saved counts as it did, and can be correcte
   })
 }
 
+// The journal of the release before loans of tries. With three tries, it took "XXXXXXXX" from ann,
+// then "YYYYYYYY", and then the first again.
+const journal_before_loans: [u8] = embed "old-data/before-loans/state.1"
+
+test "going back to copies that an earlier release had searched earns no tries" {
+  with_journal(journal_before_loans, () => {
+    since = checkpoint()
+    start(arguments(max_tries: 3))
+    for file in ["YYYYYYYY", "XXXXXXXX"] { _ = give_again("ann", file, changed: [0, 1, 2, 3]) }
+    expect output_file("holes.txt") == "piece 0 bytes 0-7 failed 4\n" and tries(since) == []
+    expect give_again("ann", "aabbccdd", changed: [0, 1, 2, 3]).last() == "DONE"
+  })
+}
+
 // ## Two copies that can mend a piece
 
 // A piece of 64 blocks.
