@@ -1,14 +1,15 @@
 # Notes
 
 ## Open questions about the spec
-- **Should there be a limit on corrections?** The ticket gives none, and rule 6 keeps every replaced
-  copy. So a volunteer who keeps sending other bytes with `AGAIN` can use any amount of disk and of
-  tries, and slows that piece down. For now, the remedy is to remove its token.
+- **May runs take more than half of `--tries` after a restart with a higher number?** For now they may,
+  by just the mixes that rule 12 needs. To stay within half, the default's whole share would have to go
+  on the mixes of six to eight runs, in case of a restart. That recovers far fewer pieces from three
+  scratched discs.
 
 ## Rules that must always hold
 1. A piece counts as verified only if its bytes match the project's checksum.
 2. A verified piece is never altered, in the saved data or in the image.
-3. A volunteer is blamed only for a block that differs from the same block in a verified piece.
+3. A volunteer is blamed only for a present copy that differs from the same block in a verified piece.
 4. A combination that has already failed is never tried again, however its zeros arrived. The one
    exception is a try whose failure a crash or a shutdown kept from being saved, which is repeated.
 5. Only a limited number of combinations are tried on the same copies, and repeating a blank (a copy
@@ -20,7 +21,7 @@
    later.
 9. A piece that truly contains zeros is still recovered.
 10. A real copy is only replaced by its own sender, in a call that said `AGAIN`.
-11. Data folders and volunteers' programs from before `AGAIN` work as they did.
+11. Data folders and volunteers' programs from earlier releases work as they did.
 12. A piece that meets README.md's promise about two whole copies is verified, whatever happens to
     other pieces meanwhile, and whatever lower `--tries` it was searched under before.
 
@@ -51,7 +52,7 @@
   already blamed, for other single copies, and last for the rest.
 - Combinations are tried in this order: one volunteer's whole piece, the majority, the cleanest
   records, trusting each volunteer, leaving each one out, taking each run whole from one of its
-  senders, and then ever more changes to the majority.
+  senders, and then ever more changes to the majority. Only an overdue mix goes out of turn.
 - A whole piece includes its sender's blanks. In the next four guesses a blank has no vote, and is
   chosen only where there's no real copy. Runs and changes may use any blank, but prefer real copies.
 - A run is a longest stretch of neighboring blocks whose senders disagree, and divide in the same way.
@@ -65,7 +66,8 @@
   tries, that can take runs past their half.
 - If just one volunteer sent the whole piece, the pair is its first copy of each block and its present
   one, however many came between, and whether or not it said `AGAIN`.
-- Blame only affects those two orders, and a gap affects neither. Nobody is turned away for blame.
+- Blame only affects the order of requests and of combinations, and a gap affects neither. Nobody is
+  turned away for blame.
 - A block that was asked of one caller isn't asked of another for 30 seconds. Once those are up, or
   the caller lacks it, repeats a blank or has sent real bytes for it before, any number of callers may
   be asked for it at once, until someone's first blank or first real copy of it arrives.

@@ -48,6 +48,9 @@ That ends by printing:
 - **`--tries`** is how many combinations of a piece may fail before it waits for another copy. It's 64
   by default, and 1,000 at most. A restart with a higher number carries on the searches that had
   stopped.
+- **Corrections have no limit,** and every replaced copy is kept. A volunteer who corrects without end
+  can fill the disk, and hold up other pieces too. The remedy is to remove its token from VOLUNTEERS,
+  and restart.
 - **A volunteer** may offer a file that has zeros in its gaps, and call again once they're filled. A
   copy of a block that's all zeros is a *blank*, and nobody is blamed for one. Any other copy is *real*,
   even one that's partly zeros, so name the good parts if you know them, as in `--bytes 0-999999`.
@@ -81,7 +84,8 @@ TOKEN=token-for-ann-0123 volunteer --server 127.0.0.1:7400 --image cleaned.iso -
 - You don't need `--again` to fill in gaps, or to send blocks that you haven't sent before.
 
 ## What it can recover
-With the default tries, a piece is verified in either of these cases, going by present copies:
+With the default tries, a piece is verified in either of these cases, going by present copies, and
+whatever happens to other pieces meanwhile:
 - Blanks are the only damage, every block is right somewhere, and there are at most 30 volunteers.
 - Two volunteers sent the whole piece, their copies differ in at most five runs, and each run is right
   in one copy. A run is a longest stretch of neighboring blocks in which the two differ, so scratches
@@ -97,17 +101,16 @@ gaps is a reading too.
 
 Beyond that it's a guess. Runs get at most half of `--tries`, so each further run of two copies needs
 twice as many: 128 for six runs, 256 for seven and 512 for eight. After a restart with a higher number,
-the promise holds as if that number had been set throughout, even if runs then need more than half. But
-a search that an earlier server stopped may still need a new copy or a higher number.
-
-A data folder from before blanks still works, and its zeros count as blanks, but a
-piece that had used its tries waits for a new copy or a higher `--tries`. The earlier program can't
-open the folder afterward. A folder from before `--again` works too, and so does a volunteer's earlier
-program, but again the earlier server can't open the folder afterward.
+the promise holds as if that number had been set throughout, even if runs then need more than half.
 
 A new or corrected copy renews a piece's tries. But if corrections only bring back the present copies
-that the piece had before, they get just the tries that they had left, however quickly that's done. A real copy that was replaced is
-kept. Unless it's in one of those two readings, it's tried once everything else has failed.
+that the piece had before, they get just the tries that they had left, however quickly that's done. A
+real copy that was replaced is kept. Unless it's in a lone whole sender's first reading, it's tried once
+everything else has failed.
+
+A data folder from any earlier server still works, and so does a volunteer's earlier program, but the
+earlier server can't open the folder afterward. Zeros in a folder from before blanks count as blanks. A
+search that an earlier server stopped may still need a new copy or a higher `--tries`.
 
 ## The protocol
 The volunteer sends a line, and the server answers with one.

@@ -3,7 +3,7 @@
 
 PROGRAM is the server, BIN is the folder with the volunteer's program, and PORT is a free port. To
 try another size, pass IMAGE_SIZE PIECE_SIZE BLOCK_SIZE, as slow/largest.sh does. To repair
-scratches and gaps in the largest piece, and correct a copy of it, pass largest-repairs.
+scratches and gaps in the largest piece, and correct copies of it, pass largest-repairs.
 """
 import hashlib
 import os
