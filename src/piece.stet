@@ -301,7 +301,11 @@ fn Piece.account(self) -> Digest {
 // How a piece stood when a combination was chosen, so that its failure counts in the right place.
 pub type Stamp { pub readonly copy_count: Size, account: Digest }
 
-pub fn Piece.stamp(self) -> Stamp { Stamp { copy_count: @copy_count(), account: @account() } }
+pub fn Piece.stamp(self) -> Stamp {
+  claim result.copy_count == size_of(@copies)
+
+  Stamp { copy_count: @copy_count(), account: @account() }
+}
 
 // Call this once copies of `earlier` have been replaced, which renewed the tries. If that only
 // brought back present copies that it has had before, they get just the tries that they had left.
@@ -353,6 +357,9 @@ pub fn Piece.has_failed(self, combination: [Digest]) -> Bool {
 
 // Whether the search is still using the tries that it was then, or has come back to them.
 pub fn Piece.is_at(self, stamp: Stamp) -> Bool {
+  // So a failure is always counted if no copy has come since its stamp.
+  claim if stamp.copy_count == size_of(@copies) { result }
+
   stamp.copy_count == @copy_count() or stamp.account == @account()
 }
 
