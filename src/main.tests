@@ -1094,6 +1094,20 @@ test "a correction that comes after its piece was verified is judged, and alters
   })
 }
 
+test "an answer to a request from before the piece was verified can turn bad blocks into gaps" {
+  with_piece(() => {
+    _ = give("ann", "XXXXXXXX")
+    expect send("late", "HELLO {token("ann")}\nAGAIN\nHAVE 0 3\nNEXT").ends_with("WANT 0 1 2 3")
+    expect give("bob", "aabbccdd") == ["WANT 0 1 2 3", "DONE"]
+    expect status("ann") == "STATUS 1 1 0 4 0"
+
+    expect answer("late", "WANT 0 1 2 3", "........") == "SAVED 4"
+    expect status("ann") == "STATUS 1 1 0 0 0"
+    expect record_of("ann") == "good 0; bad 0; unjudged 0; gaps 4 0-3"
+    expect output_file("image") == "aabbccdd"
+  })
+}
+
 test "a caller can't keep a block from the others by correcting it again and again" {
   files: List<Str> = each(["__YY"], ["__.."], ["__..", "__YY"])
   with_piece(() => {
@@ -1233,8 +1247,10 @@ fn with_runs(contents: Str, runs: [(Size, Size)], block: Str) -> Text {
   blocks.join("")
 }
 
-const disc_a: Text = with_runs(wide_piece, [(2, 9), (30, 37), (56, 60)], "XX")
-const disc_b: Text = with_runs(wide_piece, [(14, 25), (42, 50)], "YY")
+const scratches_a: [(Size, Size)] = [(2, 9), (30, 37), (56, 60)]
+const scratches_b: [(Size, Size)] = [(14, 25), (42, 50)]
+const disc_a: Text = with_runs(wide_piece, scratches_a, "XX")
+const disc_b: Text = with_runs(wide_piece, scratches_b, "YY")
 const disc_a_record = "good 43 0-1,10-29,38-55,61-63; bad 21 2-9,30-37,56-60; unjudged 0; gaps 0"
 const disc_b_record = "good 43 0-13,26-41,51-63; bad 21 14-25,42-50; unjudged 0; gaps 0"
 
@@ -1255,6 +1271,27 @@ test "a useless third copy doesn't cost the piece" {
     expect output_file("holes.txt") == "" and output_file("image") == wide_piece
     expect record_of("ann") == disc_a_record and record_of("bob") == disc_b_record
     expect record_of("cy") == record
+  })
+}
+
+test "the two closest copies may be the same, and the piece can still be mended" {
+  with_piece(wide_piece, () => {
+    since = checkpoint()
+    for (name, disc) in [("ann", disc_a), ("cy", disc_a), ("bob", disc_b)] { _ = give(name, disc) }
+    expect output_file("image") == wide_piece and tries(since).size == 22
+    expect record_of("ann") == disc_a_record and record_of("cy") == disc_a_record
+    expect record_of("bob") == disc_b_record
+  })
+}
+
+test "scratches that touch are one run" {
+  (bobs_scratch, holes, try_count): ((Size, Size), Str, Int) =
+    each(((10, 17), "piece 0 bytes 0-127 failed 65 disputed 2-17\n", 65), ((11, 18), "", 3))
+  with_piece(wide_piece, () => {
+    since = checkpoint()
+    _ = give("ann", with_runs(wide_piece, [(2, 9)], "XX"))
+    _ = give("bob", with_runs(wide_piece, [bobs_scratch], "YY"))
+    expect output_file("holes.txt") == holes and tries(since).size == try_count
   })
 }
 
@@ -1285,6 +1322,21 @@ test "two readings with different scratches make a good piece, and only the seco
     give_second_reading(disc_a, disc_b)
     expect output_file("holes.txt") == "" and output_file("image") == wide_piece
     expect record_of("ann") == disc_b_record
+  })
+}
+
+test "of three readings, the first and the present one are mixed" {
+  junk = "ZZ".repeat(64)
+  (first, second, holes, record) = each(
+    (disc_a, junk, "", disc_b_record),
+    (junk, disc_a, "piece 0 bytes 0-127 failed 129\n", "good 0; bad 0; unjudged 64 0-63; gaps 0"),
+  )
+  with_piece(wide_piece, () => {
+    _ = give("ann", first)
+    give_second_reading(first, second)
+    wait(1m)
+    give_second_reading(second, disc_b)
+    expect output_file("holes.txt") == holes and record_of("ann") == record
   })
 }
 
@@ -1340,6 +1392,26 @@ test "a restart with more tries recovers what that number would have from the st
     start(arguments(last_limit))
     expect output_file("holes.txt") == "" and output_file("image") == wide_piece
     expect_no_repeats(since)
+  })
+}
+
+test "the truth may come on the last try that the promise allows" {
+  // Each disc has zeros where the other is damaged, and so does the image.
+  truth = with_runs(with_runs(wide_piece, scratches_a, ".."), scratches_b, "..")
+  with_piece(truth, max_tries: 32, () => {
+    _ = give("cy", "________ZZ")
+    _ = give("ann", with_runs(truth, scratches_a, "XX"))
+    wait(1m)
+    _ = give("bob", with_runs(truth, scratches_b, "YY"))
+    expect output_file("holes.txt") == "piece 0 bytes 0-127 failed 98 disputed 4\n"
+    start(arguments(max_tries: 63))
+    expect output_file("holes.txt") == "piece 0 bytes 0-127 failed 129 disputed 4\n"
+
+    since = checkpoint()
+    start(arguments(max_tries: 64))
+    expect output_file("holes.txt") == "" and tries(since).size == 1
+    expect record_of("ann") == disc_a_record and record_of("bob") == disc_b_record
+    expect record_of("cy") == "good 0; bad 1 4; unjudged 0; gaps 0"
   })
 }
 
