@@ -320,7 +320,7 @@ test "a volunteer who has spoiled one piece loses a tie in another" {
     // With only one try for each new copy, both ties have to go against ann at once.
     expect give("cy", "____________gg") == ["WANT 6", "NONE"]
     expect give("dee", "______________hh") == ["WANT 7", "NONE"]
-    expect output_file("image") == "aabbccddeeffgghh___"
+    expect output_file("image") == "aabbccddeeffgghh..."
   })
 }
 
@@ -515,18 +515,18 @@ test "callers with gaps rebuild the image together, and nobody is blamed" {
 
 // ## The output
 
-// Returns a file once the server has had time to update it. A zero byte is shown as `_`.
+// Returns a file once the server has had time to update it. A zero byte is shown as `.`.
 fn output_file(name: Str) -> Text {
   wait(3s)
-  (read_file("data/out/{name}") else panic("{name} is missing")).replace("\0", "_")
+  (read_file("data/out/{name}") else panic("{name} is missing")).replace("\0", ".")
 }
 
 test "the image holds only verified pieces, and the rest are listed as holes" {
   with_server(() => {
-    expect output_file("image") == "_".repeat(19)
+    expect output_file("image") == ".".repeat(19)
 
     _ = give("ann", "aaXXccddeeffgghh__j")
-    expect output_file("image") == "________eeffgghh___"
+    expect output_file("image") == "........eeffgghh..."
     expect output_file("holes.txt") == "piece 0 bytes 0-7 failed 1\npiece 2 bytes 16-18 missing 8\n"
 
     _ = give("bob", image)
@@ -548,7 +548,7 @@ test "a shutdown brings the output up to date, and doesn't wait for an idle call
 test "an image that was moved away or damaged is written again" {
   with_server(() => {
     _ = give("ann", "aabbccdd")
-    expect output_file("image") == "aabbccdd___________"
+    expect output_file("image") == "aabbccdd..........."
     remove_file("data/out/image")
     _ = give("bob", image)
     expect output_file("image") == image
@@ -563,9 +563,9 @@ test "an image that was moved away or damaged is written again" {
 test "an image that's swapped for an earlier one doesn't end up with unlisted holes" {
   with_server(() => {
     _ = give("ann", "aabbccdd")
-    earlier = output_file("image").replace("_", "\0")
+    earlier = with_zeros(output_file("image"))
     _ = give("bob", "________eeffgghh")
-    expect output_file("image") == "aabbccddeeffgghh___"
+    expect output_file("image") == "aabbccddeeffgghh..."
 
     write_file("data/out/image", earlier)
     _ = give("cy", image)
@@ -604,7 +604,7 @@ test "whatever is done to a file of results, the running server puts it right" {
         [image, "", "ann good 10 0-9\nann bad 0\nann unjudged 0\nann gaps 0\n"]
       } else {
         [
-          "aabbccdd________iij",
+          "aabbccdd........iij",
           "piece 1 bytes 8-15 missing 4-7\n",
           "ann good 6 0-3,8-9\nann bad 0\nann unjudged 0\nann gaps 0\n",
         ]
@@ -635,16 +635,16 @@ test "a start keeps every right piece, whether it's in the saved data or only in
   size = file_size % 32
   for number, (is_saved, found) in pieces {
     truth = image[8 * number..min(8 * number + 8, image.size)]
-    blank = "_".repeat(truth.size)
-    sent.add(if is_saved { truth } else { blank })
+    zeros = ".".repeat(truth.size)
+    sent.add(if is_saved { "{truth}" } else { "_".repeat(truth.size) })
     file.add(match found {
       :right => "{truth}"
-      :zeros => "\0".repeat(truth.size)
+      :zeros => with_zeros(zeros)
       :damaged => "X{truth[1..]}"
     })
 
     is_in_file = found is :right and file.size <= size
-    expected.add(if is_saved or is_in_file { truth } else { blank })
+    expected.add(if is_saved or is_in_file { truth } else { zeros })
   }
 
   with_server(() => {
@@ -708,7 +708,7 @@ test "a volunteer whose token is removed is turned away, but its blocks and its 
     start([volunteers(["bob"])])
     expect send("ann", "HELLO {token("ann")}") == "ERR denied"
     expect give("bob", "__bb") == ["WANT 1", "NONE"]
-    expect output_file("image") == "aabbccdd___________"
+    expect output_file("image") == "aabbccdd..........."
     expect output_file("volunteers.txt").starts_with("ann good 3 0,2-3\nann bad 1 1\n")
   })
 }
@@ -781,7 +781,7 @@ test "a repeated blank doesn't carry on a search that has used its tries" {
   })
 }
 
-test "the real bytes that follow a blank are final" {
+test "without AGAIN, the real bytes that follow a blank are final" {
   with_piece(() => {
     _ = give("ann", "aa..ccdd")
     expect give("ann", "aaXXccdd") == ["WANT 1", "NONE"]
@@ -856,7 +856,7 @@ test "a piece that truly contains zeros is recovered, and its blanks are good" {
     _ = give("bob", "aaXX..dd")
     expect output_file("holes.txt") == "piece 0 bytes 0-7 failed 1 blank 2\n"
     expect give("ann", "aa....dd").last() == "DONE"
-    expect output_file("image") == "aa____dd"
+    expect output_file("image") == "aa....dd"
     expect record_of("ann") == "good 4 0-3; bad 0; unjudged 0; gaps 0"
     expect record_of("bob") == "good 3 0,2-3; bad 1 1; unjudged 0; gaps 0"
   })
@@ -1554,7 +1554,7 @@ fn give_through_tunnel(delay: Duration) -> Int? {
 test "the volunteer's program waits for its blocks to get through a slow tunnel" {
   with_server(() => {
     expect give_through_tunnel(210s) == 0
-    expect output_file("image") == "aabbccdd___________"
+    expect output_file("image") == "aabbccdd..........."
   })
 }
 
@@ -1611,7 +1611,7 @@ fn repair_under_faults(replay: Str = "") {
     holes = output_file("holes.txt")
     close("bob")
     if status("bob") == "STATUS 1 3 3 1 0" {
-      expect output_file("image") == "aabbccdd___________" and not holes.contains("piece 0")
+      expect output_file("image") == "aabbccdd..........." and not holes.contains("piece 0")
     } else {
       expect reply != "SAVED 4" and status("bob") == "STATUS 0 3 0 0 0"
     }
@@ -1682,7 +1682,7 @@ test "a piece is recovered exactly when each block survives somewhere, and blame
     }
 
     survives = [0, 1, 2, 3].all(block => fates.any(held => held[block] is :intact))
-    expect output_file("image")[..8] == if survives { "aabbccdd" } else { "________" }
+    expect output_file("image")[..8] == if survives { "aabbccdd" } else { "........" }
     expect_no_repeats(since)
     for at, name in names {
       intact = asked[at].count(block => fates[at][block] is :intact)
