@@ -45,7 +45,7 @@ fn greeting() -> Text {
 
 // Signs in on a connection that has the volunteer's name, and offers each block of `contents` but
 // those that begin with `_`.
-fn call_in(volunteer: Str, contents: Str) {
+fn call_in(volunteer: Str, contents: Str, again: Bool = false) {
   var lines = "HELLO {token(volunteer)}", replies = greeting()
   for block, bytes in contents.bytes.chunks(2).list() {
     if bytes[0] == '_' { continue }
@@ -54,6 +54,12 @@ fn call_in(volunteer: Str, contents: Str) {
   }
 
   expect send(volunteer, lines) == replies
+  if again { expect send(volunteer, "AGAIN") == "OK" }
+}
+
+// The last block may be short, and any after it are empty.
+fn block_at(contents: Str, block: Int) -> Str {
+  contents[min(2 * block, contents.size)..].first_bytes(2)
 }
 
 // How a blank is sent. The volunteers' program used to send its bytes.
@@ -64,7 +70,7 @@ fn answer(volunteer: Str, request: Str, contents: Str, blanks: Blanks = :as_line
   var blocks = ""
   for word in request.trim_prefix("WANT ").words() {
     block = word.to_int() else panic("{request} isn't a request")
-    bytes = contents[2 * block..min(2 * block + 2, contents.size)]
+    bytes = block_at(contents, block)
     is_line = blanks is :as_line and bytes.bytes.all(byte => byte == '.')
     blocks.add(if is_line { "BLANK {block}\n" } else { "BLOCK {block}\n{bytes}" })
   }
@@ -73,18 +79,16 @@ fn answer(volunteer: Str, request: Str, contents: Str, blanks: Blanks = :as_line
 }
 
 // Calls in, and sends all that the server asks for. Returns its requests, and then its last word.
-// `repeats` are the blanks that it has sent before, which shouldn't be counted.
+// `earlier` is what the server already has from this volunteer. Every other block has to be counted
+// as saved.
 fn give(
   volunteer: Str,
   contents: Str,
+  earlier: Str = "",
+  again: Bool = false,
   blanks: Blanks = :as_line,
-  repeats: [Int] = [],
 ) -> List<Text> {
-  call_in(volunteer, contents)
-  serve_requests(volunteer, contents, blanks, repeats)
-}
-
-fn serve_requests(volunteer: Str, contents: Str, blanks: Blanks, repeats: [Int]) -> List<Text> {
+  call_in(volunteer, contents, again)
   var heard = List<Text>()
   loop {
     reply = send(volunteer, "NEXT")
@@ -95,7 +99,7 @@ fn serve_requests(volunteer: Str, contents: Str, blanks: Blanks, repeats: [Int])
 
     heard.push(reply)
     if not reply.starts_with("WANT") { break }
-    new_count = blocks_in([reply]).count(block => not repeats.has(block))
+    new_count = blocks_in([reply]).count(at => block_at(contents, at) != block_at(earlier, at))
     expect answer(volunteer, reply, contents, blanks) == "SAVED {new_count}"
   }
 
@@ -504,7 +508,10 @@ test "callers with gaps rebuild the image together, and nobody is blamed" {
     heard =
       simulate(only: [], () => tasks.map(unfinished_copies, ((name, sent)) => give(name, sent)))
     for at, (name, sent) in unfinished_copies {
-      _ = give(name, sent, repeats: blocks_in(heard[at]))
+      asked = blocks_in(heard[at])
+      earlier =
+        List.filled_by(10, block => if asked.has(block) { block_at(sent, block) } else { "__" })
+      _ = give(name, sent, earlier.join(""))
     }
 
     expect output_file("image") == image
@@ -752,7 +759,7 @@ test "two copies with gaps in different places make a good piece" {
 test "a repeated blank changes nothing, and its sender can still give the real block" {
   (first, second) = (each(Blanks.all), each(Blanks.all))
   with_piece(() => {
-    _ = give("ann", "aa..cc..", first)
+    _ = give("ann", "aa..cc..", blanks: first)
     reports = [output_file("holes.txt"), output_file("volunteers.txt")]
     since = checkpoint()
     call_in("ann", "aa..cc..")
@@ -881,8 +888,8 @@ test "a volunteer who sends a blank and real bytes on two connections is judged 
 test "zeros are the same combination however they arrive" {
   with_piece(() => {
     since = checkpoint()
-    _ = give("ann", "aa..ccdd", :as_bytes)
-    _ = give("bob", "aa..ccdd", :as_line)
+    _ = give("ann", "aa..ccdd", blanks: :as_bytes)
+    _ = give("bob", "aa..ccdd", blanks: :as_line)
     expect output_file("holes.txt") == "piece 0 bytes 0-7 failed 1 blank 1\n"
     expect tries(since).size == 1
   })
@@ -898,7 +905,7 @@ test "an image that's all zeros is recovered from blanks" {
 test "a wrong blank is a gap, even in the image's short last block" {
   blanks = each(Blanks.all)
   with_server(() => {
-    _ = give("ann", "aa..ccXXeeffgghhii.", blanks)
+    _ = give("ann", "aa..ccXXeeffgghhii.", blanks: blanks)
     _ = give("bob", image)
     expect record_of("ann") == "good 7 0,2,4-8; bad 1 3; unjudged 0; gaps 2 1,9"
     expect status("ann") == "STATUS 3 3 7 1 0"
@@ -949,31 +956,13 @@ test "runs get half of the tries, and single blocks get the rest" {
 
 // ## Corrections
 
-fn call_in_again(volunteer: Str, contents: Str) {
-  call_in(volunteer, contents)
-  expect send(volunteer, "AGAIN") == "OK"
-}
-
-// This is `give`, in a call that says AGAIN. Only the blocks in `changed` should be counted.
-fn give_again(
-  volunteer: Str,
-  contents: Str,
-  changed: [Int],
-  blanks: Blanks = :as_line,
-) -> List<Text> {
-  call_in_again(volunteer, contents)
-  repeats =
-    List.filled_by(contents.size, block => Int(block)).filter(block => not changed.has(block))
-  serve_requests(volunteer, contents, blanks, repeats)
-}
-
 fn both_reports() -> List<Text> { [output_file("holes.txt"), output_file("volunteers.txt")] }
 
 test "a volunteer can correct its copy, but only after AGAIN" {
   with_piece(() => {
     _ = give("ann", "aaXXccdd")
     expect give("ann", "aabbccdd") == ["NONE"]
-    expect give_again("ann", "aabbccdd", changed: [1]) == ["WANT 0 1 2 3", "DONE"]
+    expect give("ann", "aabbccdd", earlier: "aaXXccdd", again: true) == ["WANT 0 1 2 3", "DONE"]
     expect status("ann") == "STATUS 1 1 4 0 0"
     expect record_of("ann") == "good 4 0-3; bad 0; unjudged 0; gaps 0"
   })
@@ -981,10 +970,10 @@ test "a volunteer can correct its copy, but only after AGAIN" {
 
 test "the same copy again is asked for once in each call, and changes nothing" {
   with_piece(() => {
-    expect give_again("ann", "aaXXccdd", changed: [0, 1, 2, 3]) == ["WANT 0 1 2 3", "NONE"]
+    expect give("ann", "aaXXccdd", again: true) == ["WANT 0 1 2 3", "NONE"]
     reports = both_reports()
     since = checkpoint()
-    expect give_again("ann", "aaXXccdd", changed: []) == ["WANT 0 1 2 3", "NONE"]
+    expect give("ann", "aaXXccdd", earlier: "aaXXccdd", again: true) == ["WANT 0 1 2 3", "NONE"]
     expect both_reports() == reports and tries(since) == []
   })
 }
@@ -992,7 +981,7 @@ test "the same copy again is asked for once in each call, and changes nothing" {
 test "a wrong correction disputes nothing, survives a restart, and is blamed once" {
   with_piece(() => {
     _ = give("ann", "aaXXccdd")
-    expect give_again("ann", "aaYYccdd", changed: [1]) == ["WANT 0 1 2 3", "NONE"]
+    expect give("ann", "aaYYccdd", earlier: "aaXXccdd", again: true) == ["WANT 0 1 2 3", "NONE"]
     expect output_file("holes.txt") == "piece 0 bytes 0-7 failed 2\n"
     expect record_of("ann") == "good 0; bad 0; unjudged 4 0-3; gaps 0"
 
@@ -1007,7 +996,8 @@ test "a correction may be a blank" {
   blanks = each(Blanks.all)
   with_piece("aa..ccdd", () => {
     _ = give("ann", "aaXXccdd")
-    expect give_again("ann", "aa..ccdd", changed: [1], blanks) == ["WANT 0 1 2 3", "DONE"]
+    expect give("ann", "aa..ccdd", earlier: "aaXXccdd", again: true, blanks)
+      == ["WANT 0 1 2 3", "DONE"]
     expect record_of("ann") == "good 4 0-3; bad 0; unjudged 0; gaps 0"
   })
 }
@@ -1044,8 +1034,10 @@ test "after AGAIN, a block that's lacking keeps its copy, and none is asked for 
 
 test "AGAIN asks for nothing of a piece that's verified or still incomplete, and ends with its call" {
   with_server(() => {
-    _ = give("ann", "aabbccddeeXXgghhXX")
-    expect give_again("ann", "YYYYYYYYeeYYgghhYY", changed: [5]) == ["WANT 4 5 6 7", "NONE"]
+    first = "aabbccddeeXXgghhXX"
+    _ = give("ann", first)
+    expect give("ann", "YYYYYYYYeeYYgghhYY", earlier: first, again: true)
+      == ["WANT 4 5 6 7", "NONE"]
     expect give("ann", "aabbccddeeffgghhii") == ["NONE"]
   })
 }
@@ -1064,7 +1056,7 @@ test "AGAIN on one connection doesn't let another replace a real copy" {
 test "a blank that replaces real bytes is a gap, and doesn't shut its sender out" {
   with_piece(() => {
     _ = give("ann", "aaXXccdd")
-    _ = give_again("ann", "aa..ccdd", changed: [1])
+    _ = give("ann", "aa..ccdd", earlier: "aaXXccdd", again: true)
     expect output_file("holes.txt") == "piece 0 bytes 0-7 failed 2 blank 1\n"
     (name, record) = each(
       ("ann", "good 4 0-3; bad 0; unjudged 0; gaps 0"),
@@ -1077,7 +1069,7 @@ test "a blank that replaces real bytes is a gap, and doesn't shut its sender out
 test "a right block that its sender has replaced isn't lost" {
   with_piece(() => {
     _ = give("ann", "aaXXccdd")
-    expect give_again("ann", "aabbYYdd", changed: [1, 2]).last() == "DONE"
+    expect give("ann", "aabbYYdd", earlier: "aaXXccdd", again: true).last() == "DONE"
     expect record_of("ann") == "good 3 0-1,3; bad 1 2; unjudged 0; gaps 0"
   })
 }
@@ -1085,7 +1077,7 @@ test "a right block that its sender has replaced isn't lost" {
 test "a correction that comes after its piece was verified is judged, and alters nothing" {
   with_piece(() => {
     _ = give("ann", "aaXXccdd")
-    call_in_again("ann", "aabbccdd")
+    call_in("ann", "aabbccdd", again: true)
     request = send("ann", "NEXT")
     expect give("bob", "__bb").last() == "DONE"
     expect answer("ann", request, "YYbbccdd") == "SAVED 2"
@@ -1112,11 +1104,9 @@ test "a caller can't keep a block from the others by correcting it again and aga
   files: List<Str> = each(["__YY"], ["__.."], ["__..", "__YY"])
   with_piece(() => {
     _ = give("ann", "aaXXccdd")
-    for file in files {
-      expect give_again("ann", file, changed: [1]) == ["WANT 1", "NONE"]
-    }
+    for file in files { expect give("ann", file, again: true) == ["WANT 1", "NONE"] }
 
-    call_in_again("ann", "__ZZ")
+    call_in("ann", "__ZZ", again: true)
     expect send("ann", "NEXT") == "WANT 1"
     call_in("bob", "__bb")
     expect send("bob", "NEXT") == "WANT 1"
@@ -1130,7 +1120,7 @@ test "callers who correct their copies at once rebuild the image, and no try is 
     _ = give("bob", "YYYYYYYY")
     fixes: [(Str, Str, Text)] = [("ann", "aabbZZZZ", "2-3"), ("bob", "ZZZZccdd", "0-1")]
     heard = simulate(only: [], () => {
-      tasks.map(fixes, ((name, sent, _)) => give_again(name, sent, changed: [0, 1, 2, 3]))
+      tasks.map(fixes, ((name, sent, _)) => give(name, sent, again: true))
     })
 
     expect output_file("image") == "aabbccdd"
@@ -1149,7 +1139,7 @@ test "switching between two files earns no more tries, even after a restart" {
     since = checkpoint()
     _ = give("ann", "XXXXXXXX")
     for _round in 0..3 {
-      for file in [other, "XXXXXXXX"] { _ = give_again("ann", file, changed: [0, 1, 2, 3]) }
+      for file in [other, "XXXXXXXX"] { _ = give("ann", file, again: true) }
       start([])
     }
 
@@ -1164,7 +1154,7 @@ fn switch_quickly(files: [Str]) {
   set_disk_fault(:slow(1s))
   for round in 0..30 {
     file = files[round % files.size]
-    call_in_again("ann", file)
+    call_in("ann", file, again: true)
     loop {
       reply = send("ann", "NEXT")
       if reply == "NONE" { break }
@@ -1198,8 +1188,8 @@ test "nor does switching quickly back to a file that had run out of combinations
 test "a right copy is tried even if its sender has sent each of its blocks before" {
   with_piece(max_tries: 1, () => {
     _ = give("ann", "XXXXccdd")
-    expect give_again("ann", "aabbYYYY", changed: [0, 1, 2, 3]).last() == "NONE"
-    expect give_again("ann", "aabbccdd", changed: [2, 3]) == ["WANT 0 1 2 3", "DONE"]
+    expect give("ann", "aabbYYYY", again: true).last() == "NONE"
+    expect give("ann", "aabbccdd", earlier: "aabbYYYY", again: true) == ["WANT 0 1 2 3", "DONE"]
   })
 }
 
@@ -1214,7 +1204,7 @@ test "a copy that an earlier release saved counts as it did, and can be correcte
     expect output_file("holes.txt") == "piece 0 bytes 0-7 failed 2\n" and tries(since) == []
     expect record_of("ann") == "good 0; bad 0; unjudged 4 0-3; gaps 0"
     expect give("ann", "aabbccdd") == ["NONE"]
-    expect give_again("ann", "aabbccdd", changed: [1]) == ["WANT 0 1 2 3", "DONE"]
+    expect give("ann", "aabbccdd", earlier: "aaXXccdd", again: true) == ["WANT 0 1 2 3", "DONE"]
     expect record_of("ann") == "good 4 0-3; bad 0; unjudged 0; gaps 0"
   })
 }
@@ -1227,9 +1217,9 @@ test "going back to copies that an earlier release had searched earns no tries" 
   with_journal(journal_before_loans, () => {
     since = checkpoint()
     start(arguments(max_tries: 3))
-    for file in ["YYYYYYYY", "XXXXXXXX"] { _ = give_again("ann", file, changed: [0, 1, 2, 3]) }
+    for file in ["YYYYYYYY", "XXXXXXXX"] { _ = give("ann", file, again: true) }
     expect output_file("holes.txt") == "piece 0 bytes 0-7 failed 4\n" and tries(since) == []
-    expect give_again("ann", "aabbccdd", changed: [0, 1, 2, 3]).last() == "DONE"
+    expect give("ann", "aabbccdd", again: true).last() == "DONE"
   })
 }
 
@@ -1241,7 +1231,7 @@ const wide_piece: Text = "ab".repeat(64)
 // Returns `contents` with `block` in place of each block of these runs, which include both ends.
 fn with_runs(contents: Str, runs: [(Size, Size)], block: Str) -> Text {
   blocks = List.filled_by(contents.size / 2, at => {
-    if runs.any(((first, last)) => first <= at <= last) { block } else { contents[2 * at..][..2] }
+    if runs.any(((first, last)) => first <= at <= last) { block } else { block_at(contents, at) }
   })
 
   blocks.join("")
@@ -1295,20 +1285,13 @@ test "scratches that touch are one run" {
   })
 }
 
-// Has ann send a second reading with AGAIN, which differs from her first in some blocks.
-fn give_second_reading(first: Str, second: Str) {
-  blocks = List.filled_by(first.size / 2, block => Int(block))
-  changed = blocks.filter(block => first[2 * block..][..2] != second[2 * block..][..2])
-  _ = give_again("ann", second, changed)
-}
-
 test "two readings with zeros in different places make a good piece" {
   // Each stretch of zeros begins and ends in the middle of a block.
   first = "{wide_piece[..5]}{".".repeat(10)}{wide_piece[15..]}"
   second = "{wide_piece[..61]}{".".repeat(10)}{wide_piece[71..]}"
   with_piece(wide_piece, () => {
     _ = give("ann", first)
-    give_second_reading(first, second)
+    _ = give("ann", second, earlier: first, again: true)
     expect output_file("holes.txt") == "" and output_file("image") == wide_piece
     expect record_of("ann") == "good 58 0-29,36-63; bad 2 30,35; unjudged 0; gaps 4 31-34"
   })
@@ -1319,7 +1302,7 @@ test "two readings with different scratches make a good piece, and only the seco
   with_piece(wide_piece, () => {
     if has_third_part { _ = give("cy", "________ab") }
     _ = give("ann", disc_a)
-    give_second_reading(disc_a, disc_b)
+    _ = give("ann", disc_b, earlier: disc_a, again: true)
     expect output_file("holes.txt") == "" and output_file("image") == wide_piece
     expect record_of("ann") == disc_b_record
   })
@@ -1333,9 +1316,9 @@ test "of three readings, the first and the present one are mixed" {
   )
   with_piece(wide_piece, () => {
     _ = give("ann", first)
-    give_second_reading(first, second)
+    _ = give("ann", second, earlier: first, again: true)
     wait(1m)
-    give_second_reading(second, disc_b)
+    _ = give("ann", disc_b, earlier: second, again: true)
     expect output_file("holes.txt") == holes and record_of("ann") == record
   })
 }
@@ -1344,7 +1327,7 @@ test "a volunteer's two readings don't get in the way of another's whole copy" {
   with_piece(wide_piece, () => {
     first = with_runs(disc_a, [(0, 0)], "ZZ")
     _ = give("ann", first)
-    give_second_reading(first, disc_a)
+    _ = give("ann", disc_a, earlier: first, again: true)
     _ = give("bob", disc_b)
     expect output_file("image") == wide_piece and record_of("ann") == disc_a_record
   })
@@ -1658,7 +1641,7 @@ type Fate = intact | absent | shared_damage | own_damage
 
 fn damage(fates: [Fate], mark: Str) -> Text {
   blocks = List.filled_by(fates.size, block => match fates[block] {
-    :intact => "{image[2 * block..2 * block + 2]}"
+    :intact => "{block_at(image, block)}"
     :absent => "__"
     :shared_damage => "XX"
     :own_damage => "{mark}{mark}"
@@ -1708,11 +1691,7 @@ test "with blanks and copies that change, a piece is recovered and judged as a p
   blanks: Blanks,
 ) {
   names = ["ann", "bob", "cy"]
-  truth = List.filled_by(4, block => if is_zero[block] {
-    ".."
-  } else {
-    "{image[2 * block..2 * block + 2]}"
-  })
+  truth = List.filled_by(4, block => if is_zero[block] { ".." } else { "{block_at(image, block)}" })
 
   with_piece(truth.join(""), max_tries: 625, () => {
     since = checkpoint()
@@ -1729,10 +1708,9 @@ test "with blanks and copies that change, a piece is recovered and judged as a p
         })
 
         is_again = says_again[round][at]
-        repeats = [0, 1, 2, 3].filter(block => latest[at][block] == file[block])
+        earlier = latest[at].map(bytes => bytes.pad_end(2, '_')).join("")
         was_failing = latest.any(sent => sent.all(bytes => bytes != "")) and was_right.has(false)
-        if is_again { call_in_again(name, file.join("")) } else { call_in(name, file.join("")) }
-        asked = blocks_in(serve_requests(name, file.join(""), blanks, repeats))
+        asked = blocks_in(give(name, file.join(""), earlier, is_again, blanks))
         expect Set.of(asked).size == asked.size
         for block in 0..4 {
           if not asked.has(block) { continue }
