@@ -5,111 +5,13 @@ import server/scenarios {
   run_command, send_sigterm, set_disk_fault, start, start_command, wait, write_bytes, write_file,
 }
 import ./samples { image, manifest_of, with_zeros }
-import ./volunteer/main as client
+import ./scenes/helpers {
+  answer, arguments, Blanks, block_at, blocks_in, both_reports, call_in, expect_no_repeats,
+  expect_no_start, give, output_file, record_of, send, status, token, tries, volunteers, wide_piece,
+  with_piece, with_runs, with_server,
+}
 
 with scenarios
-
-fn token(volunteer: Str) -> Text { "token-of-sixteen-bytes-{volunteer}" }
-
-fn volunteers(names: [Str]) -> Text {
-  "VOLUNTEERS={names.map(name => "{name}:{token(name)}").join(",")}"
-}
-
-fn arguments(max_tries: Int?) -> List<Text> {
-  var list: List<Text> = ["--listen=127.0.0.1:8090", "--manifest=manifest.txt", "--data=data"]
-  if max_tries is some(limit) { list.push("--tries={limit}") }
-  list
-}
-
-fn with_server(max_tries: Int? = none, manifest_text: Text? = none, scene: fn()) {
-  settings = [volunteers(["ann", "bob", "cy", "dee"])] + arguments(max_tries)
-  scenarios.run(
-    main,
-    settings: settings.map(setting => setting[..]),
-    files: [("manifest.txt", manifest_text else manifest_of(image))],
-    other_programs: _ => client.main(),
-    scene,
-  )
-}
-
-// Sends a line on the named connection, which stays open. Returns the reply, or "" if there's none.
-fn send(connection: Str, line: Str) -> Text {
-  write_bytes(connection, "{line}\n", 10s).bytes().utf8_lossy().trim_end()
-}
-
-// What the server says to a volunteer who signs in.
-fn greeting() -> Text {
-  lines = (read_file("manifest.txt") else panic("there's no manifest")).lines()
-  "RELEASE {lines[..3].map(line => line.cut(' ').1 else "").join(" ")}"
-}
-
-// Signs in on a connection that has the volunteer's name, and offers each block of `contents` but
-// those that begin with `_`.
-fn call_in(volunteer: Str, contents: Str, again: Bool = false) {
-  var lines = "HELLO {token(volunteer)}", replies = greeting()
-  for block, bytes in contents.bytes.chunks(2).list() {
-    if bytes[0] == '_' { continue }
-    lines.add("\nHAVE {block} {block}")
-    replies.add("\nOK")
-  }
-
-  expect send(volunteer, lines) == replies
-  if again { expect send(volunteer, "AGAIN") == "OK" }
-}
-
-// The last block may be short, and any after it are empty.
-fn block_at(contents: Str, block: Int) -> Str {
-  contents[min(2 * block, contents.size)..].first_bytes(2)
-}
-
-// How a blank is sent. The volunteers' program used to send its bytes.
-type Blanks = as_line | as_bytes
-
-// Answers a WANT with the blocks of `contents`, and returns the reply.
-fn answer(volunteer: Str, request: Str, contents: Str, blanks: Blanks = :as_line) -> Text {
-  var blocks = ""
-  for word in request.trim_prefix("WANT ").words() {
-    block = word.to_int() else panic("{request} isn't a request")
-    bytes = block_at(contents, block)
-    is_line = blanks is :as_line and bytes.bytes.all(byte => byte == '.')
-    blocks.add(if is_line { "BLANK {block}\n" } else { "BLOCK {block}\n{bytes}" })
-  }
-
-  write_bytes(volunteer, with_zeros(blocks), 10s).bytes().utf8_lossy().trim_end()
-}
-
-// Calls in, and sends all that the server asks for. Returns its requests, and then its last word.
-// `earlier` is what the server already has from this volunteer. Every other block has to be counted
-// as saved.
-fn give(
-  volunteer: Str,
-  contents: Str,
-  earlier: Str = "",
-  again: Bool = false,
-  blanks: Blanks = :as_line,
-) -> List<Text> {
-  call_in(volunteer, contents, again)
-  var heard = List<Text>()
-  loop {
-    reply = send(volunteer, "NEXT")
-    if reply == "LATER" {
-      wait(1s)
-      continue
-    }
-
-    heard.push(reply)
-    if not reply.starts_with("WANT") { break }
-    new_count = blocks_in([reply]).count(at => block_at(contents, at) != block_at(earlier, at))
-    expect answer(volunteer, reply, contents, blanks) == "SAVED {new_count}"
-  }
-
-  close(volunteer)
-  heard
-}
-
-fn blocks_in(requests: [Text]) -> List<Int> {
-  requests.join(" ").words().filter_map(word => word.to_int())
-}
 
 // ## Starting and signing in
 
@@ -125,14 +27,6 @@ test "anyone else is turned away" {
     reply = write_bytes("stranger", "{line}\nHELLO {token("ann")}\n", 1s)
     expect reply.bytes() == refusal and reply.is_closed()
   })
-}
-
-// Starts the stopped server, and expects it to exit with a complaint.
-fn expect_no_start(settings: [Text], complaint: Str) {
-  since = checkpoint()
-  start(settings)
-  wait(1s)
-  expect since.exit_codes() == [2] and since.was_logged(complaint)
 }
 
 test "the server won't start with another release's manifest, or a broken one" {
@@ -247,11 +141,6 @@ test "blocks that can't be saved aren't confirmed, and are asked for again" {
 }
 
 // ## Checking pieces
-
-// Returns the log's line for each try, such as "piece 0: combination 1a2b3c4d5e6f failed".
-fn tries(since: Checkpoint) -> List<Text> {
-  since.log_lines().filter(line => line.contains(": combination "))
-}
 
 test "partial copies add up to the whole image" {
   with_server(() => {
@@ -482,8 +371,6 @@ const damaged_copies: [(Str, Str)] = [
   ("cy", "aabbZZddZZffgghhiij"),
 ]
 
-fn expect_no_repeats(since: Checkpoint) { expect Set.of(tries(since)).size == tries(since).size }
-
 test "callers with damaged copies rebuild the image together, and no try is repeated" {
   with_server(() => {
     since = checkpoint()
@@ -521,12 +408,6 @@ test "callers with gaps rebuild the image together, and nobody is blamed" {
 }
 
 // ## The output
-
-// Returns a file once the server has had time to update it. A zero byte is shown as `.`.
-fn output_file(name: Str) -> Text {
-  wait(3s)
-  (read_file("data/out/{name}") else panic("{name} is missing")).replace("\0", ".")
-}
 
 test "the image holds only verified pieces, and the rest are listed as holes" {
   with_server(() => {
@@ -666,13 +547,6 @@ test "a start keeps every right piece, whether it's in the saved data or only in
 
 // ## The record
 
-fn status(volunteer: Str) -> Text {
-  call_in(volunteer, "")
-  reply = send(volunteer, "STATUS")
-  close(volunteer)
-  reply
-}
-
 test "blame waits for a verified piece, and falls only on the blocks that differ" {
   with_server(() => {
     _ = give("bob", "aaXXccddeeffgghhXXj")
@@ -721,20 +595,6 @@ test "a volunteer whose token is removed is turned away, but its blocks and its 
 }
 
 // ## Blanks
-
-// Returns a volunteer's four lines of the record, as in "good 2 0,2; bad 0; unjudged 0; gaps 2
-// 1,3".
-fn record_of(volunteer: Str) -> Text {
-  output_file("volunteers.txt")
-    .lines()
-    .filter_map(line => line.strip_prefix("{volunteer} "))
-    .join("; ")
-}
-
-// The image is a single piece.
-fn with_piece(truth: Str = "aabbccdd", max_tries: Int? = none, scene: fn()) {
-  with_server(max_tries, manifest_of(truth, piece_size: truth.size), scene)
-}
 
 test "two copies with gaps in different places make a good piece" {
   with_piece(() => {
@@ -913,22 +773,10 @@ test "a wrong blank is a gap, even in the image's short last block" {
 }
 
 // The journal of the release before blanks, which took "aa..ccdd" from ann and failed one try.
-const old_journal: [u8] = embed "old-data/state.1"
-
-// The scene has to start the server.
-fn with_journal(journal: [u8], scene: fn()) {
-  settings = [volunteers(["ann"])] + arguments(none)
-  scenarios.run(
-    main,
-    autostart: false,
-    settings: settings.map(setting => setting[..]),
-    files: [("manifest.txt", manifest_of("aabbccdd")), ("data/state.1", journal)],
-    scene,
-  )
-}
+const journal_before_blanks: [u8] = embed "scenes/old-data/before-blanks/state.1"
 
 test "zeros that an earlier release saved are blanks" {
-  with_journal(old_journal, () => {
+  with_piece(journal: journal_before_blanks, () => {
     since = checkpoint()
     start([])
     expect output_file("holes.txt") == "piece 0 bytes 0-7 failed 1 blank 1\n"
@@ -955,8 +803,6 @@ test "runs get half of the tries, and single blocks get the rest" {
 }
 
 // ## Corrections
-
-fn both_reports() -> List<Text> { [output_file("holes.txt"), output_file("volunteers.txt")] }
 
 test "a volunteer can correct its copy, but only after AGAIN" {
   with_piece(() => {
@@ -1195,10 +1041,10 @@ test "a right copy is tried even if its sender has sent each of its blocks befor
 
 // The journal of the release before AGAIN, which took "aa..ccdd" from ann, and then "XX" for
 // block 1.
-const journal_before_again: [u8] = embed "old-data/before-again/state.1"
+const journal_before_again: [u8] = embed "scenes/old-data/before-again/state.1"
 
 test "a copy that an earlier release saved counts as it did, and can be corrected" {
-  with_journal(journal_before_again, () => {
+  with_piece(journal: journal_before_again, () => {
     since = checkpoint()
     start([])
     expect output_file("holes.txt") == "piece 0 bytes 0-7 failed 2\n" and tries(since) == []
@@ -1211,10 +1057,10 @@ test "a copy that an earlier release saved counts as it did, and can be correcte
 
 // The journal of the release before loans of tries. With three tries, it took "XXXXXXXX" from ann,
 // then "YYYYYYYY", and then the first again.
-const journal_before_loans: [u8] = embed "old-data/before-loans/state.1"
+const journal_before_loans: [u8] = embed "scenes/old-data/before-loans/state.1"
 
 test "going back to copies that an earlier release had searched earns no tries" {
-  with_journal(journal_before_loans, () => {
+  with_piece(journal: journal_before_loans, () => {
     since = checkpoint()
     start(arguments(max_tries: 3))
     for file in ["YYYYYYYY", "XXXXXXXX"] { _ = give("ann", file, again: true) }
@@ -1224,18 +1070,6 @@ test "going back to copies that an earlier release had searched earns no tries" 
 }
 
 // ## Two copies that can mend a piece
-
-// A piece of 64 blocks.
-const wide_piece: Text = "ab".repeat(64)
-
-// Returns `contents` with `block` in place of each block of these runs, which include both ends.
-fn with_runs(contents: Str, runs: [(Size, Size)], block: Str) -> Text {
-  blocks = List.filled_by(contents.size / 2, at => {
-    if runs.any(((first, last)) => first <= at <= last) { block } else { block_at(contents, at) }
-  })
-
-  blocks.join("")
-}
 
 const scratches_a: [(Size, Size)] = [(2, 9), (30, 37), (56, 60)]
 const scratches_b: [(Size, Size)] = [(14, 25), (42, 50)]
