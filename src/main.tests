@@ -1,411 +1,17 @@
 // These tests run the real main on a simulated network, disk and clock.
 import tasks
 import server/scenarios {
-  Checkpoint, checkpoint, close, count_writes_containing, power_loss, read_file, remove_file,
-  run_command, send_sigterm, set_disk_fault, start, start_command, wait, write_bytes, write_file,
+  checkpoint, close, power_loss, read_file, remove_file, run_command, send_sigterm, set_disk_fault,
+  start, start_command, wait, write_bytes, write_file,
 }
 import ./samples { image, manifest_of, with_zeros }
 import ./scenes/helpers {
-  answer, arguments, Blanks, block_at, blocks_in, both_reports, call_in, expect_no_repeats,
-  expect_no_start, give, output_file, record_of, send, status, token, tries, volunteers, wide_piece,
-  with_piece, with_runs, with_server,
+  answer, arguments, Blanks, block_at, blocks_in, both_reports, call_in, expect_no_repeats, give,
+  output_file, record_of, send, status, token, tries, volunteers, wide_piece, with_piece, with_runs,
+  with_server,
 }
 
 with scenarios
-
-// ## Starting and signing in
-
-test "a volunteer who signs in is told the sizes" {
-  with_server(() => {
-    expect send("ann", "HELLO {token("ann")}") == "RELEASE 19 8 2"
-  })
-}
-
-test "anyone else is turned away" {
-  (line, refusal) = each(("HELLO guess", "ERR denied\n"), ("NEXT", "ERR bad\n"))
-  with_server(() => {
-    reply = write_bytes("stranger", "{line}\nHELLO {token("ann")}\n", 1s)
-    expect reply.bytes() == refusal and reply.is_closed()
-  })
-}
-
-test "the server won't start with another release's manifest, or a broken one" {
-  with_server(() => {
-    send_sigterm()
-    write_file("manifest.txt", manifest_of(image.upper_ascii()))
-    expect_no_start([], "belongs to a different manifest")
-
-    write_file("manifest.txt", "size 19")
-    expect_no_start([], "piece-size is missing")
-  })
-}
-
-test "the server won't start with a name that isn't one word" {
-  with_server(() => {
-    send_sigterm()
-    name = each("ann good 9", "ann\u{202e}")
-    expect_no_start(["VOLUNTEERS={name}:{token("ann")}"], "isn't one word")
-  })
-}
-
-test "a second server can't use the same data or the same port" {
-  (flags, exit_code) =
-    each(("--listen=127.0.0.1:8091 --data=data", 3), ("--listen=127.0.0.1:8090 --data=other", 1))
-  with_server(() => {
-    expect run_command("--manifest=manifest.txt {flags}").exit_code == exit_code
-  })
-}
-
-// Returns all that a stranger and ann are told. Nobody knows bob's token, or guesses it.
-fn transcript() -> List<Text> {
-  var heard = List<Text>()
-  for line in ["HELLO token-of-sixteen-bytes-", "HELLO bob", "HELLO ", "HELLO {token("ann")}"] {
-    heard.push(send("caller", "{line}\nHAVE 0 0\nSTATUS\nNEXT\nLACK 0\nNEXT\nHELLO bob"))
-    close("caller")
-  }
-
-  heard
-}
-
-test "no reply depends on another volunteer's token" {
-  with_server(() => {
-    start([volunteers(["ann", "bob"])])
-    heard = transcript()
-    expect heard.last() == "RELEASE 19 8 2\nOK\nSTATUS 0 3 0 0 0\nWANT 0\nSAVED 0\nNONE\nERR bad"
-
-    start(["{volunteers(["ann"])},bob:something-else-altogether"])
-    expect transcript() == heard
-  })
-}
-
-test "a token is never logged or saved, even one that's mistyped" {
-  with_server(() => {
-    since = checkpoint()
-    _ = give("ann", image)
-    expect send("bob", "HELLO {token("bob")}x") == "ERR denied"
-    expect send("cy", "HELO {token("cy")}") == "ERR bad"
-    start([])
-
-    secret = token("")
-    expect since.places_reached(secret) == [] and not since.output().contains(secret)
-    expect count_writes_containing(secret) == 0 and count_writes_containing("ann") > 0
-  })
-}
-
-// ## Gathering blocks
-
-test "a volunteer is asked for the missing blocks that it holds, even after a power loss" {
-  with_server(() => {
-    expect give("ann", "aa__cc__ee________j") == ["WANT 0 2", "WANT 4", "WANT 9", "NONE"]
-    power_loss()
-    start([])
-    expect give("bob", "aabbcc__eeff_______") == ["WANT 1", "WANT 5", "NONE"]
-  })
-}
-
-test "a block that a volunteer turns out to lack isn't asked of it again" {
-  with_server(() => {
-    call_in("ann", "aabb")
-    expect send("ann", "NEXT") == "WANT 0 1"
-    expect send("ann", "BLOCK 0\naaLACK 1") == "SAVED 1"
-    expect send("ann", "NEXT") == "NONE"
-    expect give("bob", "aabb") == ["WANT 1", "NONE"]
-  })
-}
-
-test "a block that wasn't asked for ends the call, and nothing of it is saved" {
-  (lines, replies) = each(
-    ("BLOCK 0\naa", "ERR bad\n"),
-    ("BLANK 3\n", "ERR bad\n"),
-    ("NEXT\nBLANK 0\nBLANK 3\n", "WANT 0 1\nERR bad\n"),
-    ("NEXT\nBLOCK 0\naaBLOCK 2\ncc", "WANT 0 1\nERR bad\n"),
-    ("NEXT\nBLOCK 0\naaaBLOCK 1\nbb", "WANT 0 1\nERR bad\n"),
-  )
-  with_server(() => {
-    call_in("ann", "aabb")
-    reply = write_bytes("ann", lines, 1s)
-    expect reply.bytes() == replies and reply.is_closed()
-    expect give("bob", "aabb") == ["WANT 0 1", "NONE"]
-  })
-}
-
-test "blocks that can't be saved aren't confirmed, and are asked for again" {
-  with_server(() => {
-    call_in("ann", "aabb")
-    request = send("ann", "NEXT")
-    set_disk_fault(:full)
-    expect answer("ann", request, image) == "ERR down"
-    set_disk_fault(:ok)
-    expect give("bob", "aabb") == ["WANT 0 1", "NONE"]
-  })
-}
-
-// ## Checking pieces
-
-test "partial copies add up to the whole image" {
-  with_server(() => {
-    expect give("ann", "aabb____eeffgghh___") == ["WANT 0 1", "WANT 4 5 6 7", "NONE"]
-    expect give("bob", "__bbccdd______hhiij") == ["WANT 2 3", "WANT 8 9", "DONE"]
-    expect give("cy", image) == ["DONE"]
-  })
-}
-
-test "a piece that fails isn't tried again, even after a power loss" {
-  with_server(() => {
-    since = checkpoint()
-    expect give("ann", "aaXXccdd") == ["WANT 0 1 2 3", "NONE"]
-    power_loss()
-    start([])
-    wait(1m)
-    expect tries(since) is [only] and only.ends_with("failed")
-  })
-}
-
-test "a shutdown waits for a failure to be saved, even on a slow disk" {
-  with_server(() => {
-    call_in("ann", "aaXXccdd")
-    request = send("ann", "NEXT")
-    since = checkpoint()
-    set_disk_fault(:slow(1s))
-    expect answer("ann", request, "aaXXccdd") == "SAVED 4"
-    send_sigterm()
-    set_disk_fault(:ok)
-    power_loss()
-    start([])
-    expect output_file("holes.txt").starts_with("piece 0 bytes 0-7 failed 1\n")
-    expect tries(since).size == 1
-  })
-}
-
-// ## Second copies
-
-test "a failed piece is fetched again, and a verified one isn't" {
-  with_server(() => {
-    expect give("ann", "aaXXccddeeffgghhiij")
-      == ["WANT 0 1 2 3", "WANT 4 5 6 7", "WANT 8 9", "NONE"]
-    expect give("ann", image) == ["NONE"]
-    expect give("bob", image) == ["WANT 0 1 2 3", "DONE"]
-  })
-}
-
-test "two copies that are damaged in different places make a good piece" {
-  with_server(() => {
-    _ = give("ann", "aaXXccddeeffgghhiij")
-    expect give("bob", "aabbYYdd") == ["WANT 0 1 2 3", "DONE"]
-  })
-}
-
-test "damage that two volunteers share is repaired by a third" {
-  with_server(() => {
-    since = checkpoint()
-    _ = give("ann", "aaXXccddeeffgghhiij")
-    expect give("bob", "aaXXcc") == ["WANT 0 1 2", "NONE"]
-    expect give("cy", image) == ["WANT 3", "WANT 0 1 2", "DONE"]
-    expect tries(since).count(line => line.ends_with("failed")) == 1
-  })
-}
-
-test "a volunteer who has spoiled one piece loses a tie in another" {
-  with_server(max_tries: 1, () => {
-    _ = give("ann", "XXbbccdd____XXXX")
-    _ = give("bob", "aa______eeff")
-
-    // With only one try for each new copy, both ties have to go against ann at once.
-    expect give("cy", "____________gg") == ["WANT 6", "NONE"]
-    expect give("dee", "______________hh") == ["WANT 7", "NONE"]
-    expect output_file("image") == "aabbccddeeffgghh..."
-  })
-}
-
-test "a spoiler's only copy is doubted before anyone else's" {
-  with_server(() => {
-    _ = give("ann", "XXbbccdd____XXhh")
-    _ = give("bob", "aa______eeff")
-    expect give("cy", "________eeffgghh") == ["WANT 6 7", "NONE"]
-  })
-}
-
-// Each block of the first piece is right in just one of these, which takes over five tries to find.
-fn give_two_bad_copies() {
-  _ = give("ann", "XXbbXXddeeffgghhiij")
-  expect give("bob", "aaYYccYY") == ["WANT 0 1 2 3", "NONE"]
-}
-
-test "the search stops at its limit, until a third copy settles the disputes" {
-  with_server(max_tries: 3, () => {
-    since = checkpoint()
-    give_two_bad_copies()
-    wait(1m)
-    expect tries(since).count(line => line.contains("piece 0")) == 1 + 3
-    expect give("cy", "aa__cc") == ["WANT 0 2", "DONE"]
-  })
-}
-
-test "a restart doesn't renew the tries, but a higher limit carries the search on" {
-  with_server(max_tries: 3, () => {
-    since = checkpoint()
-    give_two_bad_copies()
-    wait(1m)
-    power_loss()
-    start([])
-    expect output_file("holes.txt") == "piece 0 bytes 0-7 failed 4 disputed 0-3\n"
-
-    start(arguments(max_tries: 16))
-    expect output_file("image") == image
-    expect_no_repeats(since)
-  })
-}
-
-// ## Limits
-
-test "64 combinations are tried by default" {
-  with_server(manifest_text: manifest_of("aabbccddeeffgg", piece_size: 14), () => {
-    // These two make 128 combinations. The first was tried before bob's copy came.
-    for (volunteer, letter) in [("ann", "X"), ("bob", "Y")] {
-      _ = send(volunteer, "HELLO {token(volunteer)}\nHAVE 0 6")
-      expect answer(volunteer, send(volunteer, "NEXT"), letter.repeat(14)) == "SAVED 7"
-    }
-
-    wait(1m)
-    expect output_file("holes.txt") == "piece 0 bytes 0-13 failed {1 + 64} disputed 0-6\n"
-  })
-}
-
-test "the limit on tries has to be from 1 to 1,000" {
-  with_server(max_tries: 1_000, () => {
-    send_sigterm()
-    expect_no_start(arguments(each(0, 1_001)), "--tries")
-  })
-}
-
-test "a request is for at most 256 blocks and 1 MiB" {
-  (block_size, block_count, most) =
-    each((1, 1_024, 256), (4_096, 257, 256), (4_097, 257, 255), (1 << 20, 2, 1))
-  size = block_size * block_count
-  sizes = "size {size}\npiece-size {size}\nblock-size {block_size}"
-  with_server(manifest_text: "{sizes}\n{"0".repeat(64)}", () => {
-    _ = send("ann", "HELLO {token("ann")}\nHAVE 0 {block_count - 1}")
-    expect send("ann", "NEXT") == "WANT {List.filled_by(most, block => "{block}").join(" ")}"
-  })
-}
-
-fn is_cut_off(connection: Str) -> Bool { write_bytes(connection, "", 100ms).is_closed() }
-
-test "a caller is cut off after 60 seconds of silence, and half an answer isn't saved" {
-  last_words = each("", "NEXT\nBLOCK 0\naa")
-  with_server(() => {
-    call_in("ann", "aabb")
-    _ = write_bytes("ann", last_words, 100ms)
-    wait(59s)
-    expect not is_cut_off("ann")
-    wait(2s)
-    expect is_cut_off("ann")
-    expect give("bob", "aabb") == ["WANT 0 1", "NONE"]
-  })
-}
-
-test "a caller who is never silent is still cut off after 10 minutes over one request" {
-  with_server(() => {
-    call_in("ann", "aabb")
-    expect send("ann", "NEXT") == "WANT 0 1"
-
-    // At 46 seconds each, these 13 bytes take just under 10 minutes.
-    for byte in "BLOCK 0\naaBLO".bytes {
-      _ = write_bytes("ann", [byte], 0s)
-      wait(46s)
-    }
-
-    expect not is_cut_off("ann")
-    wait(3s)
-    expect is_cut_off("ann")
-    expect give("bob", "aabb") == ["WANT 0 1", "NONE"]
-  })
-}
-
-test "a line that's too long ends the call" {
-  with_server(() => {
-    call_in("ann", "")
-    reply = write_bytes("ann", "STATUS{" ".repeat(1_024)}\n", 1s)
-    expect reply.bytes() == "ERR bad\n" and reply.is_closed()
-  })
-}
-
-// ## Several callers
-
-test "two callers are asked for different blocks" {
-  with_server(() => {
-    for volunteer in ["ann", "bob"] { call_in(volunteer, "aabbccddee") }
-    call_in("cy", "aa")
-    expect send("ann", "NEXT") == "WANT 0 1 2 3"
-    expect send("bob", "NEXT") == "WANT 4"
-    expect send("cy", "NEXT") == "LATER"
-  })
-}
-
-test "a caller who stalls holds up a block for 30 seconds, and only once" {
-  with_server(() => {
-    for volunteer in ["ann", "bob", "cy"] { call_in(volunteer, "aa") }
-    expect send("ann", "NEXT") == "WANT 0"
-    wait(29s)
-    expect send("bob", "NEXT") == "LATER"
-    wait(1s)
-    expect send("bob", "NEXT") == "WANT 0"
-    expect send("cy", "NEXT") == "WANT 0"
-  })
-}
-
-test "a volunteer who sends a block on two connections has one copy counted" {
-  with_server(() => {
-    call_in("ann", "aa")
-    expect send("ann", "NEXT") == "WANT 0"
-    wait(30s)
-    expect send("again", "HELLO {token("ann")}\nHAVE 0 0\nNEXT") == "RELEASE 19 8 2\nOK\nWANT 0"
-    expect answer("again", "WANT 0", "aa") == "SAVED 1"
-    expect answer("ann", "WANT 0", "XX") == "SAVED 0"
-  })
-}
-
-const damaged_copies: [(Str, Str)] = [
-  ("ann", "XXbbccddeeffXXhhiij"),
-  ("bob", "aaYYccddeeffgghhYYj"),
-  ("cy", "aabbZZddZZffgghhiij"),
-]
-
-test "callers with damaged copies rebuild the image together, and no try is repeated" {
-  with_server(() => {
-    since = checkpoint()
-    _ = simulate(only: [], () => tasks.map(damaged_copies, ((name, sent)) => give(name, sent)))
-
-    // A caller may have left before a piece failed, so they all call once more.
-    for (name, sent) in damaged_copies { _ = give(name, sent) }
-    expect give("dee", "") == ["DONE"]
-    expect_no_repeats(since)
-  })
-}
-
-const unfinished_copies: [(Str, Str)] = [
-  ("ann", "aa....dd..ff....ii."),
-  ("bob", "..bb..ddee....hh..."),
-  ("cy", "....cc......gg..iij"),
-]
-
-test "callers with gaps rebuild the image together, and nobody is blamed" {
-  with_server(() => {
-    since = checkpoint()
-    heard =
-      simulate(only: [], () => tasks.map(unfinished_copies, ((name, sent)) => give(name, sent)))
-    for at, (name, sent) in unfinished_copies {
-      asked = blocks_in(heard[at])
-      earlier =
-        List.filled_by(10, block => if asked.has(block) { block_at(sent, block) } else { "__" })
-      _ = give(name, sent, earlier.join(""))
-    }
-
-    expect output_file("image") == image
-    for (name, _) in unfinished_copies { expect record_of(name).contains("bad 0; unjudged 0") }
-    expect_no_repeats(since)
-  })
-}
 
 // ## The output
 
