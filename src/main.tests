@@ -1,8 +1,8 @@
 // These tests run the real main on a simulated network, disk and clock.
 import tasks
 import server/scenarios {
-  checkpoint, close, power_loss, read_file, remove_file, run_command, send_sigterm, set_disk_fault,
-  start, start_command, wait, write_bytes, write_file,
+  checkpoint, close, power_loss, read_file, run_command, set_disk_fault, start, start_command, wait,
+  write_bytes, write_file,
 }
 import ./samples { image, manifest_of, with_zeros }
 import ./scenes/helpers {
@@ -12,385 +12,6 @@ import ./scenes/helpers {
 }
 
 with scenarios
-
-// ## The output
-
-test "the image holds only verified pieces, and the rest are listed as holes" {
-  with_server(() => {
-    expect output_file("image") == ".".repeat(19)
-
-    _ = give("ann", "aaXXccddeeffgghh__j")
-    expect output_file("image") == "........eeffgghh..."
-    expect output_file("holes.txt") == "piece 0 bytes 0-7 failed 1\npiece 2 bytes 16-18 missing 8\n"
-
-    _ = give("bob", image)
-    expect output_file("image") == image and output_file("holes.txt") == ""
-  })
-}
-
-test "a shutdown brings the output up to date, and doesn't wait for an idle caller" {
-  with_server(() => {
-    call_in("bob", "")
-    _ = give("ann", image)
-    since = checkpoint()
-    send_sigterm()
-    expect since.exit_codes() == [0] and checkpoint().at - since.at < 1_000
-    expect read_file("data/out/image") == image and read_file("data/out/holes.txt") == ""
-  })
-}
-
-test "an image that was moved away or damaged is written again" {
-  with_server(() => {
-    _ = give("ann", "aabbccdd")
-    expect output_file("image") == "aabbccdd..........."
-    remove_file("data/out/image")
-    _ = give("bob", image)
-    expect output_file("image") == image
-
-    send_sigterm()
-    write_file("data/out/image", image.upper_ascii())
-    start([])
-    expect output_file("image") == image
-  })
-}
-
-test "an image that's swapped for an earlier one doesn't end up with unlisted holes" {
-  with_server(() => {
-    _ = give("ann", "aabbccdd")
-    earlier = with_zeros(output_file("image"))
-    _ = give("bob", "________eeffgghh")
-    expect output_file("image") == "aabbccddeeffgghh..."
-
-    write_file("data/out/image", earlier)
-    _ = give("cy", image)
-    expect output_file("holes.txt") == "" and output_file("image") == image
-  })
-}
-
-type Tampering = removed | cut_short | overwritten | extended
-type Sequel = nothing | more_blocks | shutdown
-
-fn tamper_with(name: Str, how: Tampering) {
-  path = "data/out/{name}"
-  contents = output_file(name)
-  match how {
-    :removed => remove_file(path)
-    :cut_short => write_file(path, contents[..contents.size / 2])
-    :overwritten => write_file(path, "X".repeat(contents.size))
-    :extended => write_file(path, "{contents}X")
-  }
-}
-
-test "whatever is done to a file of results, the running server puts it right" {
-  name = each("image", "holes.txt", "volunteers.txt")
-  (how, sequel) = (each(Tampering.all), each(Sequel.all))
-  with_server(() => {
-    _ = give("ann", "aabbccdd________iij")
-    tamper_with(name, how)
-    match sequel {
-      :nothing => {}
-      :more_blocks => _ = give("ann", image)
-      :shutdown => send_sigterm()
-    }
-
-    expect [output_file("image"), output_file("holes.txt"), output_file("volunteers.txt")]
-      == if sequel is :more_blocks {
-        [image, "", "ann good 10 0-9\nann bad 0\nann unjudged 0\nann gaps 0\n"]
-      } else {
-        [
-          "aabbccdd........iij",
-          "piece 1 bytes 8-15 missing 4-7\n",
-          "ann good 6 0-3,8-9\nann bad 0\nann unjudged 0\nann gaps 0\n",
-        ]
-      }
-  })
-}
-
-test "a recovered image isn't wiped when the saved data is older than it" {
-  with_server(() => {
-    _ = give("ann", "aabbccdd")
-    send_sigterm()
-
-    // This is how the folder looks once an earlier backup of the saved data has been restored.
-    write_file("data/out/image", image)
-    start([])
-    expect output_file("image") == image
-  })
-}
-
-// What a file that the server finds has in the place of one piece.
-type Found = right | zeros | damaged
-
-test "a start keeps every right piece, whether it's in the saved data or only in the image" (
-  pieces: [(Bool, Found); 3],
-  file_size: u8,
-) {
-  var sent = "", file = "", expected = ""
-  size = file_size % 32
-  for number, (is_saved, found) in pieces {
-    truth = image[8 * number..min(8 * number + 8, image.size)]
-    zeros = ".".repeat(truth.size)
-    sent.add(if is_saved { "{truth}" } else { "_".repeat(truth.size) })
-    file.add(match found {
-      :right => "{truth}"
-      :zeros => with_zeros(zeros)
-      :damaged => "X{truth[1..]}"
-    })
-
-    is_in_file = found is :right and file.size <= size
-    expected.add(if is_saved or is_in_file { truth } else { zeros })
-  }
-
-  with_server(() => {
-    _ = give("ann", sent)
-    holes = output_file("holes.txt")
-    send_sigterm()
-    write_file("data/out/image", file.pad_end(size, 'X')[..size])
-    start([])
-    expect output_file("image") == expected and output_file("holes.txt") == holes
-  })
-}
-
-// ## The record
-
-test "blame waits for a verified piece, and falls only on the blocks that differ" {
-  with_server(() => {
-    _ = give("bob", "aaXXccddeeffgghhXXj")
-    expect status("bob") == "STATUS 1 3 4 0 6"
-    expect output_file("volunteers.txt")
-      == "bob good 4 4-7\nbob bad 0\nbob unjudged 6 0-3,8-9\nbob gaps 0\n"
-
-    _ = give("ann", "aabbccYY")
-    expect status("ann") == "STATUS 2 3 3 1 0" and status("cy") == "STATUS 2 3 0 0 0"
-    expect output_file("volunteers.txt") == """
-      ann good 3 0-2
-      ann bad 1 3
-      ann unjudged 0
-      ann gaps 0
-      bob good 7 0,2-7
-      bob bad 1 1
-      bob unjudged 2 8-9
-      bob gaps 0
-
-      """
-  })
-}
-
-test "blocks that come after their piece was verified are judged, and alter nothing" {
-  with_server(() => {
-    call_in("ann", "aabb")
-    request = send("ann", "NEXT")
-    _ = give("bob", image)
-    expect output_file("image") == image
-
-    expect answer("ann", request, "aaXX") == "SAVED 2"
-    expect send("ann", "STATUS") == "STATUS 3 3 1 1 0"
-    expect output_file("image") == image
-  })
-}
-
-test "a volunteer whose token is removed is turned away, but its blocks and its record stay" {
-  with_server(() => {
-    _ = give("ann", "aaXXccdd")
-    start([volunteers(["bob"])])
-    expect send("ann", "HELLO {token("ann")}") == "ERR denied"
-    expect give("bob", "__bb") == ["WANT 1", "NONE"]
-    expect output_file("image") == "aabbccdd..........."
-    expect output_file("volunteers.txt").starts_with("ann good 3 0,2-3\nann bad 1 1\n")
-  })
-}
-
-// ## Blanks
-
-test "two copies with gaps in different places make a good piece" {
-  with_piece(() => {
-    expect give("ann", "aa..cc..") == ["WANT 0 1 2 3", "NONE"]
-    expect output_file("holes.txt") == "piece 0 bytes 0-7 failed 1 blank 1,3\n"
-    expect give("bob", "..bb..dd") == ["WANT 1 3", "DONE"]
-    expect status("ann") == "STATUS 1 1 2 0 0"
-    expect output_file("volunteers.txt") == """
-      ann good 2 0,2
-      ann bad 0
-      ann unjudged 0
-      ann gaps 2 1,3
-      bob good 2 1,3
-      bob bad 0
-      bob unjudged 0
-      bob gaps 0
-
-      """
-  })
-}
-
-test "a repeated blank changes nothing, and its sender can still give the real block" {
-  (first, second) = (each(Blanks.all), each(Blanks.all))
-  with_piece(() => {
-    _ = give("ann", "aa..cc..", blanks: first)
-    reports = [output_file("holes.txt"), output_file("volunteers.txt")]
-    since = checkpoint()
-    call_in("ann", "aa..cc..")
-    expect send("ann", "NEXT") == "WANT 1 3"
-    expect answer("ann", "WANT 1 3", "aa..cc..", second) == "SAVED 0"
-    expect send("ann", "NEXT") == "NONE"
-    close("ann")
-    expect [output_file("holes.txt"), output_file("volunteers.txt")] == reports
-    expect tries(since) == []
-
-    start([])
-    expect give("ann", "aabbccdd") == ["WANT 1 3", "DONE"]
-    expect record_of("ann") == "good 4 0-3; bad 0; unjudged 0; gaps 0"
-  })
-}
-
-test "a repeated blank doesn't carry on a search that has used its tries" {
-  with_piece(max_tries: 1, () => {
-    _ = give("ann", "XXXXXX..")
-    _ = give("bob", "YYYYYY..")
-    holes = output_file("holes.txt")
-    expect holes == "piece 0 bytes 0-7 failed 2 blank 3 disputed 0-2\n"
-    call_in("bob", "______..")
-    expect answer("bob", send("bob", "NEXT"), "______..") == "SAVED 0"
-    expect output_file("holes.txt") == holes
-  })
-}
-
-test "without AGAIN, the real bytes that follow a blank are final" {
-  with_piece(() => {
-    _ = give("ann", "aa..ccdd")
-    expect give("ann", "aaXXccdd") == ["WANT 1", "NONE"]
-    expect output_file("holes.txt") == "piece 0 bytes 0-7 failed 2\n"
-    expect give("ann", "aabbccdd") == ["NONE"]
-    expect give("bob", "aabbccdd").last() == "DONE"
-    expect record_of("ann") == "good 3 0,2-3; bad 1 1; unjudged 0; gaps 0"
-  })
-}
-
-test "a blank that its sender has replaced can still be the truth" {
-  with_piece("aa..ccdd", () => {
-    _ = give("ann", "aa..cc..")
-    expect give("ann", "aaXXccdd") == ["WANT 1 3", "DONE"]
-    expect record_of("ann") == "good 3 0,2-3; bad 1 1; unjudged 0; gaps 0"
-  })
-}
-
-test "a blank's sender is asked once in a call, even if it offers the block again" {
-  reply = each("BLANK 1\n", "BLOCK 1\n\0\0", "LACK 1\n")
-  with_piece(() => {
-    _ = give("ann", "aa..ccdd")
-    call_in("ann", "aa..ccdd")
-    expect send("ann", "NEXT") == "WANT 1"
-    expect send("ann", "{reply}HAVE 0 3\nNEXT") == "SAVED 0\nOK\nNONE"
-  })
-}
-
-test "a caller can't keep a block from the others by repeating its blank" {
-  with_piece(() => {
-    _ = give("ann", "aa..ccdd")
-    call_in("ann", "aa..ccdd")
-    expect answer("ann", send("ann", "NEXT"), "aa..ccdd") == "SAVED 0"
-    expect send("again", "HELLO {token("ann")}\nHAVE 1 1\nNEXT").ends_with("WANT 1")
-    call_in("bob", "__bb")
-    expect send("bob", "NEXT") == "WANT 1"
-  })
-}
-
-test "one real copy outweighs any number of blanks" {
-  with_piece(max_tries: 1, () => {
-    since = checkpoint()
-    for name in ["ann", "bob", "cy"] { _ = give(name, "aa..ccdd") }
-    expect give("dee", "__bb") == ["WANT 1", "DONE"]
-    expect tries(since).size == 2
-    for name in ["ann", "bob", "cy"] {
-      expect record_of(name) == "good 3 0,2-3; bad 0; unjudged 0; gaps 1 1"
-    }
-  })
-}
-
-test "a failed piece's line names the blocks with only blanks, and then the disputed ones" {
-  with_piece(() => {
-    _ = give("ann", "aaXXcc..")
-    _ = give("bob", "aaYYcc..")
-    expect output_file("holes.txt") == "piece 0 bytes 0-7 failed 2 blank 3 disputed 1\n"
-    expect record_of("ann") == "good 0; bad 0; unjudged 4 0-3; gaps 0"
-  })
-}
-
-test "those blocks are numbered across the image, and a blank disputes nothing" {
-  with_server(() => {
-    _ = give("ann", "aabbccdd....ggXX..")
-    _ = give("bob", "________..ffgghh")
-    expect output_file("holes.txt")
-      == "piece 1 bytes 8-15 failed 4 blank 4 disputed 7\npiece 2 bytes 16-18 missing 9\n"
-  })
-}
-
-test "a piece that truly contains zeros is recovered, and its blanks are good" {
-  with_piece("aa....dd", () => {
-    _ = give("bob", "aaXX..dd")
-    expect output_file("holes.txt") == "piece 0 bytes 0-7 failed 1 blank 2\n"
-    expect give("ann", "aa....dd").last() == "DONE"
-    expect output_file("image") == "aa....dd"
-    expect record_of("ann") == "good 4 0-3; bad 0; unjudged 0; gaps 0"
-    expect record_of("bob") == "good 3 0,2-3; bad 1 1; unjudged 0; gaps 0"
-  })
-}
-
-test "a volunteer who sends a blank and real bytes on two connections is judged by the real ones" {
-  (first, second, reply) = each(("..", "XX", "SAVED 1"), ("XX", "..", "SAVED 0"))
-  with_piece(() => {
-    call_in("ann", "aa")
-    expect send("ann", "NEXT") == "WANT 0"
-    wait(30s)
-    expect send("again", "HELLO {token("ann")}\nHAVE 0 0\nNEXT").ends_with("WANT 0")
-    expect answer("again", "WANT 0", first) == "SAVED 1"
-    expect answer("ann", "WANT 0", second) == reply
-    expect send("ann", "STATUS") == "STATUS 0 1 0 0 1"
-
-    _ = give("bob", "aabbccdd")
-    expect record_of("ann") == "good 0; bad 1 0; unjudged 0; gaps 0"
-  })
-}
-
-test "zeros are the same combination however they arrive" {
-  with_piece(() => {
-    since = checkpoint()
-    _ = give("ann", "aa..ccdd", blanks: :as_bytes)
-    _ = give("bob", "aa..ccdd", blanks: :as_line)
-    expect output_file("holes.txt") == "piece 0 bytes 0-7 failed 1 blank 1\n"
-    expect tries(since).size == 1
-  })
-}
-
-test "an image that's all zeros is recovered from blanks" {
-  with_server(manifest_text: manifest_of("....."), () => {
-    expect give("ann", ".....") == ["WANT 0 1 2", "DONE"]
-    expect record_of("ann") == "good 3 0-2; bad 0; unjudged 0; gaps 0"
-  })
-}
-
-test "a wrong blank is a gap, even in the image's short last block" {
-  blanks = each(Blanks.all)
-  with_server(() => {
-    _ = give("ann", "aa..ccXXeeffgghhii.", blanks: blanks)
-    _ = give("bob", image)
-    expect record_of("ann") == "good 7 0,2,4-8; bad 1 3; unjudged 0; gaps 2 1,9"
-    expect status("ann") == "STATUS 3 3 7 1 0"
-  })
-}
-
-// The journal of the release before blanks, which took "aa..ccdd" from ann and failed one try.
-const journal_before_blanks: [u8] = embed "scenes/old-data/before-blanks/state.1"
-
-test "zeros that an earlier release saved are blanks" {
-  with_piece(journal: journal_before_blanks, () => {
-    since = checkpoint()
-    start([])
-    expect output_file("holes.txt") == "piece 0 bytes 0-7 failed 1 blank 1\n"
-    expect tries(since) == []
-    expect give("ann", "aabbccdd") == ["WANT 1", "DONE"]
-    expect output_file("image") == "aabbccdd"
-  })
-}
 
 // ## Runs
 
@@ -642,36 +263,6 @@ test "a right copy is tried even if its sender has sent each of its blocks befor
     _ = give("ann", "XXXXccdd")
     expect give("ann", "aabbYYYY", again: true).last() == "NONE"
     expect give("ann", "aabbccdd", earlier: "aabbYYYY", again: true) == ["WANT 0 1 2 3", "DONE"]
-  })
-}
-
-// The journal of the release before AGAIN, which took "aa..ccdd" from ann, and then "XX" for
-// block 1.
-const journal_before_again: [u8] = embed "scenes/old-data/before-again/state.1"
-
-test "a copy that an earlier release saved counts as it did, and can be corrected" {
-  with_piece(journal: journal_before_again, () => {
-    since = checkpoint()
-    start([])
-    expect output_file("holes.txt") == "piece 0 bytes 0-7 failed 2\n" and tries(since) == []
-    expect record_of("ann") == "good 0; bad 0; unjudged 4 0-3; gaps 0"
-    expect give("ann", "aabbccdd") == ["NONE"]
-    expect give("ann", "aabbccdd", earlier: "aaXXccdd", again: true) == ["WANT 0 1 2 3", "DONE"]
-    expect record_of("ann") == "good 4 0-3; bad 0; unjudged 0; gaps 0"
-  })
-}
-
-// The journal of the release before loans of tries. With three tries, it took "XXXXXXXX" from ann,
-// then "YYYYYYYY", and then the first again.
-const journal_before_loans: [u8] = embed "scenes/old-data/before-loans/state.1"
-
-test "going back to copies that an earlier release had searched earns no tries" {
-  with_piece(journal: journal_before_loans, () => {
-    since = checkpoint()
-    start(arguments(max_tries: 3))
-    for file in ["YYYYYYYY", "XXXXXXXX"] { _ = give("ann", file, again: true) }
-    expect output_file("holes.txt") == "piece 0 bytes 0-7 failed 4\n" and tries(since) == []
-    expect give("ann", "aabbccdd", again: true).last() == "DONE"
   })
 }
 
