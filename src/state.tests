@@ -8,10 +8,23 @@ fn State.add_letters(edit self, volunteer: Str, letters: Str, may_correct: Bool 
   @add_blocks(0, volunteer, sent, may_correct).size
 }
 
+// One piece, of which nothing has been sent. It hasn't been told of blanks yet.
+fn adopted_state(truth: Str) -> State {
+  var state = State {}
+  expect state.adopt(manifest.parse(manifest_of(truth, piece_size: truth.size, block_size: 1)))
+  state
+}
+
+// The same piece, as it is once the server takes calls.
+fn state_of(truth: Str) -> State {
+  var state = adopted_state(truth)
+  expect state.set_blanks(0, 1, combination_of(".")) == 1
+  state
+}
+
 // One piece, of which ann has sent a damaged copy and bob a good one.
 fn disputed_state() -> State {
-  var state = State {}
-  expect state.adopt(manifest.parse(manifest_of("abcd", piece_size: 4, block_size: 1)))
+  var state = adopted_state("abcd")
   expect state.add_letters("ann", "aXcd") == 4 and state.add_letters("bob", "abcd") == 4
   state
 }
@@ -109,14 +122,6 @@ fn State.begin_try(self, max_tries: Size) -> Outcome? {
 
 fn State.finish_search(edit self, max_tries: Size) {
   while @begin_try(max_tries) is some(outcome) { @record(0, outcome) }
-}
-
-// One piece, of which nothing has been sent.
-fn state_of(truth: Str) -> State {
-  var state = State {}
-  sizes = manifest_of(truth, piece_size: truth.size, block_size: 1)
-  expect state.adopt(manifest.parse(sizes)) and state.set_blanks(0, 1, combination_of(".")) == 1
-  state
 }
 
 test "however corrections and tries interleave, each new file earns just one set of tries" (
@@ -275,8 +280,7 @@ test "a copy can't be dropped, changed, moved or put under another name" {
 }
 
 test "a piece that isn't verified can't get another checksum or size, or be removed" {
-  var before = State {}
-  expect before.adopt(manifest.parse(manifest_of("abcd", piece_size: 4, block_size: 1)))
+  before = adopted_state("abcd")
   checksum = before.piece(0).checksum
 
   expect broken_by_put(before, Piece(checksum, 4)) == ""
@@ -286,8 +290,7 @@ test "a piece that isn't verified can't get another checksum or size, or be remo
 }
 
 test "a piece can't forget its blanks, or get others" {
-  var before = State {}
-  expect before.adopt(manifest.parse(manifest_of("abcd", piece_size: 4, block_size: 1)))
+  var before = adopted_state("abcd")
   var piece = before.piece(0)
   expect broken_rule(before, state => { _ = state.set_blanks(0, 1, combination_of(".")) }) == ""
   expect before.set_blanks(0, 1, combination_of(".")) == 1
