@@ -5,6 +5,7 @@ PROGRAM is the server, BIN is the folder with the volunteer's program, and PORT 
 try another size, pass IMAGE_SIZE PIECE_SIZE BLOCK_SIZE, as slow/largest.sh does. To repair
 scratches and gaps in the largest piece, and correct copies of it, pass largest-repairs.
 """
+import contextlib
 import hashlib
 import os
 import random
@@ -25,15 +26,45 @@ def token(name):
     return f"token-of-sixteen-bytes-{name}"
 
 
-def start_server(folder, log, *flags):
-    tokens = ",".join(f"{name}:{token(name)}" for name in NAMES + CROWD)
-    server = subprocess.Popen(
-        [os.environ["PROGRAM"], "--listen", ADDRESS, "--manifest", "manifest", "--data", "data",
-         *flags],
-        cwd=folder, env={**os.environ, "VOLUNTEERS": tokens}, stdout=subprocess.PIPE, stderr=log,
-    )
-    assert server.stdout.readline().startswith(b"listening"), "the server didn't start"
-    return server
+class Server:
+    """The built server, which keeps its files in the folder."""
+
+    def __init__(self, folder, log, flags):
+        self.folder, self.log, self.flags = folder, log, flags
+        self.process = None
+
+    def start(self):
+        tokens = ",".join(f"{name}:{token(name)}" for name in NAMES + CROWD)
+        self.process = subprocess.Popen(
+            [os.environ["PROGRAM"], "--listen", ADDRESS, "--manifest", "manifest", "--data", "data",
+             *self.flags],
+            cwd=self.folder, env={**os.environ, "VOLUNTEERS": tokens},
+            stdout=subprocess.PIPE, stderr=self.log,
+        )
+        assert self.process.stdout.readline().startswith(b"listening"), "the server didn't start"
+
+    def stop(self):
+        self.process.terminate()
+        assert self.process.wait(60) == 0, "the server didn't stop cleanly"
+
+    def kill(self):
+        if self.process:
+            self.process.kill()
+            self.process.wait()
+
+
+@contextlib.contextmanager
+def serving(folder, *flags):
+    """Runs the server for a `with` block, and prints how long that took."""
+    began = time.monotonic()
+    with open("server.log", "w") as log:
+        server = Server(folder, log, flags)
+        try:
+            server.start()
+            yield server
+        finally:
+            server.kill()
+    print(f"{time.monotonic() - began:.1f} s", flush=True)
 
 
 def start_volunteer(folder, name, *flags):
@@ -48,15 +79,18 @@ def give(folder, names, *flags):
     assert [volunteer.wait() for volunteer in volunteers] == [0] * len(names)
 
 
+def wait_for_holes(folder, is_expected, seconds, complaint):
+    holes = folder / "data/out/holes.txt"
+    deadline = time.monotonic() + seconds
+    while not holes.exists() or not is_expected(holes.read_text()):
+        assert time.monotonic() < deadline, complaint
+        time.sleep(0.1)
+
+
 def finish(folder, server, image):
     """Waits for the last searches, stops the server, and checks the image."""
-    holes = folder / "data/out/holes.txt"
-    deadline = time.monotonic() + 120
-    while not holes.exists() or holes.read_text():
-        assert time.monotonic() < deadline, "some holes remain"
-        time.sleep(0.1)
-    server.terminate()
-    assert server.wait(60) == 0, "the server didn't stop cleanly"
+    wait_for_holes(folder, lambda holes: holes == "", 120, "some holes remain")
+    server.stop()
     assert (folder / "data/out/image").read_bytes() == image
     for path in (folder / "data").rglob("*"):
         assert path.stat().st_mode & 0o077 == 0, f"other users can reach {path}"
@@ -92,25 +126,20 @@ def read_record(folder):
     return record
 
 
-def rebuild(folder, log, image_size, piece_size, block_size):
+def rebuild(folder, image_size, piece_size, block_size):
     starts = range(0, image_size, MIB)
     image = b"".join(random.randbytes(min(MIB, image_size - start)) for start in starts)
     write_manifest(folder, image, piece_size, block_size)
     damaged = write_copies(folder, image, block_size)
 
-    began = time.monotonic()
-    server = start_server(folder, log)
-    try:
+    with serving(folder) as server:
         # Everyone calls at once, and then again after a kill, since a piece may fail after some
         # of its holders have left.
         give(folder, NAMES)
         server.kill()
-        server.wait()
-        server = start_server(folder, log)
+        server.start()
         give(folder, NAMES)
         finish(folder, server, image)
-    finally:
-        server.kill()
 
     for (name, verdict), blocks in read_record(folder).items():
         spoiled = damaged[name]
@@ -118,10 +147,9 @@ def rebuild(folder, log, image_size, piece_size, block_size):
             "good": blocks - spoiled, "bad": blocks & spoiled, "unjudged": set(), "gaps": set(),
         }
         assert blocks == expected[verdict], f"{name}'s {verdict} blocks are wrong"
-    print(f"{image_size} {piece_size} {block_size}: {time.monotonic() - began:.1f} s", flush=True)
 
 
-def outvote_junk(folder, log):
+def outvote_junk(folder):
     """Two volunteers send the same wrong file, and then a crowd calls with the right one."""
     image, junk = random.randbytes(32 * MIB), random.randbytes(32 * MIB)
     write_manifest(folder, image, 4 * MIB, 16_384)
@@ -129,15 +157,12 @@ def outvote_junk(folder, log):
     for name in CROWD:
         (folder / name).symlink_to("true")
 
-    server = start_server(folder, log)
-    try:
+    with serving(folder) as server:
         for name in ["ann", "bob"]:
             (folder / name).write_bytes(junk)
             give(folder, [name])
         give(folder, CROWD)
         finish(folder, server, image)
-    finally:
-        server.kill()
 
     record = read_record(folder)
     blamed = {name for name, _ in record if record[name, "bad"]}
@@ -153,22 +178,17 @@ def spoil(image, block_size, blocks, filler):
     return copy
 
 
-def recover(folder, log, image, piece_size, block_size, faults):
+def recover(folder, image, piece_size, block_size, faults):
     """Each volunteer calls once, with the blocks and the filler that faults has for its name."""
     write_manifest(folder, image, piece_size, block_size)
     for name, (blocks, filler) in faults.items():
         (folder / name).write_bytes(spoil(image, block_size, blocks, filler))
 
-    began = time.monotonic()
-    server = start_server(folder, log)
-    try:
+    with serving(folder) as server:
         for name in faults:
             give(folder, [name])
         finish(folder, server, image)
-    finally:
-        server.kill()
 
-    print(f"{len(image)} {piece_size} {block_size}: {time.monotonic() - began:.1f} s", flush=True)
     return read_record(folder)
 
 
@@ -182,19 +202,19 @@ def scratches_in(block_count):
     return blocks_in((2, 9), (30, 37), (56, 60)), blocks_in((14, 25), (42, 50))
 
 
-def two_scratched_discs(folder, log, bobs_filler, piece_size=MIB, block_size=16_384, junk=None):
+def two_scratched_discs(folder, bobs_filler, piece_size=MIB, block_size=16_384, junk=None):
     """If there's a filler for junk, cy first offers a whole file of that."""
     block_count = piece_size // block_size
     anns, bobs = scratches_in(block_count)
     faults = {"cy": (range(block_count), junk)} if junk else {}
     faults |= {"ann": (anns, random.randbytes), "bob": (bobs, bobs_filler)}
-    record = recover(folder, log, random.randbytes(piece_size), piece_size, block_size, faults)
+    record = recover(folder, random.randbytes(piece_size), piece_size, block_size, faults)
     assert (record["ann", "bad"], record["ann", "gaps"]) == (anns, set())
     expected = (set(), bobs) if bobs_filler is bytes else (bobs, set())
     assert (record["bob", "bad"], record["bob", "gaps"]) == expected
 
 
-def unfinished_downloads(folder, log, image_size=32 * MIB + 123, piece_size=MIB, block_size=16_384):
+def unfinished_downloads(folder, image_size=32 * MIB + 123, piece_size=MIB, block_size=16_384):
     """Four downloads are each about 70% complete, and every block is in one of them."""
     names = NAMES + CROWD[:1]
     gaps = {name: set() for name in names}
@@ -204,14 +224,14 @@ def unfinished_downloads(folder, log, image_size=32 * MIB + 123, piece_size=MIB,
                 gaps[name].add(block)
 
     faults = {name: (gaps[name], bytes) for name in names}
-    record = recover(folder, log, random.randbytes(image_size), piece_size, block_size, faults)
+    record = recover(folder, random.randbytes(image_size), piece_size, block_size, faults)
     assert record["ann", "gaps"] == gaps["ann"]
     for name in names:
         assert not record[name, "bad"] and not record[name, "unjudged"], name
         assert record[name, "gaps"] <= gaps[name] and not record[name, "good"] & gaps[name], name
 
 
-def cleaned_disc(folder, log, image_size=8 * MIB, piece_size=MIB // 4, block_size=16_384):
+def cleaned_disc(folder, image_size=8 * MIB, piece_size=MIB // 4, block_size=16_384):
     """Ann sends a copy with a scratch in every piece, and then a perfect one with --again."""
     image = random.randbytes(image_size)
     write_manifest(folder, image, piece_size, block_size)
@@ -219,38 +239,28 @@ def cleaned_disc(folder, log, image_size=8 * MIB, piece_size=MIB // 4, block_siz
     scratches = [block for block in blocks if block % 16 < 10]
     (folder / "ann").write_bytes(spoil(image, block_size, scratches, random.randbytes))
 
-    began = time.monotonic()
-    server = start_server(folder, log)
-    try:
+    with serving(folder) as server:
         give(folder, ["ann"])
         (folder / "ann").write_bytes(image)
         give(folder, ["ann"], "--again")
         finish(folder, server, image)
-    finally:
-        server.kill()
 
-    print(f"{image_size} {piece_size} {block_size}: {time.monotonic() - began:.1f} s", flush=True)
     record = read_record(folder)
     assert record["ann", "good"] == set(blocks) and not record["ann", "bad"]
 
 
-def two_readings(folder, log, piece_size=MIB, block_size=16_384):
+def two_readings(folder, piece_size=MIB, block_size=16_384):
     """Ann's disc has other scratches when she sends it again."""
     image = random.randbytes(piece_size)
     write_manifest(folder, image, piece_size, block_size)
     first, second = scratches_in(piece_size // block_size)
 
-    began = time.monotonic()
-    server = start_server(folder, log)
-    try:
+    with serving(folder) as server:
         for blocks, flags in [(first, []), (second, ["--again"])]:
             (folder / "ann").write_bytes(spoil(image, block_size, blocks, random.randbytes))
             give(folder, ["ann"], *flags)
         finish(folder, server, image)
-    finally:
-        server.kill()
 
-    print(f"{piece_size} {piece_size} {block_size}: {time.monotonic() - began:.1f} s", flush=True)
     assert read_record(folder)["ann", "bad"] == second
 
 
@@ -273,59 +283,72 @@ def correct_first_block(block):
                 assert reply == b"WANT 0\n" and ask(b"BLOCK 0\n" + block) == b"SAVED 1\n"
 
 
-def quick_switching(folder, log, block_size=16_384):
+def quick_switching(folder, block_size=16_384):
     """Ann sends two wrong versions of a block in turn, and each earns just one set of tries."""
     image = random.randbytes(MIB)
     write_manifest(folder, image, MIB, block_size)
     for name in ["ann", "bob"]:
         (folder / name).write_bytes(spoil(image, block_size, range(40), random.randbytes))
 
-    holes = folder / "data/out/holes.txt"
-    server = start_server(folder, log, "--tries", "4")
-    try:
+    with serving(folder, "--tries", "4") as server:
         give(folder, ["ann"])
         give(folder, ["bob"], "--bytes", f"0-{40 * block_size - 1}")
-        deadline = time.monotonic() + 60
-        while not holes.exists() or " failed 5 " not in holes.read_text():
-            assert time.monotonic() < deadline, "the search didn't stop at its limit"
-            time.sleep(0.1)
+        wait_for_holes(
+            folder, lambda holes: " failed 5 " in holes, 60, "the search didn't stop at its limit",
+        )
 
         versions = [random.randbytes(block_size) for _ in range(2)]
         for _ in range(200):
             for block in versions:
                 correct_first_block(block)
-        server.terminate()
-        assert server.wait(60) == 0, "the server didn't stop cleanly"
-    finally:
-        server.kill()
+        server.stop()
 
-    assert holes.read_text() == f"piece 0 bytes 0-{MIB - 1} failed 13 disputed 0-39\n"
+    holes = (folder / "data/out/holes.txt").read_text()
+    assert holes == f"piece 0 bytes 0-{MIB - 1} failed 13 disputed 0-39\n"
 
 
-def run(case, *arguments):
-    with tempfile.TemporaryDirectory(dir=".") as folder, open("server.log", "w") as log:
-        case(Path(folder), log, *arguments)
+def run(title, case, *arguments, **options):
+    """Runs a case in a folder of its own. Its time, or its failure, is printed after the title."""
+    print(f"{title}: ", end="", flush=True)
+    with tempfile.TemporaryDirectory(dir=".") as folder:
+        case(Path(folder), *arguments, **options)
+
+
+def run_damaged_copies(image_size, piece_size, block_size):
+    title = f"three damaged copies, with sizes {image_size} {piece_size} {block_size}"
+    run(title, rebuild, image_size, piece_size, block_size)
+
+
+def run_usual_cases():
+    run_damaged_copies(200 * MIB + 123, MIB, 16_384)
+    run("a crowd against junk", outvote_junk)
+    run("two scratched discs", two_scratched_discs, random.randbytes)
+    run("a scratched disc and one with gaps", two_scratched_discs, bytes)
+    run("two scratched discs after zeros", two_scratched_discs, random.randbytes, junk=bytes)
+    run("unfinished downloads", unfinished_downloads)
+    run("a cleaned disc", cleaned_disc)
+    run("two readings", two_readings)
+    run("quick switching", quick_switching)
+
+
+def run_largest_repairs():
+    sizes = {"piece_size": 64 * MIB, "block_size": 65_536}
+    noise = random.randbytes
+    run("two large scratched discs", two_scratched_discs, noise, **sizes)
+    run("two large scratched discs after junk", two_scratched_discs, noise, junk=noise, **sizes)
+    run("two large readings", two_readings, **sizes)
+    run("a large cleaned disc", cleaned_disc, 64 * MIB + 1_000, **sizes)
+    run("large unfinished downloads", unfinished_downloads, 64 * MIB + 1_000, **sizes)
 
 
 def main():
     random.seed(1)
     if sys.argv[1:] == ["largest-repairs"]:
-        run(two_scratched_discs, random.randbytes, 64 * MIB, 65_536)
-        run(two_scratched_discs, random.randbytes, 64 * MIB, 65_536, random.randbytes)
-        run(two_readings, 64 * MIB, 65_536)
-        run(cleaned_disc, 64 * MIB + 1_000, 64 * MIB, 65_536)
-        return run(unfinished_downloads, 64 * MIB + 1_000, 64 * MIB, 65_536)
-    if sys.argv[1:]:
-        return run(rebuild, *map(int, sys.argv[1:]))
-    run(rebuild, 200 * MIB + 123, MIB, 16_384)
-    run(outvote_junk)
-    run(two_scratched_discs, random.randbytes)
-    run(two_scratched_discs, bytes)
-    run(two_scratched_discs, random.randbytes, MIB, 16_384, bytes)
-    run(unfinished_downloads)
-    run(cleaned_disc)
-    run(two_readings)
-    run(quick_switching)
+        run_largest_repairs()
+    elif sys.argv[1:]:
+        run_damaged_copies(*map(int, sys.argv[1:]))
+    else:
+        run_usual_cases()
 
 
 main()
