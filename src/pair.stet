@@ -2,21 +2,26 @@
 // This finds those two and mixes them by themselves, since other copies would split their runs.
 import ./manifest { Digest }
 import ./piece { Combination, Piece }
+import ./reputations { Reputations }
 import ./runs { Run }
-import ./search { Reputations, Version }
+import ./versions { Version }
 
 pub type Pair { pub readonly blocks: List<List<Version>>, runs: List<Run> }
 
 pub fn find(piece: Piece, reputations: Reputations) -> Pair? {
   claim terminates
-  claim if result is some(pair) { search.were_sent(piece, pair.blocks) }
+  claim if result is some(pair) { versions.were_sent(piece, pair.blocks) }
 
   names = whole_senders(piece)
   blocks = if names is [only] {
     both_readings(piece, reputations, only)
   } else {
     (one, other) = try closest_two(piece, names.map(name => present_copy(piece, name)))
-    search.present_versions(piece, reputations, name => name == names[one] or name == names[other])
+    versions.present_versions(
+      piece,
+      reputations,
+      name => name == names[one] or name == names[other],
+    )
   }
 
   Pair { blocks, runs: runs.runs_in(blocks) }
@@ -24,14 +29,14 @@ pub fn find(piece: Piece, reputations: Reputations) -> Pair? {
 
 // Returns the volunteer's present copy of each block, and its first one if that differs.
 fn both_readings(piece: Piece, reputations: Reputations, volunteer: Str) -> List<List<Version>> {
-  claim search.were_sent(piece, result)
+  claim versions.were_sent(piece, result)
 
-  var blocks = search.present_versions(piece, reputations, name => name == volunteer)
+  var blocks = versions.present_versions(piece, reputations, name => name == volunteer)
   for position, copies in piece.copies {
     first =
       copies.first_where(sent => sent.volunteer == volunteer) else panic("it sent the whole piece")
     if blocks[position].any(version => version.digest == first.digest) { continue }
-    blocks[position].push(search.replaced_version(piece, first.digest))
+    blocks[position].push(versions.replaced_version(piece, first.digest))
   }
 
   blocks
@@ -39,8 +44,7 @@ fn both_readings(piece: Piece, reputations: Reputations, volunteer: Str) -> List
 
 // They're sorted, so that the same present copies always have the same pair, even in a tie.
 fn whole_senders(piece: Piece) -> List<Text> {
-  counts = search.blocks_sent(piece)
-  counts.keys().filter(name => counts.get(name) == piece.copies.size).sorted()
+  versions.senders_of(piece).filter(sender => sender.is_whole).map(sender => sender.name).sorted()
 }
 
 fn present_copy(piece: Piece, volunteer: Str) -> Combination {
@@ -103,7 +107,7 @@ pub fn Pair.first_untried(self, piece: Piece) -> Combination? {
 pub fn overdue_mix(piece: Piece) -> Combination? {
   claim terminates
   claim if result is some(mix) {
-    not piece.has_failed(mix) and search.is_combination_of(piece, mix)
+    not piece.has_failed(mix) and versions.is_combination_of(piece, mix)
   }
 
   :searching(used) = piece.progress else return none

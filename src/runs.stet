@@ -1,8 +1,7 @@
 // A scratch spoils neighboring blocks, so these guesses take each run whole from one of its
 // senders. A run is a longest stretch of blocks whose senders disagree, and divide in the same way.
-import ./manifest { Digest }
 import ./piece { Combination, Piece }
-import ./search { Version }
+import ./versions { is_among, Version }
 
 // Senders who agree throughout a run. `ranks` says which of each block's versions is theirs.
 data Side { ranks: List<Size>, votes: Size, spoiled: Size }
@@ -47,12 +46,6 @@ fn side_of(first: Version, stretch: [List<Version>]) -> Side {
   }
 
   Side { ranks, votes, spoiled: first.spoiled }
-}
-
-pub spec fn is_among(combination: [Digest], blocks: [List<Version>]) -> Bool {
-  combination.size == blocks.size and every position, digest in combination {
-    any version in blocks[position] { version.digest == digest }
-  }
 }
 
 // Starts from each run's first side, and tries fewer changes before more.

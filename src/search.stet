@@ -3,65 +3,10 @@
 import ./manifest { Digest }
 import ./pair
 import ./piece { Combination, Piece }
+import ./reputations { Reputations }
 import ./runs
-
-// How many verified pieces each volunteer sent a bad block for. This only orders guesses.
-pub data Reputations { spoiled: Map<Text, Size> = Map() }
-
-pub fn Reputations.spoiled_by(self, volunteer: Str) -> Size { @spoiled.get(volunteer) else 0 }
-
-// What one or more volunteers say that a block holds. `spoiled` is its cleanest sender's count.
-pub data Version { digest: Digest, senders: List<Text>, spoiled: Size, is_real: Bool }
-
-pub fn Version.votes(self) -> Size {
-  if @is_real { @senders.size } else { 0 }
-}
-
-// A replaced copy has no senders, and so no votes.
-pub fn replaced_version(piece: Piece, digest: Digest) -> Version {
-  Version { digest, senders: [], spoiled: 0, is_real: not piece.is_blank(digest) }
-}
-
-// Returns a block's present versions, with the most votes first. The cleanest sender breaks a tie.
-fn ranked_versions(
-  piece: Piece,
-  position: Size,
-  reputations: Reputations,
-  is_included: fn(Str) -> Bool,
-) -> List<Version> {
-  claim every at, sent in piece.copies[position] {
-    if is_included(sent.volunteer) and piece.is_present(position, at) {
-      any version in result { version.digest == sent.digest }
-    }
-  }
-
-  claim every version in result {
-    any sent in piece.copies[position] { sent.digest == version.digest }
-  }
-
-  var senders = Map<Digest, List<Text>>()
-  for at, sent in piece.copies[position] {
-    invariant every done, earlier in piece.copies[position][..at] {
-      if is_included(earlier.volunteer) and piece.is_present(position, done) {
-        senders.has(earlier.digest)
-      }
-    }
-
-    invariant every digest, _ in senders {
-      any earlier in piece.copies[position] { earlier.digest == digest }
-    }
-
-    if is_included(sent.volunteer) and piece.is_present(position, at) {
-      senders.get_or_insert(sent.digest, []).push(sent.volunteer)
-    }
-  }
-
-  versions = senders.map((digest, names) => {
-    spoiled = names.map(name => reputations.spoiled_by(name)).min() else panic("it has a sender")
-    Version { digest, senders: names, spoiled, is_real: not piece.is_blank(digest) }
-  })
-
-  versions.sorted_by(version => (-version.votes(), version.spoiled))
+import ./versions {
+  is_among, is_combination_of, present_versions, senders_of, Version, with_replaced,
 }
 
 // A guess at what's wrong with a piece. Where it says nothing, a block gets its leading version.
@@ -89,48 +34,20 @@ fn Theory.choose(self, versions: [Version]) -> Digest {
   versions[preferred else 0].digest
 }
 
-pub fn blocks_sent(piece: Piece) -> Map<Text, Int> {
-  var counts = Map<Text, Int>()
-  for position, block in piece.copies {
-    for at, sent in block {
-      if piece.is_present(position, at) { counts.increment(sent.volunteer) }
-    }
-  }
-
-  counts
-}
-
 // A volunteer's whole piece comes first, so that no amount of bad copies can crowd out a good one.
 fn theories(piece: Piece, reputations: Reputations) -> List<Theory> {
-  counts = blocks_sent(piece)
-  cleanest_first = counts.keys().sorted_by(name => reputations.spoiled_by(name))
+  cleanest_first = senders_of(piece).sorted_by(sender => reputations.spoiled_by(sender.name))
   var whole = List<Theory>(), partial = List<Theory>()
-  for name in cleanest_first {
-    if counts.get(name) == piece.copies.size {
-      whole.push(:whole(name))
+  for sender in cleanest_first {
+    if sender.is_whole {
+      whole.push(:whole(sender.name))
     } else {
-      partial.push(:trust(name))
+      partial.push(:trust(sender.name))
     }
   }
 
-  suspects = cleanest_first.reversed().map(name => Theory.distrust(name))
+  suspects = cleanest_first.reversed().map(sender => Theory.distrust(sender.name))
   whole + [Theory.majority, Theory.reputation] + partial + suspects
-}
-
-// Whether the combination has one of the copies that were sent for each of the piece's blocks.
-pub spec fn is_combination_of(piece: Piece, combination: [Digest]) -> Bool {
-  combination.size == piece.copies.size and every position, digest in combination {
-    any sent in piece.copies[position] { sent.digest == digest }
-  }
-}
-
-// Whether each of the piece's blocks has a list of versions, all of which were sent for it.
-pub spec fn were_sent(piece: Piece, blocks: [List<Version>]) -> Bool {
-  blocks.size == piece.copies.size and every position, versions in blocks {
-    every version in versions {
-      any sent in piece.copies[position] { sent.digest == version.digest }
-    }
-  }
 }
 
 pub spec fn has_all_failed(piece: Piece) -> Bool {
@@ -182,44 +99,16 @@ pub fn next_guess(piece: Piece, reputations: Reputations, max_tries: Size) -> Gu
   Guess { combination }
 }
 
-// Adds the versions that are nobody's present copy. They come last.
-fn with_replaced(
-  piece: Piece,
-  take blocks: List<List<Version>>,
-  only_blanks: Bool,
-) -> List<List<Version>> {
-  proved require were_sent(piece, blocks)
-
-  claim were_sent(piece, result)
-  claim if not only_blanks {
-    every position, copies in piece.copies {
-      every sent in copies {
-        any version in result[position] { version.digest == sent.digest }
-      }
-    }
-  }
-
-  for position, copies in piece.copies {
-    for sent in copies {
-      if only_blanks and not piece.is_blank(sent.digest) { continue }
-      if blocks[position].any(version => version.digest == sent.digest) { continue }
-      blocks[position].push(replaced_version(piece, sent.digest))
-    }
-  }
-
-  blocks
-}
-
 // Starts from each block's leading version, and tries fewer changes before more.
 fn change_majority(piece: Piece, blocks: [List<Version>]) -> Combination? {
   claim terminates
   claim if result is some(combination) {
-    not piece.has_failed(combination) and runs.is_among(combination, blocks)
+    not piece.has_failed(combination) and is_among(combination, blocks)
   }
 
   claim if result is none {
     every target: Combination {
-      if runs.is_among(target, blocks) { piece.rules_out(target) }
+      if is_among(target, blocks) { piece.rules_out(target) }
     }
   }
 
@@ -253,18 +142,6 @@ fn guess_at_runs(piece: Piece, reputations: Reputations, max_tries: Size) -> Com
 
   blocks = present_versions(piece, reputations, _ => true)
   runs.first_untried(piece, blocks, runs.runs_in(blocks))
-}
-
-// Returns each block's versions, among the present copies of the volunteers who are included.
-pub fn present_versions(
-  piece: Piece,
-  reputations: Reputations,
-  is_included: fn(Str) -> Bool,
-) -> List<List<Version>> {
-  List.filled_by(
-    piece.copies.size,
-    position => ranked_versions(piece, position, reputations, is_included),
-  )
 }
 
 // A block that has other versions than its leading one.

@@ -4,7 +4,8 @@ import server/saved_state
 import server/store
 import ./manifest { Digest, Manifest }
 import ./piece { BlockCopy, keeps_copies, latest_from, Piece, Stamp }
-import ./search { Guess, Reputations }
+import ./reputations { Reputations }
+import ./search { Guess }
 import ./trial { Verified }
 
 // A piece, a position in it, and a digest.

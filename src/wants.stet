@@ -1,6 +1,6 @@
 // Decides which blocks of a piece to ask a volunteer for.
 import ./piece { BlockCopy, latest_from, Piece }
-import ./search { Reputations }
+import ./reputations { Reputations }
 
 // Why the server might want another copy of a block in a failed piece. The highest rank goes first.
 // Only present, real copies are counted.
