@@ -1,4 +1,5 @@
 import random
+import ./manifest { Digest }
 import ./samples { add_copies, combination_of, piece_of }
 
 fn letters_of(combination: [Digest]) -> Text {
