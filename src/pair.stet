@@ -6,7 +6,7 @@ import ./reputations { Reputations }
 import ./runs { Run }
 import ./versions { Version }
 
-pub type Pair { pub readonly blocks: List<List<Version>>, runs: List<Run> }
+pub type Pair { blocks: List<List<Version>>, runs: List<Run> }
 
 pub fn find(piece: Piece, reputations: Reputations) -> Pair? {
   claim terminates
@@ -95,15 +95,29 @@ spec fn same_real_blocks(piece: Piece, one: [Digest], other: [Digest]) -> Int {
 }
 
 // How many ways there are to take each run from one of the two. It's none if that overflows.
-pub fn Pair.mix_count(self) -> Int? { 2.checked_pow(@runs.size) }
+fn Pair.mix_count(self) -> Int? { 2.checked_pow(@runs.size) }
 
-pub fn Pair.first_untried(self, piece: Piece) -> Combination? {
-  runs.first_untried(piece, @blocks, @runs)
+pub fn Pair.next_mix(self, piece: Piece) -> Combination? { runs.next_choice(piece, @blocks, @runs) }
+
+// ## When mixes go first
+// The promise allows twice as many tries as there are mixes. Other guesses could use them all up,
+// since they change with reputations. So mixes go first in two cases, which are early and overdue.
+
+// Returns a mix to try ahead of other guesses at runs, if mixes could become overdue under this
+// limit. That keeps them within the runs' share. Otherwise everyone's runs are the better guess.
+pub fn early_mix(piece: Piece, reputations: Reputations, max_tries: Size) -> Combination? {
+  claim terminates
+  claim if result is some(mix) {
+    not piece.has_failed(mix) and versions.is_combination_of(piece, mix)
+  }
+
+  pair = try find(piece, reputations)
+  mixes = try pair.mix_count()
+  if mixes < max_tries { pair.next_mix(piece) } else { none }
 }
 
-// The promise allows twice as many tries as there are mixes. Other guesses could use them all up,
-// since they change with reputations. So this returns a mix once those that are untried need all
-// the rest.
+// Returns a mix to try ahead of every other guess, once those that are untried need all that's left
+// of the promise's tries.
 pub fn overdue_mix(piece: Piece) -> Combination? {
   claim terminates
   claim if result is some(mix) {
@@ -113,11 +127,14 @@ pub fn overdue_mix(piece: Piece) -> Combination? {
   :searching(used) = piece.progress else return none
   if used == 0 { return none }  // Most pieces pass at once, and needn't pay for finding a pair.
 
+  // Reputations only put mixes in order, and now there are tries for them all, in any order.
+  unranked = Reputations {}
+
   // Earlier copies that have lent their tries may come back, and then the promise is about them.
   pair = try if piece.lender() is some(lender) {
-    find(lender, Reputations {})
+    find(lender, unranked)
   } else {
-    find(piece, Reputations {})
+    find(piece, unranked)
   }
 
   mixes = try pair.mix_count()
@@ -125,5 +142,5 @@ pub fn overdue_mix(piece: Piece) -> Combination? {
   // Testing `used` first saves counting a vast number of mixes.
   is_overdue =
     used >= mixes and used + runs.untried_count(piece, pair.blocks, pair.runs) >= 2 * mixes
-  if is_overdue { pair.first_untried(piece) } else { none }
+  if is_overdue { pair.next_mix(piece) } else { none }
 }

@@ -48,8 +48,9 @@ fn side_of(first: Version, stretch: [List<Version>]) -> Side {
   Side { ranks, votes, spoiled: first.spoiled }
 }
 
-// Starts from each run's first side, and tries fewer changes before more.
-pub fn first_untried(piece: Piece, blocks: [List<Version>], runs: [Run]) -> Combination? {
+// Returns a choice of sides that hasn't failed. It starts from each run's first side, and tries
+// fewer changes before more.
+pub fn next_choice(piece: Piece, blocks: [List<Version>], runs: [Run]) -> Combination? {
   claim terminates
   claim if result is some(combination) {
     not piece.has_failed(combination) and is_among(combination, blocks)
@@ -58,14 +59,16 @@ pub fn first_untried(piece: Piece, blocks: [List<Version>], runs: [Run]) -> Comb
   var ranks = List<Size>.filled(blocks.size, 0)
   for run in runs { take_side(edit ranks, run.start, run.sides[0]) }
   for changes in 0..=runs.size {
-    if with_changes(piece, blocks, ranks, runs, changes) is some(combination) { return combination }
+    if with_other_sides(piece, blocks, ranks, runs, changes) is some(combination) {
+      return combination
+    }
   }
 
   none
 }
 
 // Looks among the combinations that differ from `ranks` in exactly `changes` of the runs.
-fn with_changes(
+fn with_other_sides(
   piece: Piece,
   blocks: [List<Version>],
   ranks: [Size],
@@ -88,7 +91,7 @@ fn with_changes(
       take_side(edit changed, run.start, side)
 
       // allow(deep-input): a depth of n is reached only once 2^n - 1 combinations have failed.
-      found = with_changes(piece, blocks, changed, runs[at + 1..], changes - 1)
+      found = with_other_sides(piece, blocks, changed, runs[at + 1..], changes - 1)
       if found is not none { return found }
     }
   }

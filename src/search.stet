@@ -1,5 +1,5 @@
 // Chooses which combination of a piece's copies to try next. Tries are limited, so the likeliest
-// come first.
+// come first. This file has just the order, and each kind of guess has a file of its own.
 import ./majority
 import ./pair
 import ./piece { Combination, Piece }
@@ -44,9 +44,10 @@ pub fn next_guess(piece: Piece, reputations: Reputations, max_tries: Size) -> Gu
     return Guess { combination }
   }
 
-  has_share = piece.run_failures < max_tries / 2
-  if has_share and guess_at_runs(piece, reputations, max_tries) is some(combination) {
-    return Guess { combination, is_of_runs: true }
+  if piece.run_failures < max_tries / 2 {
+    at_runs = pair.early_mix(piece, reputations, max_tries)
+      else runs.next_choice(piece, blocks, runs.runs_in(blocks))
+    if at_runs is some(combination) { return Guess { combination, is_of_runs: true } }
   }
 
   // A replaced copy may still be the truth. But a real one was taken back by its sender, so
@@ -54,21 +55,4 @@ pub fn next_guess(piece: Piece, reputations: Reputations, max_tries: Size) -> Gu
   combination = try (majority.next_change(piece, with_replaced(piece, blocks, only_blanks: true))
     else majority.next_change(piece, with_replaced(piece, blocks, only_blanks: false)))
   Guess { combination }
-}
-
-fn guess_at_runs(piece: Piece, reputations: Reputations, max_tries: Size) -> Combination? {
-  claim terminates
-  claim if result is some(combination) {
-    not piece.has_failed(combination) and is_combination_of(piece, combination)
-  }
-
-  // Mixes that could become overdue under this limit come first, so that they stay within the
-  // share. Otherwise everyone's runs are the better guess.
-  if pair.find(piece, reputations) is some(two) {
-    is_in_reach = two.mix_count() is some(mixes) and mixes < max_tries
-    if is_in_reach and two.first_untried(piece) is some(mix) { return mix }
-  }
-
-  blocks = present_versions(piece, reputations, _ => true)
-  runs.first_untried(piece, blocks, runs.runs_in(blocks))
 }

@@ -281,7 +281,7 @@ test "copies that share their gaps, or that were replaced, aren't taken for the 
   var piece = piece_of("aaaacbbbbc", others + [("ann", "XXXXcbbbbc"), ("bob", "aaaacYYYYc")])
   two = pair.find(piece, Reputations {}) else panic("there are whole copies")
   var mixes = List<Text>()
-  while two.first_untried(piece) is some(mix) {
+  while two.next_mix(piece) is some(mix) {
     piece.record_failure(mix, piece.stamp())
     mixes.push(letters_of(mix))
   }
