@@ -3,7 +3,7 @@ import ./blame { Judgment }
 import ./layout { Layout }
 import ./piece { Piece, Trouble, Verdict }
 import ./state { State }
-import ./wording { Run }
+import ./wording { Range }
 
 // ## The holes
 
@@ -165,18 +165,19 @@ fn line(volunteer: Str, verdict: Verdict, blocks: [Size]) -> Text {
 fn ranges(numbers: [Size]) -> Text {
   claim result == wording.ranges(numbers)
 
-  var runs = List<(Size, Size)>()
+  var ends = List<(Size, Size)>()
   for at, number in numbers {
-    invariant runs.map(run => Run { first: run.0, last: run.1 }) == wording.runs(numbers[..at])
+    invariant ends.map(range => Range { first: range.0, last: range.1 })
+      == wording.ranges_in(numbers[..at])
 
-    if edit runs.last() is some(run) and run.1 + 1 == number {
-      run.1 = number
+    if edit ends.last() is some(range) and range.1 + 1 == number {
+      range.1 = number
     } else {
-      runs.push((number, number))
+      ends.push((number, number))
     }
   }
 
-  runs.map(((first, last)) => if first == last { "{first}" } else { "{first}-{last}" }).join(",")
+  ends.map(((first, last)) => if first == last { "{first}" } else { "{first}-{last}" }).join(",")
 }
 
 // ## A caller's status

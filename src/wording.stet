@@ -81,29 +81,31 @@ pub spec fn line(volunteer: Str, verdict: Verdict, blocks: [Int]) -> [u8] {
   if blocks.is_empty() { head + "\n" } else { head + " " + ranges(blocks) + "\n" }
 }
 
-pub spec fn ranges(numbers: [Int]) -> [u8] { runs(numbers).map(run => run.text()).join(",") }
+pub spec fn ranges(numbers: [Int]) -> [u8] {
+  ranges_in(numbers).map(range => range.text()).join(",")
+}
 
 // The numbers from `first` to `last`, including both.
-pub spec data Run { first: Int, last: Int }
+pub spec data Range { first: Int, last: Int }
 
-spec fn Run.text(self) -> [u8] {
+spec fn Range.text(self) -> [u8] {
   first = signed_decimal(@first)
   if @first == @last { first } else { first + "-" + signed_decimal(@last) }
 }
 
-pub spec fn runs(numbers: [Int]) -> [Run] {
+pub spec fn ranges_in(numbers: [Int]) -> [Range] {
   // A range never takes in a number that wasn't listed, or leaves one out.
   claim every number: Int {
-    numbers.has(number) == any run in result { run.first <= number <= run.last }
+    numbers.has(number) == any range in result { range.first <= number <= range.last }
   }
 
-  claim every run in result { run.first <= run.last }
+  claim every range in result { range.first <= range.last }
 
   number = numbers.last() else return []
-  earlier = runs(numbers[..numbers.size - 1])
-  if earlier.last() is some(run) and run.last + 1 == number {
-    earlier[..earlier.size - 1] + [Run { first: run.first, last: number }]
+  earlier = ranges_in(numbers[..numbers.size - 1])
+  if earlier.last() is some(range) and range.last + 1 == number {
+    earlier[..earlier.size - 1] + [Range { first: range.first, last: number }]
   } else {
-    earlier + [Run { first: number, last: number }]
+    earlier + [Range { first: number, last: number }]
   }
 }
