@@ -67,8 +67,8 @@ fn due_piece(max_tries: TryLimit) -> (Size, Piece)? {
 // Returns none if it's canceled first.
 fn try_next(number: Size, current: Piece, max_tries: TryLimit) -> Outcome? {
   // A search only ends early once every combination of the copies that it saw has failed.
-  claim if succeeds and result is some(:exhausted(copy_count)) {
-    search.has_all_failed(current) and copy_count == current.copy_count()
+  claim if succeeds and result is some(:exhausted(stamp)) {
+    search.has_all_failed(current) and stamp.copy_count == current.copy_count()
   }
 
   // Runs get at most half of the tries, but for a mix that's overdue.
@@ -76,7 +76,7 @@ fn try_next(number: Size, current: Piece, max_tries: TryLimit) -> Outcome? {
 
   reputations = database.state().reputations(current)
   chosen = try cores.compute(() => search.next_guess(current, reputations, max_tries))
-  guess = chosen else return :exhausted(current.copy_count())
+  guess = chosen else return :exhausted(current.stamp())
   try_combination(number, current, guess)
 }
 

@@ -403,12 +403,13 @@ pub fn Piece.record_failure(
   }
 }
 
-// Notes that no combination was left to try when the piece had `copy_count` copies.
-pub fn Piece.record_exhaustion(edit self, copy_count: Size) {
+// Notes that no combination was left to try when the piece was stamped.
+pub fn Piece.record_exhaustion(edit self, stamp: Stamp) {
   // A copy that came meanwhile still gets its tries.
-  claim if copy_count != @copy_count() { @progress == old @progress }
+  claim if stamp.copy_count != @copy_count() { @progress == old @progress }
 
-  if copy_count == @copy_count() and @progress is :searching(_) { @progress = :exhausted }
+  // `is_at` wouldn't do here, since copies that came and went have made new combinations.
+  if stamp.copy_count == @copy_count() and @progress is :searching(_) { @progress = :exhausted }
 }
 
 pub fn Piece.record_success(edit self, take verified: Verified) {

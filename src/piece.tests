@@ -30,7 +30,7 @@ test "a new copy renews the tries, but failures are remembered" {
   var piece = piece_of("ab", [("ann", "aX")])
   for _ in 0..2 { piece.record_failure(combination_of("aX"), piece.stamp()) }
   expect piece.progress == :searching(1)
-  piece.record_exhaustion(2)
+  piece.record_exhaustion(piece.stamp())
   expect piece.progress == :exhausted
 
   add_copies(edit piece, "bob", "_b")
@@ -49,8 +49,16 @@ test "a copy that comes during a try isn't overlooked" {
   stamp = piece.stamp()
   add_copies(edit piece, "bob", "_b")
   piece.record_failure(combination_of("aX"), stamp)
-  piece.record_exhaustion(stamp.copy_count)
+  piece.record_exhaustion(stamp)
   expect piece.progress == :searching(0) and piece.has_failed(combination_of("aX"))
+}
+
+test "a search isn't exhausted by a stamp from before a copy came and went" {
+  var piece = piece_of("ab", [("ann", "aX")])
+  stamp = piece.stamp()
+  for letters in ["Yb", "aX"] { add_copies(edit piece, "ann again", letters) }
+  piece.record_exhaustion(stamp)
+  expect piece.is_at(stamp) and piece.progress == :searching(0)
 }
 
 test "nobody is blamed until the piece is verified, and then even a majority may be" {

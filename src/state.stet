@@ -399,8 +399,8 @@ pub fn State.next_to_try(self, max_tries: Size) -> Size? {
   @pieces.all_by(it => it.failures).before(max_tries).limit(1).keys().first()
 }
 
-// `copy_count` is how many copies the piece had when the try began.
-pub type Outcome = passed(Verified) | failed(Guess, Stamp) | exhausted(copy_count: Size)
+// How a turn of the search ended. A stamp says how the piece stood when the turn began.
+pub type Outcome = passed(Verified) | failed(Guess, Stamp) | exhausted(Stamp)
 
 pub fn State.record(edit self, number: Size, outcome: Outcome) {
   // A failure is remembered, and if it's a new one on the same copies, it uses up a try.
@@ -423,7 +423,7 @@ pub fn State.record(edit self, number: Size, outcome: Outcome) {
   match outcome {
     :passed(verified) => piece.record_success(verified)
     :failed(guess, stamp) => piece.record_failure(guess.combination, stamp, guess.is_of_runs)
-    :exhausted(copy_count) => piece.record_exhaustion(copy_count)
+    :exhausted(stamp) => piece.record_exhaustion(stamp)
   }
 
   @put_piece(number, piece)

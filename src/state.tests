@@ -66,6 +66,8 @@ fn State.fail_tries(edit self, tried: [Str]) {
   }
 }
 
+fn State.exhaust(edit self) { @record(0, :exhausted(@piece(0).stamp())) }
+
 // Has ann correct her copy, and returns how many tries the piece has then used, all of them on
 // runs.
 fn State.used_after(edit self, letters: Str) -> Size? {
@@ -101,13 +103,13 @@ test "earlier blocks renew the tries if they make a new whole, or others have co
 
 test "going back to copies that were exhausted leaves the search as it is" {
   var state = disputed_state()
-  state.record(0, :exhausted(8))
+  state.exhaust()
   expect state.used_after("abYY") == 0
   state.fail_tries(["abYY", "aXYY"])
   if each(true, false) {
     expect state.used_after("aXcd") == 2
   } else {
-    state.record(0, :exhausted(state.piece(0).copy_count()))
+    state.exhaust()
     expect state.used_after("aXcd") is none and state.piece(0).progress == :exhausted
   }
 }
@@ -115,8 +117,7 @@ test "going back to copies that were exhausted leaves the search as it is" {
 // Plays the checker up to the point where it would save how a try ended. Even the truth fails.
 fn State.begin_try(self, max_tries: Size) -> Outcome? {
   piece = @piece(try @next_to_try(max_tries))
-  guess =
-    search.next_guess(piece, Reputations {}, max_tries) else return :exhausted(piece.copy_count())
+  guess = search.next_guess(piece, Reputations {}, max_tries) else return :exhausted(piece.stamp())
   :failed(guess, piece.stamp())
 }
 
@@ -181,7 +182,7 @@ test "a piece is due until it has used up its tries" {
   expect state.next_to_try(1) == 0
   state.record(0, :failed(Guess { combination: combination_of("aXcd") }, state.piece(0).stamp()))
   expect state.next_to_try(1) is none and state.next_to_try(2) == 0
-  state.record(0, :exhausted(8))
+  state.exhaust()
   expect state.next_to_try(2) is none
 }
 
@@ -252,7 +253,7 @@ test "a failure can't be forgotten" {
 test "a piece can't get its tries back without a new copy" {
   var before = disputed_state()
   before.record(0, :failed(Guess { combination: combination_of("aXcd") }, before.piece(0).stamp()))
-  if each(true, false) { before.record(0, :exhausted(8)) }
+  if each(true, false) { before.exhaust() }
   expect broken_rule(before, state => { _ = state.add_letters("cy", "a") }) == ""
 
   // This failure is remembered but not counted, since it was tried on fewer copies.
