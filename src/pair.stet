@@ -1,7 +1,7 @@
 // README.md promises to recover a piece from two whole copies, if each run is right in one of them.
 // This finds those two and mixes them by themselves, since other copies would split their runs.
 import ./manifest { Digest }
-import ./piece { Combination, Piece }
+import ./piece { Combination, Piece, Tries }
 import ./reputations { Reputations }
 import ./runs { Run }
 import ./versions { Version }
@@ -124,7 +124,7 @@ pub fn overdue_mix(piece: Piece) -> Combination? {
     not piece.has_failed(mix) and versions.is_combination_of(piece, mix)
   }
 
-  :searching(used) = piece.progress else return none
+  :searching(Tries { used, .. }) = piece.progress else return none
   if used == 0 { return none }  // Most pieces pass at once, and needn't pay for finding a pair.
 
   // Reputations only put mixes in order, and now there are tries for them all, in any order.

@@ -1,5 +1,7 @@
 // All that's known about one piece: who sent what, what has failed, and who is to blame. A block is
 // named here by its position in the piece, and its contents by their digest.
+part piece_v1, tries
+
 import sha256
 import server/store
 import ./blame
@@ -54,28 +56,18 @@ pub proof fn combinations_hash_different_bytes(a: [Digest], b: [Digest]) {
   }
 }
 
-pub type Progress =
-  | gathering                  // Some block has no copy yet.
-  | searching(failures: Size)  // This many tries have failed since the latest copy came.
-  | exhausted                  // Every combination of the copies has failed.
-  | verified(Verified)
-
-// How far the search had got when a copy was replaced. `failures` is none if it was exhausted.
-data Bookmark { failures: Size?, run_failures: Size }
-
 pub type Piece {
   pub readonly checksum: Digest,
   pub readonly copies: List<List<BlockCopy>>,  // all that each block has had, oldest first
   pub readonly failed: Set<Digest> = Set(),    // fingerprints
   pub readonly progress: Progress = :gathering,
-  pub readonly run_failures: Size = 0,  // how many of the tries since the latest copy went on runs
 
   // The digests of a block that's all zeros. The server fills these in before it takes any calls.
   pub readonly blanks: List<Digest> = [],
-  bookmarks: Map<Digest, Bookmark> = Map(),  // by the `account` that the search was left at
 
-  // If the search is using the tries of earlier copies, this is how many each block had then.
-  loan: List<Size>? = none,
+  // tries.stet explains these. The sizes say how many copies each block had under the lender.
+  set_aside: Map<Digest, Search> = Map(),  // by lineup
+  lender_sizes: List<Size>? = none,
 }
   // Only this piece's own checksum can verify it.
   claim if @progress is :verified(verified) {
@@ -96,8 +88,7 @@ pub type Piece {
 
   // Only a new copy renews the tries.
   claim every method {
-    @copies != old @copies
-      or (keeps_tries(old @progress, @progress) and @run_failures >= old @run_failures)
+    @copies != old @copies or keeps_tries(old @progress, @progress)
   }
 
   // Once it knows its blanks, they never change.
@@ -109,7 +100,10 @@ pub type Piece {
   // Nothing else makes a combination count as failed.
   claim every method except [record_failure] { @failed == old @failed }
 
-pub Piece is store.Row
+pub Piece is store.Row {
+  version = 2
+  fn upgrade(take earlier: PieceV1) -> Piece { earlier.upgraded() }
+}
 
 pub fn Piece.new(checksum: Digest, block_count: Size) -> Piece {
   claim result.failed.is_empty()
@@ -246,178 +240,18 @@ pub fn Piece.add_copy(
 
   // Once every block has a copy, each new one gets a full set of tries.
   claim if result and every block in @copies { block.size > 0 } {
-    old @progress is :verified(_) or @progress is :searching(0)
+    old @progress is :verified(_) or @progress == :searching(Tries {})
   }
 
   if @present_from(sent.volunteer, position) == sent.digest { return false }
   if not may_correct and @has_real_copy_from(sent.volunteer, position) { return false }
   @copies[position].push(sent)
-  @run_failures = 0
-  @loan = none
-  if not @is_verified() and @copies.all(block => not block.is_empty()) { @progress = :searching(0) }
+  @lender_sizes = none
+  if not @is_verified() and @copies.all(block => not block.is_empty()) {
+    @progress = :searching(Tries {})
+  }
+
   true
-}
-
-// ## Tries
-
-// Whether the search has neither started afresh nor got back any of the tries that it has used.
-pub fn keeps_tries(earlier: Progress, later: Progress) -> Bool {
-  :searching(used) = later else return true
-  earlier is :searching(had_used) and had_used <= used
-}
-
-// Stands for everyone's present copies, whatever order they came in.
-fn Piece.lineup(self) -> Digest {
-  var hash = sha256.Sha256.new()
-  for position, copies in @copies {
-    var present = List<Size>()
-    for at in 0..copies.size {
-      if @is_present(position, at) { present.push(at) }
-    }
-
-    for at in present.sorted_by(at => copies[at].volunteer[..]) {
-      hash.add("{position} {copies[at].volunteer} ")
-      hash.add(copies[at].digest)
-    }
-  }
-
-  hash.digest()
-}
-
-// If the search is using the tries of earlier copies, returns a piece with just those.
-pub fn Piece.lender(self) -> Piece? {
-  claim if result is some(lender) { keeps_copies(lender.copies, @copies) }
-
-  sizes = try @loan
-  copies = List.filled_by(@copies.size, position => copy @copies[position][..sizes[position]])
-  Piece { checksum: @checksum, copies, blanks: @blanks, loan: none }
-}
-
-// Stands for the copies whose tries the search is using.
-fn Piece.account(self) -> Digest {
-  if @lender() is some(lender) { lender.lineup() } else { @lineup() }
-}
-
-// How a piece stood when a combination was chosen, so that its failure counts in the right place.
-pub type Stamp { pub readonly copy_count: Size, account: Digest }
-
-pub fn Piece.stamp(self) -> Stamp {
-  claim result.copy_count == size_of(@copies)
-
-  Stamp { copy_count: @copy_count(), account: @account() }
-}
-
-// Call this once copies of `earlier` have been replaced, which renewed the tries. If that only
-// brought back present copies that it has had before, they get just the tries that they had left.
-// Otherwise a volunteer could earn any number, by switching between two files.
-pub fn Piece.resume_search(edit self, earlier: Piece) {
-  require @run_failures == 0
-
-  claim @copies == old @copies and @blanks == old @blanks
-
-  // The count of the copies that were replaced is kept. Copies that have come back start from their
-  // own count, or from that one if they have none.
-  claim if old @progress is :searching(0) and earlier.progress is :searching(used) {
-    @bookmarks.get(earlier.account())?.failures == used
-      and if @bookmarks.get((old self).lineup()) is some(found) {
-        @progress == :searching(found.failures else used)
-      }
-  }
-
-  if @progress is not :searching(0) or earlier.progress is :gathering { return }
-  failures: Size? = if earlier.progress is :searching(used) { used } else { none }
-  latest = Bookmark { failures, run_failures: earlier.run_failures }
-  @bookmarks[earlier.account()] = latest
-  found = @bookmarks.get(@lineup()) else return
-
-  // Copies that were exhausted have no tries of their own, so the search goes on as it was.
-  if found.failures is none {
-    @loan = earlier.loan else earlier.copies.map(block => block.size)
-  }
-
-  resumed = if found.failures is none { latest } else { found }
-  @progress = if resumed.failures is some(used) { :searching(used) } else { :exhausted }
-  @run_failures = resumed.run_failures
-}
-
-pub spec fn Piece.has_tries_left(self, max_tries: Int) -> Bool {
-  @progress is :searching(failures) and failures < max_tries
-}
-
-// Whether the combination's fingerprint is on the list of failures.
-pub spec fn Piece.rules_out(self, combination: [Digest]) -> Bool {
-  @failed.has(fingerprint_of(combination))
-}
-
-pub fn Piece.has_failed(self, combination: [Digest]) -> Bool {
-  claim result == @rules_out(combination)
-
-  @failed.has(fingerprint(combination))
-}
-
-// Whether the search is still using the tries that it was then, or has come back to them.
-pub fn Piece.is_at(self, stamp: Stamp) -> Bool {
-  // So a failure is always counted if no copy has come since its stamp.
-  claim if stamp.copy_count == size_of(@copies) { result }
-
-  stamp.copy_count == @copy_count() or stamp.account == @account()
-}
-
-// The failure uses up a try of the copies that it was chosen for, even if they've been replaced.
-pub fn Piece.record_failure(
-  edit self,
-  combination: [Digest],
-  stamp: Stamp,
-  is_of_runs: Bool = false,
-) {
-  // This failure is remembered, and no other combination is ruled out.
-  claim @has_failed(combination)
-  claim every other: Digest {
-    @failed.has(other) == ((old @failed).has(other) or other == fingerprint_of(combination))
-  }
-
-  // Each new failure on the current copies uses up exactly one try.
-  claim if old @progress is :searching(used) {
-    is_charged = not (old self).has_failed(combination) and (old self).is_at(stamp)
-    @progress is :searching(now)
-      and now == (if is_charged { used + 1 } else { used })
-      and @run_failures == old @run_failures + if is_charged and is_of_runs { 1 } else { 0 }
-  }
-
-  // One on copies that have been replaced uses up one of those that they had left.
-  claim if (old @bookmarks).get(stamp.account)?.failures is some(used) {
-    is_charged = not (old self).has_failed(combination) and not (old self).is_at(stamp)
-    @bookmarks.get(stamp.account)?.failures is some(now)
-      and now == (if is_charged { used + 1 } else { used })
-  }
-
-  is_current = @is_at(stamp)
-  if not @failed.add(fingerprint(combination)) { return }
-  if is_current {
-    :searching(failures) = @progress else return
-    @progress = :searching(failures + 1)
-    if is_of_runs { @run_failures += 1 }
-  } else if edit @bookmarks.get(stamp.account) is some(left) {
-    left.failures = left.failures.map(failures => failures + 1)
-    if is_of_runs { left.run_failures += 1 }
-  }
-}
-
-// Notes that no combination was left to try when the piece was stamped.
-pub fn Piece.record_exhaustion(edit self, stamp: Stamp) {
-  // A copy that came meanwhile still gets its tries.
-  claim if stamp.copy_count != @copy_count() { @progress == old @progress }
-
-  // `is_at` wouldn't do here, since copies that came and went have made new combinations.
-  if stamp.copy_count == @copy_count() and @progress is :searching(_) { @progress = :exhausted }
-}
-
-pub fn Piece.record_success(edit self, take verified: Verified) {
-  require verified.checksum == @checksum, verified.digests.size == @copies.size
-
-  claim if not (old self).is_verified() { @progress == :verified(verified) }
-
-  if not @is_verified() { @progress = :verified(verified) }
 }
 
 // ## Blame

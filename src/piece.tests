@@ -19,7 +19,7 @@ test "the search begins once every block has a copy" {
   var piece = piece_of("abc", [("ann", "a_c"), ("bob", "a__")])
   expect piece.progress == :gathering
   add_copies(edit piece, "bob", "_b_")
-  expect piece.progress == :searching(0)
+  expect piece.progress == :searching(Tries {})
 }
 
 test "without AGAIN, a volunteer can't replace a copy, or vote twice" {
@@ -29,12 +29,12 @@ test "without AGAIN, a volunteer can't replace a copy, or vote twice" {
 test "a new copy renews the tries, but failures are remembered" {
   var piece = piece_of("ab", [("ann", "aX")])
   for _ in 0..2 { piece.record_failure(combination_of("aX"), piece.stamp()) }
-  expect piece.progress == :searching(1)
+  expect piece.progress == :searching(Tries { used: 1 })
   piece.record_exhaustion(piece.stamp())
   expect piece.progress == :exhausted
 
   add_copies(edit piece, "bob", "_b")
-  expect piece.progress == :searching(0)
+  expect piece.progress == :searching(Tries {})
   expect piece.has_failed(combination_of("aX")) and not piece.has_failed(combination_of("Xa"))
 }
 
@@ -50,7 +50,7 @@ test "a copy that comes during a try isn't overlooked" {
   add_copies(edit piece, "bob", "_b")
   piece.record_failure(combination_of("aX"), stamp)
   piece.record_exhaustion(stamp)
-  expect piece.progress == :searching(0) and piece.has_failed(combination_of("aX"))
+  expect piece.progress == :searching(Tries {}) and piece.has_failed(combination_of("aX"))
 }
 
 test "a search isn't exhausted by a stamp from before a copy came and went" {
@@ -58,7 +58,7 @@ test "a search isn't exhausted by a stamp from before a copy came and went" {
   stamp = piece.stamp()
   for letters in ["Yb", "aX"] { add_copies(edit piece, "ann again", letters) }
   piece.record_exhaustion(stamp)
-  expect piece.is_at(stamp) and piece.progress == :searching(0)
+  expect piece.is_at(stamp) and piece.progress == :searching(Tries {})
 }
 
 test "nobody is blamed until the piece is verified, and then even a majority may be" {
@@ -97,7 +97,7 @@ test "without AGAIN, real bytes may follow a blank, and nothing else may follow 
   if first != "." or second == "." {
     expect piece == earlier
   } else {
-    expect piece.progress == :searching(0)
+    expect piece.progress == :searching(Tries {})
     expect piece.copies[0].map(sent => sent.digest) == combination_of(".{second}")
     expect piece.presence(0) == [false, true]
     expect not piece.add_copy(0, BlockCopy.of("ann", blocks_of(each("a", "b", "."))[0]))
@@ -113,7 +113,7 @@ test "a correction replaces its sender's copy and nobody else's, unless it's the
   if first == second {
     expect piece == earlier
   } else {
-    expect piece.progress == :searching(0)
+    expect piece.progress == :searching(Tries {})
     expect piece.copies[0].map(sent => sent.digest) == combination_of("{first}Y{second}")
     expect piece.presence(0) == [false, true, true]
   }

@@ -19,7 +19,7 @@ pub data Guess { combination: Combination, is_of_runs: Bool = false }
 // Even with this try, runs have had no more than half, unless the promise can't wait for it.
 pub spec fn keeps_to_share(piece: Piece, guess: Guess, max_tries: Int) -> Bool {
   not guess.is_of_runs
-    or 2 * (piece.run_failures + 1) <= max_tries
+    or (piece.progress is :searching(tries) and 2 * (tries.on_runs + 1) <= max_tries)
     or pair.overdue_mix(piece) == guess.combination
 }
 
@@ -44,7 +44,7 @@ pub fn next_guess(piece: Piece, reputations: Reputations, max_tries: Size) -> Gu
     return Guess { combination }
   }
 
-  if piece.run_failures < max_tries / 2 {
+  if piece.progress is :searching(tries) and tries.on_runs < max_tries / 2 {
     at_runs = pair.early_mix(piece, reputations, max_tries)
       else runs.next_choice(piece, blocks, runs.runs_in(blocks))
     if at_runs is some(combination) { return Guess { combination, is_of_runs: true } }

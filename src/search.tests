@@ -372,7 +372,7 @@ fn promised_piece(edit rng: random.Rng, run_count: Size = 5) -> (Text, Piece) {
 fn search_among_others(edit rng: random.Rng, edit piece: Piece, max_tries: Size) -> List<Text> {
   names = Set.of(piece.copies.flat_map(block => block.map(sent => sent.volunteer))).keys()
   var tried = List<Text>()
-  while piece.progress is :searching(used) and used < max_tries {
+  while piece.progress is :searching(tries) and tries.used < max_tries {
     spoiled: Map<Text, Size> = Map.of(names, name => (name, rng.below(9)))
     [letters] = fail_tries(edit piece, 1, Reputations { spoiled }, max_tries) else break
     tried.push(letters)
@@ -420,5 +420,5 @@ test "while the limit stays the same, runs get at most half, whatever the pair n
   var (_, piece) = promised_piece(edit rng, run_count: 1 + rng.below(6))
   limit = 1 + rng.below(130)
   _ = search_among_others(edit rng, edit piece, limit)
-  expect 2 * piece.run_failures <= limit
+  expect piece.progress is :searching(tries) and 2 * tries.on_runs <= limit
 }

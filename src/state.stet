@@ -3,7 +3,7 @@ import sha256
 import server/saved_state
 import server/store
 import ./manifest { Digest, Manifest }
-import ./piece { BlockCopy, keeps_copies, latest_from, Piece, Stamp }
+import ./piece { BlockCopy, is_charged, keeps_copies, latest_from, Piece, Stamp }
 import ./reputations { Reputations }
 import ./search { Guess }
 import ./trial { Verified }
@@ -22,7 +22,7 @@ pub data PieceIndexes {
 pub PieceIndexes is store.Indexes<Size, Piece> {
   fn add_keys(edit self, _number: Size, piece: Piece) {
     @is_verified.add(piece.is_verified())
-    if piece.progress is :searching(failures) { @failures.add(failures) }
+    if piece.progress is :searching(tries) { @failures.add(tries.used) }
     add_each(edit @spoilers, piece.spoilers())
   }
 }
@@ -392,7 +392,7 @@ pub fn State.next_to_try(self, max_tries: Size) -> Size? {
 
   claim if result is some(number) and @pieces.row(number)?.progress is some(:searching(fewest)) {
     every other: Size {
-      not (@pieces.row(other) is some(piece) and piece.has_tries_left(fewest))
+      not (@pieces.row(other) is some(piece) and piece.has_tries_left(fewest.used))
     }
   }
 
@@ -408,13 +408,12 @@ pub fn State.record(edit self, number: Size, outcome: Outcome) {
     (old @pieces).row(number) is some(was)
       and @pieces.row(number) is some(now)
       and now.has_failed(combination)
-      and if was.progress is :searching(used)
-          and not was.has_failed(combination)
-          and was.is_at(stamp) {
-            now.progress is :searching(now_used)
-              and now_used == used + 1
-              and now.run_failures == was.run_failures + if is_of_runs { 1 } else { 0 }
-          }
+      and is_charged(
+        was.progress,
+        now.progress,
+        not was.has_failed(combination) and was.is_at(stamp),
+        is_of_runs,
+      )
   }
 
   claim if outcome is :passed(_) { @pieces.row(number)?.progress is some(:verified(_)) }

@@ -72,9 +72,9 @@ fn State.exhaust(edit self) { @record(0, :exhausted(@piece(0).stamp())) }
 // runs.
 fn State.used_after(edit self, letters: Str) -> Size? {
   expect @add_letters("ann", letters, may_correct: true) > 0
-  :searching(used) = @piece(0).progress else return none
-  expect @piece(0).run_failures == used
-  used
+  :searching(tries) = @piece(0).progress else return none
+  expect tries.on_runs == tries.used
+  tries.used
 }
 
 test "copies that a piece has had before only get the tries that they had left" {

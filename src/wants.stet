@@ -1,5 +1,5 @@
 // Decides which blocks of a piece to ask a volunteer for.
-import ./piece { BlockCopy, latest_from, Piece }
+import ./piece { BlockCopy, latest_from, Piece, Tries }
 import ./reputations { Reputations }
 
 // Why the server might want another copy of a block in a failed piece. The highest rank goes first.
@@ -44,7 +44,7 @@ fn votes_for(sent: BlockCopy, copies: [BlockCopy], voters: [Size]) -> Size {
 }
 
 // A new copy gets one try before any more are fetched, since that's usually all it takes.
-pub fn awaits_try(piece: Piece) -> Bool { piece.progress is :searching(0) }
+pub fn awaits_try(piece: Piece) -> Bool { piece.progress is :searching(tries) and tries.used == 0 }
 
 // Returns positions in the piece, out of the `held` ones that the volunteer can supply. Those with
 // the fewest real copies come first, or a crowd of callers would all be asked for the same few.
@@ -57,7 +57,8 @@ pub fn wanted(
 ) -> List<Size> {
   // While the piece is failing, a volunteer is only let go once its present copy of every block
   // that it holds is real. So a blank never shuts it out, and after AGAIN, nothing does.
-  claim if result.is_empty() and piece.progress is :exhausted | :searching(1..) {
+  claim if result.is_empty()
+      and piece.progress is :exhausted | :searching(Tries { used: 1.., .. }) {
     if may_correct { held.is_empty() } else { has_sent_real(piece, volunteer, held) }
   }
 
