@@ -17,6 +17,9 @@ pub fn BlockCopy.of(volunteer: Str, bytes: [u8]) -> BlockCopy {
   BlockCopy { volunteer, digest: sha256.sha256(bytes) }
 }
 
+// A block as it came in answer to a request.
+pub data SentBlock { position: Size, bytes: List<u8> }
+
 // One version of each block. It says nothing of who sent them, so the same bytes from another
 // volunteer are the same combination.
 pub type Combination = List<Digest>

@@ -2,8 +2,9 @@
 import sha256
 import server/saved_state
 import server/store
+import ./intake
 import ./manifest { Digest, Manifest }
-import ./piece { BlockCopy, is_charged, keeps_copies, latest_from, Piece, Stamp }
+import ./piece { BlockCopy, is_charged, keeps_copies, Piece, SentBlock, Stamp }
 import ./reputations { Reputations }
 import ./search { Guess }
 import ./trial { Verified }
@@ -247,8 +248,6 @@ pub fn State.reputations(self, piece: Piece) -> Reputations {
 
 // ## Blocks
 
-pub data SentBlock { position: Size, bytes: List<u8> }
-
 // Returns the positions where the volunteer has a new present copy. Without `may_correct`, its real
 // copies stay as they are.
 pub fn State.add_blocks(
@@ -258,25 +257,12 @@ pub fn State.add_blocks(
   blocks: [SentBlock],
   may_correct: Bool = false,
 ) -> List<Size> {
-  // The volunteer now has a copy of each of these blocks on record, and a real one if this was.
-  claim @pieces.row(number) is some(now) and has_all(now, volunteer, blocks)
-
-  // Each one is now its present copy, unless that's a real one that it may not correct.
-  claim @pieces.row(number) is some(now) and are_present(now, volunteer, blocks, may_correct)
-
-  // If nothing was new, nothing has changed.
-  claim if result.is_empty() { identical(@pieces, old @pieces) }
-
-  // Every new copy is one of these blocks, in its own place and under this volunteer's name.
+  // This piece takes the blocks, and no other changes. If nothing was new, this one doesn't either.
+  claim (old @pieces).row(number) is some(was)
+    and @pieces.row(number) is some(now)
+    and intake.is_faithful(was, now, volunteer, blocks, may_correct)
   claim @pieces.differs_only_at(old @pieces, number)
-  claim (old @pieces).row(number) is some(was)
-    and @pieces.row(number) is some(now)
-    and adds_only(was, now, volunteer, blocks)
-
-  // Nobody else's present copy is replaced, and nor is a real one without `may_correct`.
-  claim (old @pieces).row(number) is some(was)
-    and @pieces.row(number) is some(now)
-    and keeps_present_copies(was, now, volunteer, may_correct)
+  claim if result.is_empty() { identical(@pieces, old @pieces) }
 
   var piece = @piece(number), added = List<Size>()
   spec earlier = piece
@@ -285,17 +271,14 @@ pub fn State.add_blocks(
       if (old @versions).row(saved) is some(was) { @versions.row(saved) == was }
     }
 
-    invariant has_all(piece, volunteer, blocks[..at])
-      and adds_only(earlier, piece, volunteer, blocks)
+    invariant intake.is_faithful(earlier, piece, volunteer, blocks[..at], may_correct)
     invariant if added.is_empty() {
       identical(piece, earlier)
     } else {
       piece.copies != earlier.copies
     }
 
-    invariant are_present(piece, volunteer, blocks[..at], may_correct)
     invariant keeps_copies(earlier.copies, piece.copies)
-    invariant keeps_present_copies(earlier, piece, volunteer, may_correct)
     invariant if earlier.is_verified() { piece.progress == earlier.progress }
     invariant if (old self).has_every_block() {
       @has_blocks_of(number, piece) and @has_true_digests()
@@ -316,49 +299,6 @@ pub fn State.add_blocks(
 
   @put_piece(number, piece)
   added
-}
-
-spec fn has_all(piece: Piece, volunteer: Str, blocks: [SentBlock]) -> Bool {
-  every block in blocks {
-    block.position < piece.copies.size and any sent in piece.copies[block.position] {
-      sent.volunteer == volunteer
-        and (piece.blanks.has(sha256.sha256(block.bytes)) or not piece.blanks.has(sent.digest))
-    }
-  }
-}
-
-// If two of the blocks have the same position, this goes by the later one.
-spec fn are_present(piece: Piece, volunteer: Str, blocks: [SentBlock], may_correct: Bool) -> Bool {
-  every at, block in blocks {
-    is_last = every later in at + 1..blocks.size { blocks[later].position != block.position }
-    if is_last {
-      piece.copies.get(block.position) is some(copies)
-        and latest_from(copies, volunteer) is some(digest)
-        and (digest == sha256.sha256(block.bytes) or not (may_correct or piece.blanks.has(digest)))
-    }
-  }
-}
-
-spec fn adds_only(was: Piece, now: Piece, volunteer: Str, blocks: [SentBlock]) -> Bool {
-  now.copies.size == was.copies.size and every position, copies in now.copies {
-    every sent in copies {
-      was.copies[position].has(sent)
-        or (sent.volunteer == volunteer and any block in blocks {
-          block.position == position and sha256.sha256(block.bytes) == sent.digest
-        })
-    }
-  }
-}
-
-spec fn keeps_present_copies(was: Piece, now: Piece, sender: Str, may_correct: Bool) -> Bool {
-  now.copies.size == was.copies.size and every position, copies in was.copies {
-    every name: Text {
-      present = latest_from(copies, name)
-      is_real = present is some(digest) and not was.blanks.has(digest)
-      is_open = name == sender and (may_correct or not is_real)
-      is_open or latest_from(now.copies[position], name) == present
-    }
-  }
 }
 
 // Returns the bytes of each block of a combination.

@@ -7,11 +7,12 @@ import server/rules
 import server/saved_state
 import server/store
 import ./layout { Layout }
+import ./piece { SentBlock }
 import ./protocol
 import ./reports
 import ./reservations
 import ./session { Request, Session }
-import ./state { database, SentBlock, State }
+import ./state { database, State }
 
 const max_line_size = 1_024
 
