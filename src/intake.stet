@@ -1,7 +1,7 @@
 // Says what becomes of a piece's copies when it takes a request's blocks, for claims. None of it
 // runs.
 import sha256
-import ./piece { latest_from, Piece, SentBlock }
+import ./piece { latest_from, NewCopy, Piece, SentBlock }
 
 pub spec fn is_faithful(
   was: Piece,
@@ -56,5 +56,29 @@ spec fn keeps_present_copies(was: Piece, now: Piece, sender: Str, may_correct: B
       is_open = name == sender and (may_correct or not is_real)
       is_open or latest_from(now.copies[position], name) == present
     }
+  }
+}
+
+// Whether `added` leads to the bytes of every copy that's new, so that they can all be saved.
+pub spec fn lists_new_copies(
+  was: Piece,
+  now: Piece,
+  blocks: [SentBlock],
+  added: [NewCopy],
+) -> Bool {
+  now.copies.size == was.copies.size
+    and are_made_from(added, blocks)
+    and every position, copies in now.copies {
+      every sent in copies {
+        was.copies[position].has(sent) or any new in added {
+          blocks[new.at].position == position and new.digest == sent.digest
+        }
+      }
+    }
+}
+
+pub spec fn are_made_from(added: [NewCopy], blocks: [SentBlock]) -> Bool {
+  every new in added {
+    new.at < blocks.size and new.digest == sha256.sha256(blocks[new.at].bytes)
   }
 }

@@ -20,8 +20,7 @@ import ./talk
 import ./trial
 
 // Copies only come from a caller's connection.
-claim never uses Piece.add_copy except [State.add_blocks]
-claim never uses Piece.resume_search except [State.add_blocks]
+claim never uses Piece.add_copies except [State.add_blocks]
 claim never uses State.add_blocks except [talk.handle_connection]
 
 // Only the checker tries combinations, and records how they ended.

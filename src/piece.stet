@@ -5,6 +5,7 @@ part piece_v1, tries
 import sha256
 import server/store
 import ./blame
+import ./intake
 import ./layout { Layout }
 import ./manifest { Digest }
 import ./trial { Verified }
@@ -68,9 +69,9 @@ pub type Piece {
   // The digests of a block that's all zeros. The server fills these in before it takes any calls.
   pub readonly blanks: List<Digest> = [],
 
-  // tries.stet explains these. The sizes say how many copies each block had under the lender.
+  // tries.stet explains these.
   set_aside: Map<Digest, Search> = Map(),  // by lineup
-  lender_sizes: List<Size>? = none,
+  lender_sizes: List<Size>? = none,        // the piece's `sizes` when it had the lender's lineup
 }
   // Only this piece's own checksum can verify it.
   claim if @progress is :verified(verified) {
@@ -87,10 +88,10 @@ pub type Piece {
   claim every method { keeps_copies(old @copies, @copies) }
 
   // Nothing else adds a copy, so nothing else replaces one.
-  claim every method except [add_copy] { @copies == old @copies }
+  claim every method except [add_copy, add_copies] { @copies == old @copies }
 
-  // Only a new copy renews the tries.
-  claim every method {
+  // Only a new copy renews the tries. That covers each method that calls `choose_tries`.
+  claim every method except [choose_tries] {
     @copies != old @copies or keeps_tries(old @progress, @progress)
   }
 
@@ -142,8 +143,9 @@ pub fn Piece.has_copy_from(self, volunteer: Str, position: Size) -> Bool {
 
 // A volunteer's present copy of a block is the last that it sent. Those that it has replaced are
 // only kept as a record, and for the search.
-pub fn Piece.is_present(self, position: Size, at: Size) -> Bool {
-  copies = @copies[position]
+pub fn Piece.is_present(self, position: Size, at: Size) -> Bool { is_latest(@copies[position], at) }
+
+fn is_latest(copies: [BlockCopy], at: Size) -> Bool {
   not copies[at + 1..].any(later => later.volunteer == copies[at].volunteer)
 }
 
@@ -210,6 +212,10 @@ pub fn Piece.trouble_at(self, position: Size) -> Trouble? {
   if first is none { :blank } else { none }
 }
 
+// How many copies each block has. Copies are only ever appended, so this marks a point in the
+// piece's history.
+fn Piece.sizes(self) -> List<Size> { @copies.map(block => block.size) }
+
 // Copies are never removed, so this also tells whether any have come since an earlier look.
 pub fn Piece.copy_count(self) -> Size {
   claim result == size_of(@copies)
@@ -219,14 +225,55 @@ pub fn Piece.copy_count(self) -> Size {
 
 spec fn size_of(copies: [List<BlockCopy>]) -> Int { copies.sum(block => block.size) }
 
+// The block at this place in a request has become its sender's present copy.
+pub data NewCopy { at: Size, digest: Digest }
+
+// Takes one request's blocks. They come together, since only all of them can show whether a
+// correction has brought back earlier copies.
+pub fn Piece.add_copies(
+  edit self,
+  volunteer: Str,
+  blocks: [SentBlock],
+  may_correct: Bool,
+) -> List<NewCopy> {
+  claim intake.is_faithful(old self, self, volunteer, blocks, may_correct)
+  claim intake.lists_new_copies(old self, self, blocks, result)
+  claim if result.is_empty() { identical(self, old self) }
+
+  // Once every block has a copy, new ones get a full set of tries, unless they bring back a lineup.
+  claim if not result.is_empty() and every block in @copies { block.size > 0 } {
+    @is_verified()
+      or @progress == :searching(Tries {})
+      or (@set_aside.has(lineup(@copies, @sizes()))
+        and any block in blocks { (old self).has_copy_from(volunteer, block.position) })
+  }
+
+  earlier_sizes = @sizes()
+  var added = List<NewCopy>(), has_replaced = false
+  for at, block in blocks {
+    invariant intake.is_faithful(old self, self, volunteer, blocks[..at], may_correct)
+    invariant intake.lists_new_copies(old self, self, blocks, added)
+    invariant keeps_copies(old @copies, @copies)
+    invariant if added.is_empty() { identical(self, old self) } else { @copies != old @copies }
+    invariant if has_replaced {
+      any done in blocks[..at] { (old self).has_copy_from(volunteer, done.position) }
+    }
+
+    sent = BlockCopy.of(volunteer, block.bytes)
+    if not @add_copy(block.position, sent, may_correct) { continue }
+    added.push(NewCopy { at, digest: sent.digest })
+
+    earlier = @copies[block.position][..earlier_sizes[block.position]]
+    if earlier.any(held => held.volunteer == volunteer) { has_replaced = true }
+  }
+
+  if not added.is_empty() { @choose_tries(earlier_sizes, has_replaced) }
+  added
+}
+
 // Makes this its sender's present copy. Returns false, and changes nothing, if it already is, or if
 // it would replace a real copy without `may_correct`.
-pub fn Piece.add_copy(
-  edit self,
-  position: Size,
-  take sent: BlockCopy,
-  may_correct: Bool = false,
-) -> Bool {
+fn Piece.add_copy(edit self, position: Size, take sent: BlockCopy, may_correct: Bool) -> Bool {
   require position < @copies.size
 
   claim result == match latest_from((old @copies)[position], sent.volunteer) {
@@ -241,19 +288,9 @@ pub fn Piece.add_copy(
   claim if not result { identical(self, old self) }
   claim if result { size_of(@copies) == size_of(old @copies) + 1 }
 
-  // Once every block has a copy, each new one gets a full set of tries.
-  claim if result and every block in @copies { block.size > 0 } {
-    old @progress is :verified(_) or @progress == :searching(Tries {})
-  }
-
   if @present_from(sent.volunteer, position) == sent.digest { return false }
   if not may_correct and @has_real_copy_from(sent.volunteer, position) { return false }
   @copies[position].push(sent)
-  @lender_sizes = none
-  if not @is_verified() and @copies.all(block => not block.is_empty()) {
-    @progress = :searching(Tries {})
-  }
-
   true
 }
 

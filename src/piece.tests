@@ -100,7 +100,8 @@ test "without AGAIN, real bytes may follow a blank, and nothing else may follow 
     expect piece.progress == :searching(Tries {})
     expect piece.copies[0].map(sent => sent.digest) == combination_of(".{second}")
     expect piece.presence(0) == [false, true]
-    expect not piece.add_copy(0, BlockCopy.of("ann", blocks_of(each("a", "b", "."))[0]))
+    third = BlockCopy.of("ann", blocks_of(each("a", "b", "."))[0])
+    expect not piece.add_copy(0, third, may_correct: false)
   }
 }
 

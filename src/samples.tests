@@ -1,7 +1,7 @@
 // A tiny release for the tests. Each letter pair is a block, and four blocks make a piece.
 import codec
 import sha256
-import ./piece { BlockCopy, Combination, Piece }
+import ./piece { Combination, Piece, SentBlock }
 import ./trial
 
 pub const image = "aabbccddeeffgghhiij"
@@ -31,10 +31,10 @@ pub fn combination_of(letters: Str) -> Combination {
 // A name such as "ann again" stands for a call in which ann said AGAIN.
 pub fn add_copies(edit piece: Piece, caller: Str, letters: Str) {
   (volunteer, again) = caller.cut(' ')
-  for position, block in blocks_of(letters) {
-    if block == "_" { continue }
-    _ = piece.add_copy(position, BlockCopy.of(volunteer, block), may_correct: again == "again")
-  }
+  blocks = blocks_of(letters)
+  all = List.filled_by(blocks.size, position => SentBlock { position, bytes: blocks[position] })
+  sent = all.filter(block => block.bytes != "_")
+  _ = piece.add_copies(volunteer, sent, may_correct: again == "again")
 }
 
 // Returns the piece whose true contents are `truth`, once these volunteers have sent their copies.

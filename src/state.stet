@@ -4,7 +4,7 @@ import server/saved_state
 import server/store
 import ./intake
 import ./manifest { Digest, Manifest }
-import ./piece { BlockCopy, is_charged, keeps_copies, Piece, SentBlock, Stamp }
+import ./piece { is_charged, NewCopy, Piece, SentBlock, Stamp }
 import ./reputations { Reputations }
 import ./search { Guess }
 import ./trial { Verified }
@@ -264,41 +264,32 @@ pub fn State.add_blocks(
   claim @pieces.differs_only_at(old @pieces, number)
   claim if result.is_empty() { identical(@pieces, old @pieces) }
 
-  var piece = @piece(number), added = List<Size>()
-  spec earlier = piece
-  for at, block in blocks {
+  var piece = @piece(number)
+  added = piece.add_copies(volunteer, blocks, may_correct)
+  if added.is_empty() { return [] }
+
+  @save_bytes(number, blocks, added)
+  @put_piece(number, piece)
+  added.map(new => blocks[new.at].position)
+}
+
+fn State.save_bytes(edit self, number: Size, blocks: [SentBlock], added: [NewCopy]) {
+  proved require intake.are_made_from(added, blocks)
+
+  for done, new in added {
     invariant every saved: VersionKey {
       if (old @versions).row(saved) is some(was) { @versions.row(saved) == was }
     }
 
-    invariant intake.is_faithful(earlier, piece, volunteer, blocks[..at], may_correct)
-    invariant if added.is_empty() {
-      identical(piece, earlier)
-    } else {
-      piece.copies != earlier.copies
+    invariant if (old self).has_true_digests() { @has_true_digests() }
+    invariant every earlier in added[..done] {
+      @versions.row((number, blocks[earlier.at].position, earlier.digest)) is not none
     }
 
-    invariant keeps_copies(earlier.copies, piece.copies)
-    invariant if earlier.is_verified() { piece.progress == earlier.progress }
-    invariant if (old self).has_every_block() {
-      @has_blocks_of(number, piece) and @has_true_digests()
-    }
-
-    sent = BlockCopy.of(volunteer, block.bytes)
-    if not piece.add_copy(block.position, sent, may_correct) { continue }
-    added.push(block.position)
-
-    key: VersionKey = (number, block.position, sent.digest)
+    block = blocks[new.at]
+    key: VersionKey = (number, block.position, new.digest)
     if not @versions.has(key) { @versions.insert(key, Contents { bytes: block.bytes }) }
   }
-
-  if added.is_empty() { return added }
-  @read_piece(number, was => {
-    if added.any(position => was.has_copy_from(volunteer, position)) { piece.resume_search(was) }
-  })
-
-  @put_piece(number, piece)
-  added
 }
 
 // Returns the bytes of each block of a combination.

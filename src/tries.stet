@@ -33,14 +33,15 @@ pub spec fn Piece.has_tries_left(self, max_tries: Int) -> Bool {
 
 // ## Lineups
 
-// Stands for everyone's present copies, whatever order they came in. Counts are saved under this,
-// so it can never change.
-fn Piece.lineup(self) -> Digest {
+// Stands for everyone's present copies when the piece had these `sizes`, whatever order they came
+// in. Counts are saved under this, so it can never change.
+fn lineup(blocks: [List<BlockCopy>], sizes: [Size]) -> Digest {
   var hash = sha256.Sha256.new()
-  for position, copies in @copies {
+  for position, block in blocks {
+    copies = block[..sizes[position]]
     var present = List<Size>()
     for at in 0..copies.size {
-      if @is_present(position, at) { present.push(at) }
+      if is_latest(copies, at) { present.push(at) }
     }
 
     for at in present.sorted_by(at => copies[at].volunteer[..]) {
@@ -62,35 +63,39 @@ pub fn Piece.lender(self) -> Piece? {
 }
 
 // The lineup whose count is in use.
-fn Piece.counted_lineup(self) -> Digest {
-  if @lender() is some(lender) { lender.lineup() } else { @lineup() }
-}
+fn Piece.counted_lineup(self) -> Digest { lineup(@copies, @lender_sizes else @sizes()) }
 
-// Call this once copies of `earlier` have been replaced, which renewed the tries. If that only
-// brought back present copies that it has had before, they get just the tries that they had left.
-pub fn Piece.resume_search(edit self, earlier: Piece) {
-  claim @copies == old @copies and @blanks == old @blanks
+// Decides which count the search uses, now that copies have come since the piece had
+// `earlier_sizes`. `has_replaced` says whether any took the place of its sender's earlier copy.
+fn Piece.choose_tries(edit self, take earlier_sizes: List<Size>, has_replaced: Bool) {
+  // Once every block has a copy, new ones get a full set of tries, unless they replace others.
+  spec is_open = not (old self).is_verified() and every block in old @copies { block.size > 0 }
+  spec is_correction = has_replaced and old @progress is not :gathering
+  claim if is_open and not is_correction { @progress == :searching(Tries {}) }
 
-  // The count of the copies that were replaced is kept. Copies that have come back start from their
-  // own count, or from that one if they have none.
-  claim if old @progress == :searching(Tries {}) and earlier.progress is :searching(_) {
-    @set_aside.get(earlier.counted_lineup()) == earlier.progress
-      and if @set_aside.get((old self).lineup()) is some(found) {
-        @progress == if found is :exhausted { earlier.progress } else { found }
+  // Then the count that was in use is kept. A new lineup still gets a full set, and one that has
+  // come back starts from its own count, or from that one if it has none.
+  claim if is_open and is_correction {
+    @set_aside.get(lineup(@copies, old @lender_sizes else old earlier_sizes)) == old @progress
+      and match @set_aside.get(lineup(@copies, @sizes())) {
+        none => @progress == :searching(Tries {})
+        some(:exhausted) => @progress == old @progress
+        some(own) => @progress == own
       }
   }
 
-  if @progress != :searching(Tries {}) or earlier.progress is not :searching(_) | :exhausted {
+  if @is_verified() or @copies.any(block => block.is_empty()) { return }
+  counted_sizes = @lender_sizes.take() else earlier_sizes
+  if not has_replaced or @progress is :gathering {
+    @progress = :searching(Tries {})
     return
   }
 
-  @set_aside[earlier.counted_lineup()] = earlier.progress
-  found = @set_aside.get(@lineup()) else return
-  if found is :exhausted {
-    @lender_sizes = earlier.lender_sizes else earlier.copies.map(block => block.size)
-    @progress = earlier.progress
-  } else {
-    @progress = found
+  @set_aside[lineup(@copies, counted_sizes)] = @progress
+  match @set_aside.get(lineup(@copies, @sizes())) {
+    none => @progress = :searching(Tries {})
+    some(:exhausted) => @lender_sizes = counted_sizes
+    some(own) => @progress = own
   }
 }
 
