@@ -175,13 +175,6 @@ pub fn Piece.has_real_copy_from(self, volunteer: Str, position: Size) -> Bool {
   @present_from(volunteer, position) is some(digest) and not @is_blank(digest)
 }
 
-// Whether the volunteer has ever replaced a real copy of this block.
-pub fn Piece.has_correction_from(self, volunteer: Str, position: Size) -> Bool {
-  copies = @copies[position]
-  first = copies.find_where(held => held.volunteer == volunteer and not @is_blank(held.digest))
-  first is some(at) and not @is_present(position, at)
-}
-
 // Only a copy that's both real and present has a vote.
 pub fn Piece.has_vote(self, position: Size, at: Size) -> Bool {
   not @is_blank(@copies[position][at].digest) and @is_present(position, at)

@@ -30,8 +30,8 @@ pub fn Session.withdraw(edit self, block: Size) {
   reservations.give_up(block)
 }
 
-// The blocks have their numbers in the whole image.
-pub data Request { piece: Size, blocks: List<Size> }
+// The blocks have their numbers in the whole image, where the piece starts at `first_block`.
+pub data Request { piece: Size, first_block: Size, blocks: List<Size> }
 
 pub type Step =
   | want(Request)
@@ -53,7 +53,8 @@ pub fn Session.next_step(edit self) -> Step {
         if not blocks.is_empty() {
           @latest_piece = number
           for block in blocks { @asked.add(block) }
-          return :want(Request { piece: number, blocks })
+          first_block = @layout.blocks_of_piece(number).start
+          return :want(Request { piece: number, first_block, blocks })
         }
 
         should_wait = true

@@ -113,12 +113,27 @@ fn collect(edit connection: Connection, edit caller: Session, request: Request) 
   }
 
   connection.send("WANT {request.blocks.map(block => "{block}").join(" ")}\n")
+  sent = read_answers(edit connection, edit caller, request)
+  if sent.is_empty() { return 0 }
 
-  first_block = caller.layout.blocks_of_piece(request.piece).start
+  added = save_blocks(caller, request, sent)
+  database.state().read_piece(request.piece, piece => {
+    reservations.settle(piece, request.first_block, caller.volunteer, sent, added)
+  })
+
+  added.size
+}
+
+// Returns the blocks that the caller sent, and withdraws those that it lacks.
+fn read_answers(
+  edit connection: Connection,
+  edit caller: Session,
+  request: Request,
+) -> List<SentBlock> {
   var sent = List<SentBlock>()
   for block in request.blocks {
     line = connection.read_line(max_line_size)
-    position = block - first_block
+    position = block - request.first_block
     size = caller.layout.bytes_of_block(block).size()
     match protocol.parse_answer(line, block) else fail Refusal.bad {
       :block => sent.push(SentBlock { position, bytes: connection.read_exact(size) })
@@ -127,26 +142,18 @@ fn collect(edit connection: Connection, edit caller: Session, request: Request) 
     }
   }
 
-  if sent.is_empty() { return 0 }
-  added = database.change(
+  sent
+}
+
+// Returns the positions where the caller has a new present copy.
+fn save_blocks(caller: Session, request: Request, sent: [SentBlock]) -> List<Size> {
+  database.change(
     rules.no_caller(),
     (state, _) => state.add_blocks(request.piece, caller.volunteer, sent, caller.may_correct),
   ) catch e {
     Log.line("can't save blocks from {caller.volunteer}: {e}")
     fail Refusal.down
   }
-
-  // A repeat or a correction mustn't clear its reservation, or its sender could renew that forever.
-  firsts = database.state().read_piece(request.piece, piece => {
-    added.filter(position => not piece.has_correction_from(caller.volunteer, position))
-  })
-
-  for block in sent {
-    if not firsts.has(block.position) { reservations.give_up(first_block + block.position) }
-  }
-
-  reservations.fulfill(firsts.map(position => first_block + position))
-  added.size
 }
 
 pub fn send_goodbye(socket: net.Conn, reason: listener.EndReason) {
