@@ -76,6 +76,14 @@ fn try_next(number: Size, current: Piece, max_tries: TryLimit) -> Outcome? {
 
   reputations = database.state().reputations(current)
   chosen = try cores.compute(() => search.next_guess(current, reputations, max_tries))
+
+  // This carries the search's claims back from the helper thread.
+  prove if chosen is some(found) {
+    search.keeps_to_share(current, found, max_tries)
+  } else {
+    search.has_all_failed(current)
+  }
+
   guess = chosen else return :exhausted(current.stamp())
   try_combination(number, current, guess)
 }
